@@ -1,0 +1,37 @@
+// The ways in which a declared syntax, or a text written in it, can be refused.
+import ./position { Position }
+
+pub table SyntaxProblem | description: Str {
+  empty                 | "is empty"
+  has_whitespace        | "contains whitespace"
+}
+
+// `part` says what was being declared, such as "operator", and `value` is what was given for it.
+pub data InvalidSyntax { part: Text, value: Text, problem: SyntaxProblem }
+
+pub InvalidSyntax is Shown {
+  fn text(self) -> Text { "the {@part} \"{@value}\" {@problem.description}" }
+}
+
+pub table ScanProblem | description: Str {
+  unknown_character   | "no declared token starts with the character"
+}
+
+// The position is the start of the token or comment that couldn't be read.
+pub data ScanError { problem: ScanProblem, position: Position }
+
+pub ScanError is Shown {
+  fn text(self) -> Text { "{@problem.description} at {@position}" }
+}
+
+// If whitespace could be part of a word or a delimiter, a space would no longer keep tokens apart.
+pub fn check_characters(part: Str, value: Str) {
+  if value.bytes.any(byte => byte.is_space()) {
+    fail InvalidSyntax { part, value, problem: :has_whitespace }
+  }
+}
+
+pub fn check_required(part: Str, value: Str) {
+  if value.is_empty() { fail InvalidSyntax { part, value, problem: :empty } }
+  check_characters(part, value)
+}

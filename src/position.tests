@@ -1,0 +1,18 @@
+test "each kind of line ending counts once" {
+  ending = each("\n", "\r\n", "\r")
+  text = "a{ending}{ending} b"
+  expect Position.of(text, text.size - 1) == Position { offset: text.size - 1, line: 3, column: 2 }
+}
+
+test "a column counts characters" {
+  expect Position.of("é≤x", 5) == Position { offset: 5, line: 1, column: 3 }
+}
+
+test "the end of a text is a position" {
+  expect Position.of("", 0) == Position { offset: 0, line: 1, column: 1 }
+  expect Position.of("a\n", 2) == Position { offset: 2, line: 2, column: 1 }
+}
+
+test "there's no position outside the text or inside a character" {
+  expect Position.of("é", each(-1, 1, 3, Int.min_value(), Int.max_value())) is none
+}

@@ -1,0 +1,15 @@
+import squeeze { Kind, Squeezer, Syntax }
+
+pub fn texts(syntax: Syntax, source: Str) -> List<Text> {
+  Squeezer.new(syntax).scan(source).map(token => copy token.text)
+}
+
+pub fn kinds(syntax: Syntax, source: Str) -> List<Kind> {
+  Squeezer.new(syntax).scan(source).map(token => token.kind)
+}
+
+// Returns the message with which a syntax is refused, or none if it's accepted.
+pub fn refusal(syntax: Syntax) -> Text? {
+  _ = Squeezer.new(syntax) catch error { return "{error}" }
+  none
+}
