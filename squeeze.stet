@@ -3,7 +3,9 @@
 
 pub module
 
+import ./src/compact
 import ./src/errors
+import ./src/gaps
 import ./src/position
 import ./src/scanner { Scanner }
 import ./src/syntax
@@ -19,6 +21,7 @@ pub const letters: Str = words.letters
 pub const digits: Str = words.digits
 
 // Results.
+pub type Compact = compact.Compact
 pub type Token = token.Token
 pub type Kind = token.Kind
 pub type Position = position.Position
@@ -34,6 +37,18 @@ pub type Squeezer { scanner: Scanner }
 
 pub fn Squeezer.new(declared: Syntax) -> Squeezer fails InvalidSyntax {
   Squeezer { scanner: Scanner.new(declared) }
+}
+
+// Returns the text with every needless gap closed. It fails exactly when `scan` does.
+pub fn Squeezer.squeeze(self, source: Str) -> Compact fails ScanError {
+  tokens = @scan(source)
+  squeezed = compact.lay_out(tokens, gaps.find_needed(@scanner, tokens))
+
+  // Callers tend to throw the original away, so a bug here mustn't change its meaning unnoticed.
+  rescanned = @scan(squeezed.text) catch _ { panic("the compact text doesn't scan") }
+  if not token.are_same(tokens, rescanned) { panic("the compact text has different tokens") }
+
+  squeezed
 }
 
 // Returns the tokens of a text, which are what squeezing preserves.

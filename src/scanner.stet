@@ -5,12 +5,18 @@ import ./syntax { Syntax }
 import ./token { Kind, Token }
 import ./words { WordForm }
 
+const longest_character = 4  // In bytes of UTF-8.
+
 // One thing that a syntax declares.
 type Rule = operator(Text) | word(WordForm)
 
-// For each value of a byte, this has the rules whose match may start with it, in the order that
-// settles ties.
-pub type Scanner { rules_by_first_byte: List<List<Rule>> } where rules_by_first_byte.size == 256
+pub type Scanner {
+  // For each value of a byte, the rules whose match may start with it, in the order that settles
+  // ties.
+  rules_by_first_byte: List<List<Rule>>,
+  // If the text after a token changes how that token is read, this many bytes of it already do.
+  pub readonly lookahead: Size,
+} where rules_by_first_byte.size == 256
 
 // What a text starts with.
 pub data Lexeme { kind: Kind, size: Size }
@@ -27,6 +33,7 @@ pub fn Scanner.new(syntax: Syntax) -> Scanner {
       256,
       byte => rules.filter(rule => rule.may_start_with(u8(byte))),
     ),
+    lookahead: rules.map(rule => rule.lookahead()).max() else panic("there's always a word rule"),
   }
 }
 
@@ -87,6 +94,14 @@ fn Rule.match_size(self, text: [u8]) -> Size {
   match self {
     :operator(operator) => literal_size(text, operator)
     :word(form) => form.match_size(text)
+  }
+}
+
+// Returns how far past the end of a token the rule may have to look to find a longer match.
+fn Rule.lookahead(self) -> Size {
+  match self {
+    :operator(operator) => operator.size
+    :word(_) => longest_character
   }
 }
 

@@ -7,3 +7,13 @@ pub data Token { kind: Kind, text: Str, start: Size }
 
 // Returns the offset just after the token.
 pub fn Token.end(self) -> Int { @start + @text.size }
+
+// Compares two lists of tokens, without regard to where the tokens stood.
+pub fn are_same(left: [Token], right: [Token]) -> Bool {
+  if left.size != right.size { return false }
+  for index, token in left {
+    if token.kind != right[index].kind or token.text != right[index].text { return false }
+  }
+
+  true
+}

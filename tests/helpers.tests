@@ -1,5 +1,7 @@
 import squeeze { Kind, Squeezer, Syntax }
 
+pub fn squeezed(syntax: Syntax, source: Str) -> Text { Squeezer.new(syntax).squeeze(source).text }
+
 pub fn texts(syntax: Syntax, source: Str) -> List<Text> {
   Squeezer.new(syntax).scan(source).map(token => copy token.text)
 }
