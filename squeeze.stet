@@ -22,6 +22,7 @@ pub const digits: Str = words.digits
 
 // Results.
 pub type Compact = compact.Compact
+pub type Mapping = compact.Mapping
 pub type Token = token.Token
 pub type Kind = token.Kind
 pub type Position = position.Position

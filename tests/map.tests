@@ -1,0 +1,36 @@
+import squeeze { Mapping, Position, Squeezer, Syntax }
+
+const syntax = Syntax { operators: ["=", "≠"] }
+
+test "the map has each token's place in both texts" {
+  compact = Squeezer.new(syntax).squeeze(" let   ab = c ")
+  expect compact.text == "let ab=c"
+  expect compact.map == [
+    Mapping { compact: 0, original: 1 },
+    Mapping { compact: 4, original: 7 },
+    Mapping { compact: 6, original: 10 },
+    Mapping { compact: 7, original: 12 },
+  ]
+}
+
+test "every offset leads back, including a separator and the end" {
+  compact = Squeezer.new(syntax).squeeze(" let   ab = c ")
+  for offset, original in [1, 2, 3, 4, 7, 8, 10, 12, 13] {
+    expect compact.original_offset(offset) == original
+  }
+
+  expect compact.original_offset(each(-1, 9, Int.min_value(), Int.max_value())) is none
+}
+
+test "a text with no tokens maps its end to the start" {
+  compact = Squeezer.new(syntax).squeeze("  ")
+  expect compact.original_offset(0) == 0
+  expect compact.original_offset(1) is none
+}
+
+test "an offset in the compact text gives a line and column in the original" {
+  source = "a =\n  b ≠ oops"
+  compact = Squeezer.new(syntax).squeeze(source)
+  offset = compact.original_offset("a=b≠".size) else panic("the offset is in the text")
+  expect Position.of(source, offset) == Position { offset: 12, line: 2, column: 7 }
+}
