@@ -6,6 +6,7 @@ pub module
 import ./src/compact
 import ./src/errors
 import ./src/gaps
+import ./src/numbers
 import ./src/position
 import ./src/scanner { Scanner }
 import ./src/syntax
@@ -15,6 +16,8 @@ import ./src/words
 // For declaring a notation.
 pub type Syntax = syntax.Syntax
 pub type WordForm = words.WordForm
+pub type NumberForm = numbers.NumberForm
+pub type Fraction = numbers.Fraction
 
 // The ASCII letters and digits, for building lists of characters.
 pub const letters: Str = words.letters

@@ -4,6 +4,7 @@ import ./position { Position }
 pub table SyntaxProblem | description: Str {
   empty                 | "is empty"
   has_whitespace        | "contains whitespace"
+  not_ascii             | "has a character outside ASCII"
 }
 
 // `part` says what was being declared, such as "operator", and `value` is what was given for it.

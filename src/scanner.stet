@@ -1,5 +1,6 @@
 // Splits text into tokens, by taking the longest match at each place.
 import ./errors { ScanError, ScanProblem }
+import ./numbers { NumberForm }
 import ./position { Position }
 import ./syntax { Syntax }
 import ./token { Kind, Token }
@@ -7,8 +8,8 @@ import ./words { WordForm }
 
 const longest_character = 4  // In bytes of UTF-8.
 
-// One thing that a syntax declares.
-type Rule = operator(Text) | word(WordForm)
+// One thing that a syntax declares. A number needs the form of words to read its suffix.
+type Rule = operator(Text) | number(NumberForm, WordForm) | word(WordForm)
 
 pub type Scanner {
   // For each value of a byte, the rules whose match may start with it, in the order that settles
@@ -26,6 +27,7 @@ pub fn Scanner.new(syntax: Syntax) -> Scanner {
 
   var rules = List<Rule>()
   for operator in syntax.operators { rules.push(:operator(operator)) }
+  for form in syntax.numbers { rules.push(:number(form, syntax.words)) }
   rules.push(:word(syntax.words))
 
   Scanner {
@@ -78,6 +80,7 @@ pub fn Scanner.read(self, text: [u8]) -> Lexeme fails ScanProblem {
 
   match rules[best] {
     :operator(_) => Lexeme { kind: :operator, size: best_size }
+    :number(_, _) => Lexeme { kind: :number, size: best_size }
     :word(_) => Lexeme { kind: :word, size: best_size }
   }
 }
@@ -85,6 +88,7 @@ pub fn Scanner.read(self, text: [u8]) -> Lexeme fails ScanProblem {
 fn Rule.may_start_with(self, byte: u8) -> Bool {
   match self {
     :operator(operator) => operator.get(0) == byte
+    :number(form, _) => form.may_start_with(byte)
     :word(form) => form.may_start_with(byte)
   }
 }
@@ -93,6 +97,7 @@ fn Rule.may_start_with(self, byte: u8) -> Bool {
 fn Rule.match_size(self, text: [u8]) -> Size {
   match self {
     :operator(operator) => literal_size(text, operator)
+    :number(form, word_form) => form.match_size(text, word_form)
     :word(form) => form.match_size(text)
   }
 }
@@ -101,6 +106,8 @@ fn Rule.match_size(self, text: [u8]) -> Size {
 fn Rule.lookahead(self) -> Size {
   match self {
     :operator(operator) => operator.size
+    // Past its prefix, a number grows by a character of its suffix, or by at most "e+1".
+    :number(form, _) => form.prefix.size + longest_character
     :word(_) => longest_character
   }
 }

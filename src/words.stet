@@ -21,20 +21,30 @@ internal fn WordForm.check(self) {
 
 // Returns the size of the word that the text starts with, or 0 if there isn't one.
 internal fn WordForm.match_size(self, text: [u8]) -> Size {
-  var size = 0
-  while text.decode_char(size) is some((character, width)) {
-    listed = if size == 0 { @first.bytes } else { @rest.bytes }
-    belongs = if width == 1 {
-      listed.has(text[size])
-    } else {
-      listed.contains(text[size..size + width]) or (@allows_unicode and is_wordlike(character))
-    }
+  size = @character_size(text, 0, @first)
+  if size == 0 { 0 } else { @skip_rest(text, size) }
+}
 
-    if not belongs { break }
-    size += width
+// Returns where a run of characters that may continue a word ends.
+internal fn WordForm.skip_rest(self, text: [u8], start: Size) -> Size {
+  var at = start
+  loop {
+    size = @character_size(text, at, @rest)
+    if size == 0 { return at }
+    at += size
+  }
+}
+
+// Returns the size of the character at an offset if it belongs to the list, and otherwise 0.
+fn WordForm.character_size(self, text: [u8], at: Size, listed: [u8]) -> Size {
+  byte = text.get(at) else return 0
+  if byte < 128 {
+    return if listed.has(byte) { 1 } else { 0 }
   }
 
-  size
+  (character, size) = text.decode_char(at) else return 0
+  belongs = listed.contains(text[at..at + size]) or (@allows_unicode and is_wordlike(character))
+  if belongs { size } else { 0 }
 }
 
 internal fn WordForm.may_start_with(self, byte: u8) -> Bool {
