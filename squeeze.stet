@@ -9,6 +9,7 @@ import ./src/gaps
 import ./src/numbers
 import ./src/position
 import ./src/scanner { Scanner }
+import ./src/strings
 import ./src/syntax
 import ./src/token
 import ./src/words
@@ -18,6 +19,7 @@ pub type Syntax = syntax.Syntax
 pub type WordForm = words.WordForm
 pub type NumberForm = numbers.NumberForm
 pub type Fraction = numbers.Fraction
+pub type StringForm = strings.StringForm
 
 // The ASCII letters and digits, for building lists of characters.
 pub const letters: Str = words.letters

@@ -5,6 +5,8 @@ pub table SyntaxProblem | description: Str {
   empty                 | "is empty"
   has_whitespace        | "contains whitespace"
   not_ascii             | "has a character outside ASCII"
+  ambiguous             | "is also declared as something else"
+  starts_closer         | "also starts its string's closer, so use doubles_close instead"
 }
 
 // `part` says what was being declared, such as "operator", and `value` is what was given for it.
@@ -16,6 +18,7 @@ pub InvalidSyntax is Shown {
 
 pub table ScanProblem | description: Str {
   unknown_character   | "no declared token starts with the character"
+  unclosed_string     | "nothing closes the string"
 }
 
 // The position is the start of the token or comment that couldn't be read.

@@ -43,6 +43,7 @@ pub fn find_needed(scanner: Scanner, tokens: [Token]) -> List<Bool> {
 fn starts_with_tokens(scanner: Scanner, text: [u8], run: [Token]) -> Bool {
   var at = 0
   for token in run {
+    // A failure means that closing the gap has opened something that the text doesn't close.
     lexeme = scanner.read(text[at..]) catch _ { return false }
     if lexeme != Lexeme { kind: token.kind, size: token.text.size } { return false }
     at += lexeme.size

@@ -2,6 +2,7 @@
 import ./errors { ScanError, ScanProblem }
 import ./numbers { NumberForm }
 import ./position { Position }
+import ./strings { StringForm }
 import ./syntax { Syntax }
 import ./token { Kind, Token }
 import ./words { WordForm }
@@ -9,7 +10,7 @@ import ./words { WordForm }
 const longest_character = 4  // In bytes of UTF-8.
 
 // One thing that a syntax declares. A number needs the form of words to read its suffix.
-type Rule = operator(Text) | number(NumberForm, WordForm) | word(WordForm)
+type Rule = string(StringForm) | operator(Text) | number(NumberForm, WordForm) | word(WordForm)
 
 pub type Scanner {
   // For each value of a byte, the rules whose match may start with it, in the order that settles
@@ -26,6 +27,7 @@ pub fn Scanner.new(syntax: Syntax) -> Scanner {
   syntax.check()
 
   var rules = List<Rule>()
+  for form in syntax.strings { rules.push(:string(form)) }
   for operator in syntax.operators { rules.push(:operator(operator)) }
   for form in syntax.numbers { rules.push(:number(form, syntax.words)) }
   rules.push(:word(syntax.words))
@@ -79,6 +81,7 @@ pub fn Scanner.read(self, text: [u8]) -> Lexeme fails ScanProblem {
   if best_size == 0 { fail :unknown_character }
 
   match rules[best] {
+    :string(form) => Lexeme { kind: :string, size: form.full_size(text) else fail :unclosed_string }
     :operator(_) => Lexeme { kind: :operator, size: best_size }
     :number(_, _) => Lexeme { kind: :number, size: best_size }
     :word(_) => Lexeme { kind: :word, size: best_size }
@@ -87,15 +90,18 @@ pub fn Scanner.read(self, text: [u8]) -> Lexeme fails ScanProblem {
 
 fn Rule.may_start_with(self, byte: u8) -> Bool {
   match self {
+    :string(form) => form.open.get(0) == byte
     :operator(operator) => operator.get(0) == byte
     :number(form, _) => form.may_start_with(byte)
     :word(form) => form.may_start_with(byte)
   }
 }
 
-// Returns how many bytes at the start of the text the rule matches, or 0 if it doesn't match.
+// Returns how many bytes at the start of the text the rule matches, or 0 if it doesn't match. For a
+// string, that's only the opener.
 fn Rule.match_size(self, text: [u8]) -> Size {
   match self {
+    :string(form) => literal_size(text, form.open)
     :operator(operator) => literal_size(text, operator)
     :number(form, word_form) => form.match_size(text, word_form)
     :word(form) => form.match_size(text)
@@ -105,6 +111,7 @@ fn Rule.match_size(self, text: [u8]) -> Size {
 // Returns how far past the end of a token the rule may have to look to find a longer match.
 fn Rule.lookahead(self) -> Size {
   match self {
+    :string(form) => max(form.open.size, form.close.size)
     :operator(operator) => operator.size
     // Past its prefix, a number grows by a character of its suffix, or by at most "e+1".
     :number(form, _) => form.prefix.size + longest_character

@@ -1,19 +1,32 @@
 // The declaration of a notation's tokens.
-import ./errors { check_required }
+import ./errors { InvalidSyntax, check_required }
 import ./numbers { NumberForm }
+import ./strings { StringForm }
 import ./words { WordForm }
 
-// At each place in a text, the longest match is the token. In a tie, an operator beats a number,
-// which beats a word.
+// At each place in a text, the longest match is the token, and a string competes with just its
+// opener. In a tie, an opener or an operator beats a number, which beats a word.
 pub data Syntax {
   // All the fixed tokens, including punctuation such as "(" and ",".
   operators: List<Text> = [],
   words: WordForm = WordForm {},
   numbers: List<NumberForm> = [],
+  strings: List<StringForm> = [],
 }
 
 internal fn Syntax.check(self) {
   for operator in @operators { check_required("operator", operator) }
   @words.check()
   for form in @numbers { form.check() }
+  for form in @strings { form.check() }
+
+  // If the same text had two meanings, one of them would be silently ignored.
+  var declared = Set.of(@operators)
+  for opener in @strings.map(form => form.open) {
+    if declared.has(opener) {
+      fail InvalidSyntax { part: "opener", value: opener, problem: :ambiguous }
+    }
+
+    declared.add(opener)
+  }
 }

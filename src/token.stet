@@ -1,6 +1,6 @@
 // The tokens that a text scans to.
 
-pub type Kind = word | number | operator
+pub type Kind = word | number | string | operator
 
 // `start` is the token's byte offset in the text that was scanned.
 pub data Token { kind: Kind, text: Str, start: Size }

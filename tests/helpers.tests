@@ -1,4 +1,4 @@
-import squeeze { Kind, Squeezer, Syntax }
+import squeeze { Kind, ScanError, Squeezer, Syntax }
 
 pub fn squeezed(syntax: Syntax, source: Str) -> Text { Squeezer.new(syntax).squeeze(source).text }
 
@@ -13,5 +13,10 @@ pub fn kinds(syntax: Syntax, source: Str) -> List<Kind> {
 // Returns the message with which a syntax is refused, or none if it's accepted.
 pub fn refusal(syntax: Syntax) -> Text? {
   _ = Squeezer.new(syntax) catch error { return "{error}" }
+  none
+}
+
+pub fn scan_error(syntax: Syntax, source: Str) -> ScanError? {
+  _ = squeezed(syntax, source) catch ScanError(error) { return error }
   none
 }
