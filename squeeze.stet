@@ -3,6 +3,7 @@
 
 pub module
 
+import ./src/comments
 import ./src/compact
 import ./src/errors
 import ./src/gaps
@@ -20,6 +21,7 @@ pub type WordForm = words.WordForm
 pub type NumberForm = numbers.NumberForm
 pub type Fraction = numbers.Fraction
 pub type StringForm = strings.StringForm
+pub type CommentForm = comments.CommentForm
 
 // The ASCII letters and digits, for building lists of characters.
 pub const letters: Str = words.letters

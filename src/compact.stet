@@ -1,5 +1,5 @@
 // The result of squeezing: the compact text, and its map to the original.
-import ./token { Token }
+import ./token { Token, separator_after }
 
 // Where one token starts in each of the two texts, as byte offsets.
 pub data Mapping { compact: Size, original: Size }
@@ -16,7 +16,7 @@ pub fn lay_out(tokens: [Token], is_separated: [Bool]) -> Compact {
   for index, token in tokens {
     map.push(Mapping { compact: text.size, original: token.start })
     text.add(token.text)
-    if is_separated[index] { text.push(' ') }
+    if is_separated[index] { text.push(separator_after(token.kind)) }
   }
 
   Compact { text, map }

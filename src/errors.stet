@@ -19,6 +19,7 @@ pub InvalidSyntax is Shown {
 pub table ScanProblem | description: Str {
   unknown_character   | "no declared token starts with the character"
   unclosed_string     | "nothing closes the string"
+  unclosed_comment    | "nothing closes the comment"
 }
 
 // The position is the start of the token or comment that couldn't be read.

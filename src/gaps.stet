@@ -6,7 +6,7 @@
 // follow. Later decisions can't change that text, so they never make a closed gap unsafe or an open
 // one needless.
 import ./scanner { Lexeme, Scanner }
-import ./token { Token }
+import ./token { Token, separator_after }
 
 // Says for each token whether a separator has to follow it. Tokens that touch in the source form a
 // run, which is never split.
@@ -29,7 +29,7 @@ pub fn find_needed(scanner: Scanner, tokens: [Token]) -> List<Bool> {
 
     if end < tokens.size and not starts_with_tokens(scanner, trial, run) {
       is_needed[end - 1] = true
-      trial.insert(gap, ' ')
+      trial.insert(gap, separator_after(tokens[end - 1].kind))
     }
 
     trial.truncate(scanner.lookahead)

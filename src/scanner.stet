@@ -1,4 +1,5 @@
 // Splits text into tokens, by taking the longest match at each place.
+import ./comments { CommentForm }
 import ./errors { ScanError, ScanProblem }
 import ./numbers { NumberForm }
 import ./position { Position }
@@ -10,7 +11,12 @@ import ./words { WordForm }
 const longest_character = 4  // In bytes of UTF-8.
 
 // One thing that a syntax declares. A number needs the form of words to read its suffix.
-type Rule = string(StringForm) | operator(Text) | number(NumberForm, WordForm) | word(WordForm)
+type Rule =
+  | comment(CommentForm)
+  | string(StringForm)
+  | operator(Text)
+  | number(NumberForm, WordForm)
+  | word(WordForm)
 
 pub type Scanner {
   // For each value of a byte, the rules whose match may start with it, in the order that settles
@@ -20,13 +26,14 @@ pub type Scanner {
   pub readonly lookahead: Size,
 } where rules_by_first_byte.size == 256
 
-// What a text starts with.
-pub data Lexeme { kind: Kind, size: Size }
+// What a text starts with. A comment that isn't protected has no kind, since it isn't a token.
+pub data Lexeme { kind: Kind?, size: Size }
 
 pub fn Scanner.new(syntax: Syntax) -> Scanner {
   syntax.check()
 
   var rules = List<Rule>()
+  for form in syntax.comments { rules.push(:comment(form)) }
   for form in syntax.strings { rules.push(:string(form)) }
   for operator in syntax.operators { rules.push(:operator(operator)) }
   for form in syntax.numbers { rules.push(:number(form, syntax.words)) }
@@ -57,7 +64,7 @@ pub fn Scanner.scan(self, source: Str) -> List<Token> fails ScanError {
     }
 
     text = source.slice(at, at + lexeme.size) else panic("a token is made of whole characters")
-    tokens.push(Token { kind: lexeme.kind, text, start: at })
+    if lexeme.kind is some(kind) { tokens.push(Token { kind, text, start: at }) }
     at += text.size
   }
 
@@ -81,6 +88,7 @@ pub fn Scanner.read(self, text: [u8]) -> Lexeme fails ScanProblem {
   if best_size == 0 { fail :unknown_character }
 
   match rules[best] {
+    :comment(form) => read_comment(form, text)
     :string(form) => Lexeme { kind: :string, size: form.full_size(text) else fail :unclosed_string }
     :operator(_) => Lexeme { kind: :operator, size: best_size }
     :number(_, _) => Lexeme { kind: :number, size: best_size }
@@ -88,8 +96,15 @@ pub fn Scanner.read(self, text: [u8]) -> Lexeme fails ScanProblem {
   }
 }
 
+fn read_comment(form: CommentForm, text: [u8]) -> Lexeme fails ScanProblem {
+  size = form.full_size(text) else fail :unclosed_comment
+  if not form.protects(text[..size]) { return Lexeme { kind: none, size } }
+  Lexeme { kind: if form.close is none { :line_comment } else { :block_comment }, size }
+}
+
 fn Rule.may_start_with(self, byte: u8) -> Bool {
   match self {
+    :comment(form) => form.open.get(0) == byte
     :string(form) => form.open.get(0) == byte
     :operator(operator) => operator.get(0) == byte
     :number(form, _) => form.may_start_with(byte)
@@ -98,9 +113,10 @@ fn Rule.may_start_with(self, byte: u8) -> Bool {
 }
 
 // Returns how many bytes at the start of the text the rule matches, or 0 if it doesn't match. For a
-// string, that's only the opener.
+// string or a comment, that's only the opener.
 fn Rule.match_size(self, text: [u8]) -> Size {
   match self {
+    :comment(form) => literal_size(text, form.open)
     :string(form) => literal_size(text, form.open)
     :operator(operator) => literal_size(text, operator)
     :number(form, word_form) => form.match_size(text, word_form)
@@ -111,6 +127,7 @@ fn Rule.match_size(self, text: [u8]) -> Size {
 // Returns how far past the end of a token the rule may have to look to find a longer match.
 fn Rule.lookahead(self) -> Size {
   match self {
+    :comment(form) => max(form.open.size, form.close?.size else 0)
     :string(form) => max(form.open.size, form.close.size)
     :operator(operator) => operator.size
     // Past its prefix, a number grows by a character of its suffix, or by at most "e+1".

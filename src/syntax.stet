@@ -1,10 +1,11 @@
 // The declaration of a notation's tokens.
+import ./comments { CommentForm }
 import ./errors { InvalidSyntax, check_required }
 import ./numbers { NumberForm }
 import ./strings { StringForm }
 import ./words { WordForm }
 
-// At each place in a text, the longest match is the token, and a string competes with just its
+// At each place in a text, the longest match wins, and a string or a comment competes with just its
 // opener. In a tie, an opener or an operator beats a number, which beats a word.
 pub data Syntax {
   // All the fixed tokens, including punctuation such as "(" and ",".
@@ -12,6 +13,7 @@ pub data Syntax {
   words: WordForm = WordForm {},
   numbers: List<NumberForm> = [],
   strings: List<StringForm> = [],
+  comments: List<CommentForm> = [],
 }
 
 internal fn Syntax.check(self) {
@@ -19,10 +21,11 @@ internal fn Syntax.check(self) {
   @words.check()
   for form in @numbers { form.check() }
   for form in @strings { form.check() }
+  for form in @comments { form.check() }
 
   // If the same text had two meanings, one of them would be silently ignored.
   var declared = Set.of(@operators)
-  for opener in @strings.map(form => form.open) {
+  for opener in @strings.map(form => form.open) + @comments.map(form => form.open) {
     if declared.has(opener) {
       fail InvalidSyntax { part: "opener", value: opener, problem: :ambiguous }
     }

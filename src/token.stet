@@ -1,12 +1,18 @@
 // The tokens that a text scans to.
 
-pub type Kind = word | number | string | operator
+// Only a protected comment is a token.
+pub type Kind = word | number | string | operator | line_comment | block_comment
 
 // `start` is the token's byte offset in the text that was scanned.
 pub data Token { kind: Kind, text: Str, start: Size }
 
 // Returns the offset just after the token.
 pub fn Token.end(self) -> Int { @start + @text.size }
+
+// Returns what keeps a token of this kind apart from the next one.
+pub fn separator_after(kind: Kind) -> Ascii {
+  if kind is :line_comment { '\n' } else { ' ' }
+}
 
 // Compares two lists of tokens, without regard to where the tokens stood.
 pub fn are_same(left: [Token], right: [Token]) -> Bool {

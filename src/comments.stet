@@ -1,0 +1,50 @@
+// Comments, which are removed unless they're protected.
+import ./errors { check_required }
+import ./position { line_ends }
+
+// One way to write a comment.
+pub data CommentForm {
+  open: Text,
+  // With no closer, the comment runs to the end of its line.
+  close: Text? = none,
+  // Whether each opener inside a block comment needs a closer of its own.
+  nests: Bool = false,
+  // A comment is kept if the text between its delimiters starts with one of these, such as "!" or
+  // " @license". The empty text protects them all.
+  protected_by: List<Text> = [],
+}
+
+internal fn CommentForm.check(self) {
+  check_required("comment opener", @open)
+  if @close is some(close) { check_required("comment closer", close) }
+}
+
+// Returns the size of the comment whose opener the text starts with, or none if it isn't closed. A
+// line comment doesn't include the line break after it.
+internal fn CommentForm.full_size(self, text: [u8]) -> Size? {
+  require text.size >= @open.size
+
+  close = @close else return @open.size + text[@open.size..].find_in_or_end(line_ends)
+
+  var at = @open.size, depth = 1
+  while at < text.size {
+    if text[at..].starts_with(close) {
+      at += close.size
+      depth -= 1
+      if depth == 0 { return at }
+    } else if @nests and text[at..].starts_with(@open) {
+      at += @open.size
+      depth += 1
+    } else {
+      at += 1
+    }
+  }
+
+  none
+}
+
+// Takes a whole comment. Its closer is left out of the test, so that "*" doesn't protect /**/.
+internal fn CommentForm.protects(self, comment: [u8]) -> Bool {
+  body = comment[@open.size..comment.size - (@close?.size else 0)]
+  @protected_by.any(marker => body.starts_with(marker))
+}

@@ -1,0 +1,63 @@
+import squeeze { CommentForm, Position, ScanError, StringForm, Syntax }
+import ./helpers { kinds, refusal, scan_error, squeezed }
+
+const syntax = Syntax {
+  operators: ["/", "*", "+", "(", ")", "<", "!", "--"],
+  strings: [StringForm { open: "'", close: "'" }],
+  comments: [
+    CommentForm { open: "//", protected_by: ["!"] },
+    CommentForm { open: "/*", close: "*/", protected_by: ["*", " @license"] },
+    CommentForm { open: "(*", close: "*)", nests: true },
+    CommentForm { open: "<!--" },
+    CommentForm { open: "#", protected_by: [""] },
+  ],
+}
+
+test "a comment is removed like whitespace" {
+  comment = each("/* it's */", "/**/", "/*/ */", "// it's\n", "//\r\n", "// c\r", "(* (* c *) d *)")
+  expect squeezed(syntax, "{comment}a{comment}b{comment}+{comment}") == "a b+"
+}
+
+test "a line comment can end the text" { expect squeezed(syntax, "a // b") == "a" }
+
+test "comments nest only if that's declared" { expect squeezed(syntax, "/* /* */ a") == "a" }
+
+test "a comment inside a string isn't one" {
+  expect squeezed(syntax, "'/* a */ // b' + c") == "'/* a */ // b'+c"
+}
+
+test "closing a gap never opens a comment" {
+  expect squeezed(syntax, "a / / b / * c * / ( * )") == "a/ /b/ *c*/( *)"
+  expect squeezed(syntax, "a < ! -- b") == "a< !--b"
+  expect squeezed(syntax, "a / /** b */ / c") == "a/ /** b *//c"
+}
+
+test "a protected comment comes through whole" {
+  comment = each("/** a\r\n  b */", "/* @license  MIT */", "/***/")
+  expect squeezed(syntax, "a {comment} b") == "a{comment}b"
+  expect kinds(syntax, "{comment} //! a") == [:block_comment, :line_comment]
+}
+
+test "a protected line comment is ended by a line break, unless it's last" {
+  expect squeezed(syntax, "a //! b  \r\n\r\n  c #\n # d\n") == "a//! b  \nc#\n# d"
+}
+
+test "a comment's opener can be a word" {
+  basic = Syntax { comments: [CommentForm { open: "REM" }] }
+  expect squeezed(basic, "REM a note\nREMAINDER  X") == "REMAINDER X"
+}
+
+test "a comment that isn't closed is refused at its start" {
+  source = "a " + each("/*", "/*/", "/** b", "(* (* b *)")
+  position = Position { offset: 2, line: 1, column: 3 }
+  expect scan_error(syntax, source) == ScanError { problem: :unclosed_comment, position }
+}
+
+test "a comment form that can't work is refused" {
+  expect refusal(Syntax { comments: [CommentForm { open: "" }] })
+    == `the comment opener "" is empty`
+  expect refusal(Syntax { comments: [CommentForm { open: "#", close: "" }] })
+    == `the comment closer "" is empty`
+  expect refusal(Syntax { operators: ["--"], comments: [CommentForm { open: "--" }] })
+    == `the opener "--" is also declared as something else`
+}
