@@ -7,6 +7,7 @@ import ./src/comments
 import ./src/compact
 import ./src/errors
 import ./src/gaps
+import ./src/line_breaks
 import ./src/numbers
 import ./src/position
 import ./src/scanner { Scanner }
@@ -22,6 +23,7 @@ pub type NumberForm = numbers.NumberForm
 pub type Fraction = numbers.Fraction
 pub type StringForm = strings.StringForm
 pub type CommentForm = comments.CommentForm
+pub type LineBreaks = line_breaks.LineBreaks
 
 // The ASCII letters and digits, for building lists of characters.
 pub const letters: Str = words.letters

@@ -7,6 +7,7 @@ pub table SyntaxProblem | description: Str {
   not_ascii             | "has a character outside ASCII"
   ambiguous             | "is also declared as something else"
   starts_closer         | "also starts its string's closer, so use doubles_close instead"
+  not_a_token           | "isn't a single word, number, string or operator"
 }
 
 // `part` says what was being declared, such as "operator", and `value` is what was given for it.

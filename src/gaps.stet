@@ -43,11 +43,18 @@ pub fn find_needed(scanner: Scanner, tokens: [Token]) -> List<Bool> {
 fn starts_with_tokens(scanner: Scanner, text: [u8], run: [Token]) -> Bool {
   var at = 0
   for token in run {
-    // A failure means that closing the gap has opened something that the text doesn't close.
-    lexeme = scanner.read(text[at..]) catch _ { return false }
-    if lexeme != Lexeme { kind: token.kind, size: token.text.size } { return false }
-    at += lexeme.size
+    if not starts_with_token(scanner, text[at..], token) { return false }
+    at += token.text.size
   }
 
   true
+}
+
+fn starts_with_token(scanner: Scanner, text: [u8], token: Token) -> Bool {
+  // It's what comes before a line break that makes it a token, so nothing after it can change that.
+  if token.kind is :line_break { return true }
+
+  // This fails if closing the gap has opened a string or a comment that runs past the text's end.
+  lexeme = scanner.read(text) catch _ { return false }
+  lexeme == Lexeme { kind: token.kind, size: token.text.size }
 }

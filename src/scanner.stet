@@ -1,8 +1,9 @@
 // Splits text into tokens, by taking the longest match at each place.
 import ./comments { CommentForm }
-import ./errors { ScanError, ScanProblem }
+import ./errors { InvalidSyntax, ScanError, ScanProblem }
+import ./line_breaks { LineBreaks }
 import ./numbers { NumberForm }
-import ./position { Position }
+import ./position { Position, line_ends }
 import ./strings { StringForm }
 import ./syntax { Syntax }
 import ./token { Kind, Token }
@@ -24,9 +25,10 @@ pub type Scanner {
   rules_by_first_byte: List<List<Rule>>,
   // If the text after a token changes how that token is read, this many bytes of it already do.
   pub readonly lookahead: Size,
+  line_breaks: LineBreaks,
 } where rules_by_first_byte.size == 256
 
-// What a text starts with. A comment that isn't protected has no kind, since it isn't a token.
+// What a text starts with. Whitespace and unprotected comments aren't tokens, and have no kind.
 pub data Lexeme { kind: Kind?, size: Size }
 
 pub fn Scanner.new(syntax: Syntax) -> Scanner {
@@ -39,32 +41,51 @@ pub fn Scanner.new(syntax: Syntax) -> Scanner {
   for form in syntax.numbers { rules.push(:number(form, syntax.words)) }
   rules.push(:word(syntax.words))
 
-  Scanner {
+  scanner = Scanner {
     rules_by_first_byte: List.filled_by(
       256,
       byte => rules.filter(rule => rule.may_start_with(u8(byte))),
     ),
     lookahead: rules.map(rule => rule.lookahead()).max() else panic("there's always a word rule"),
+    line_breaks: syntax.line_breaks,
   }
+
+  // An entry that no token can equal is a slip, which could cost the caller a line break.
+  for value in syntax.line_breaks.after + syntax.line_breaks.not_after {
+    if not scanner.is_code_token(value) {
+      fail InvalidSyntax { part: "token before a line break", value, problem: :not_a_token }
+    }
+  }
+
+  scanner
+}
+
+fn Scanner.is_code_token(self, text: Str) -> Bool {
+  if text.is_empty() { return false }
+  lexeme = @read(text) catch _ { return false }
+  lexeme.size == text.size and lexeme.kind is some(:word | :number | :string | :operator)
 }
 
 pub fn Scanner.scan(self, source: Str) -> List<Token> fails ScanError {
   from source
 
-  var tokens = List<Token>(), at = 0
+  var tokens = List<Token>(), at = 0, break_matters = false
   while at < source.size {
-    if source[at].is_space() {
-      at += 1
-      continue
-    }
-
     lexeme = @read(source.bytes[at..]) catch problem {
-      position = Position.of(source, at) else panic("a token starts between characters")
+      position = Position.of(source, at) else panic("a lexeme starts between characters")
       fail ScanError { problem, position }
     }
 
-    text = source.slice(at, at + lexeme.size) else panic("a token is made of whole characters")
-    if lexeme.kind is some(kind) { tokens.push(Token { kind, text, start: at }) }
+    text = source.slice(at, at + lexeme.size) else panic("a lexeme is made of whole characters")
+    if lexeme.kind is some(kind) {
+      token = Token { kind, text, start: at }
+      break_matters = @line_breaks.matters_after(token, break_matters)
+      tokens.push(token)
+    } else if break_matters and text.bytes.find_in(line_ends) is some(offset) {
+      tokens.push(Token { kind: :line_break, text: "\n", start: at + offset })
+      break_matters = false
+    }
+
     at += text.size
   }
 
@@ -74,6 +95,10 @@ pub fn Scanner.scan(self, source: Str) -> List<Token> fails ScanError {
 // Reads the lexeme at the start of the text. What came before the text makes no difference.
 pub fn Scanner.read(self, text: [u8]) -> Lexeme fails ScanProblem {
   require text.size > 0
+
+  if text[0].is_space() {
+    return Lexeme { kind: none, size: text.size - text.trim_start().size }
+  }
 
   rules = @rules_by_first_byte[text[0]]
   var best = 0, best_size = 0

@@ -1,6 +1,7 @@
 // The declaration of a notation's tokens.
 import ./comments { CommentForm }
 import ./errors { InvalidSyntax, check_required }
+import ./line_breaks { LineBreaks }
 import ./numbers { NumberForm }
 import ./strings { StringForm }
 import ./words { WordForm }
@@ -14,6 +15,7 @@ pub data Syntax {
   numbers: List<NumberForm> = [],
   strings: List<StringForm> = [],
   comments: List<CommentForm> = [],
+  line_breaks: LineBreaks = LineBreaks {},
 }
 
 internal fn Syntax.check(self) {
@@ -31,5 +33,9 @@ internal fn Syntax.check(self) {
     }
 
     declared.add(opener)
+  }
+
+  if @line_breaks.after.first_where(text => @line_breaks.not_after.has(text)) is some(value) {
+    fail InvalidSyntax { part: "token before a line break", value, problem: :ambiguous }
   }
 }

@@ -1,7 +1,8 @@
 // The tokens that a text scans to.
 
-// Only a protected comment is a token.
-pub type Kind = word | number | string | operator | line_comment | block_comment
+// Only a protected comment is a token, and only a line break that matters. A line break's text is
+// always "\n", and it starts at the first byte of the line ending that it stands for.
+pub type Kind = word | number | string | operator | line_comment | block_comment | line_break
 
 // `start` is the token's byte offset in the text that was scanned.
 pub data Token { kind: Kind, text: Str, start: Size }

@@ -1,0 +1,28 @@
+// Which line breaks matter.
+import ./token { Token }
+
+// Says after which tokens a line break matters. By default, none does.
+pub data LineBreaks {
+  after_words: Bool = false,
+  after_numbers: Bool = false,
+  after_strings: Bool = false,
+  after_operators: Bool = false,
+  // Particular tokens, such as ")" or "return". These two lists override the settings above.
+  after: List<Text> = [],
+  not_after: List<Text> = [],
+}
+
+// Says whether a line break matters after the token, given whether one did before it. A comment
+// doesn't change that, and of several line breaks in a row only the first matters.
+internal fn LineBreaks.matters_after(self, token: Token, mattered_before: Bool) -> Bool {
+  by_kind = match token.kind {
+    :line_comment | :block_comment => return mattered_before
+    :line_break => return false
+    :word => @after_words
+    :number => @after_numbers
+    :string => @after_strings
+    :operator => @after_operators
+  }
+
+  if by_kind { not @not_after.has(token.text) } else { @after.has(token.text) }
+}
