@@ -1,0 +1,170 @@
+// A slow, plain scanner that shares no code with the package. Where the package reads forward, this
+// asks of every prefix of the text whether it's a whole token, and takes the longest that is.
+import squeeze { CommentForm, Kind, LineBreaks, NumberForm, StringForm, Syntax, WordForm }
+
+pub data ModelToken { kind: Kind, text: Text }
+
+// Returns none if the text doesn't scan. It doesn't model `allows_unicode`.
+pub fn scan(syntax: Syntax, source: Str) -> List<ModelToken>? {
+  var tokens = List<ModelToken>(), rest = source
+  while not rest.is_empty() {
+    (kind, size) = try first_piece(syntax, rest)
+    text = rest[..size]
+    if kind is some(known) {
+      tokens.push(ModelToken { kind: known, text })
+    } else if has_line_break(text) and line_break_matters(syntax.line_breaks, tokens) {
+      tokens.push(ModelToken { kind: :line_break, text: "\n" })
+    }
+
+    rest = rest[size..]
+  }
+
+  tokens
+}
+
+fn has_line_break(text: Str) -> Bool { text.contains("\n") or text.contains("\r") }
+
+fn line_break_matters(rules: LineBreaks, before: [ModelToken]) -> Bool {
+  last =
+    before.last_where(token => token.kind is not :line_comment | :block_comment) else return false
+  if rules.not_after.has(last.text) { return false }
+
+  rules.after.has(last.text)
+    or (last.kind == :word and rules.after_words)
+    or (last.kind == :number and rules.after_numbers)
+    or (last.kind == :string and rules.after_strings)
+    or (last.kind == :operator and rules.after_operators)
+}
+
+// Returns every way to cut the text in two, from the shortest first part to the longest.
+fn cuts(text: Str) -> List<(Str, Str)> {
+  var found = List<(Str, Str)>()
+  for at in 0..=text.size {
+    if text.is_boundary(at) { found.push((text[..at], text[at..])) }
+  }
+
+  found
+}
+
+fn first_piece(syntax: Syntax, text: Str) -> (Kind?, Int)? {
+  if " \t\n\r\u{c}".contains(text.first_chars(1)) { return (none, 1) }
+
+  for (head, _) in reverse cuts(text) {
+    for form in syntax.comments {
+      if form.open == head { return first_comment(form, text) }
+    }
+
+    for form in syntax.strings {
+      if form.open == head {
+        return (:string, text.size - (try after_string(form, text[head.size..])).size)
+      }
+    }
+
+    if syntax.operators.has(head) { return (:operator, head.size) }
+    if syntax.numbers.any(form => is_number(form, syntax.words, head)) {
+      return (:number, head.size)
+    }
+
+    if is_word(syntax.words, head) { return (:word, head.size) }
+  }
+
+  none
+}
+
+fn is_made_of(text: Str, characters: Str) -> Bool {
+  text.char_list().all(character => characters.contains("{character}"))
+}
+
+fn is_word(form: WordForm, text: Str) -> Bool {
+  first = text.first_chars(1)
+  first != "" and is_made_of(first, form.first) and is_made_of(text[first.size..], form.rest)
+}
+
+fn is_number(form: NumberForm, words: WordForm, text: Str) -> Bool {
+  body = text.strip_prefix(form.prefix) else return false
+  cuts(body).any(((value, suffix)) => {
+    (suffix == "" or (form.takes_suffix and is_made_of(suffix, words.rest)))
+      and cuts(value).any(
+        ((mantissa, exponent)) => (exponent == "" or is_exponent(form, exponent))
+          and is_mantissa(form, mantissa)
+      )
+  })
+}
+
+fn is_mantissa(form: NumberForm, text: Str) -> Bool {
+  (whole, after_point) = text.cut('.')
+  has_whole = is_digit_run(form, whole, form.digits)
+  fraction = after_point else return has_whole
+  has_fraction = is_digit_run(form, fraction, form.digits)
+
+  (has_whole and has_fraction and form.fraction != :absent)
+    or (whole == "" and has_fraction and form.fraction is :leading_point | :any_point)
+    or (has_whole and fraction == "" and form.fraction is :trailing_point | :any_point)
+}
+
+fn is_exponent(form: NumberForm, text: Str) -> Bool {
+  form.exponent_marks.contains(text.first_chars(1))
+    and ["", "+", "-"].any(
+      sign => text[1..].strip_prefix(sign) is some(power)
+        and is_digit_run(form, power, "0123456789")
+    )
+}
+
+fn is_digit_run(form: NumberForm, text: Str, digits: Str) -> Bool {
+  groups = text.split_in(ascii_set_where(byte => form.group_separators.has(byte)))
+  groups.all(group => group != "" and is_made_of(group, digits))
+}
+
+// Takes the text after a string's opener, and returns the text after its closer.
+fn after_string(form: StringForm, inside: Str) -> Str? {
+  from inside
+
+  var rest = inside
+  while not rest.is_empty() {
+    first = rest.first_chars(1)
+    if form.doubles_close and rest.strip_prefix(form.close.repeat(2)) is some(after) {
+      rest = after
+    } else if rest.strip_prefix(form.close) is some(after) {
+      return after
+    } else if form.escape is some(escape) and rest.strip_prefix("{escape}") is some(after) {
+      rest = after.strip_prefix("\r\n") else after[after.first_chars(1).size..]
+    } else if has_line_break(first) and not form.is_multiline {
+      return none
+    } else {
+      rest = rest[first.size..]
+    }
+  }
+
+  none
+}
+
+fn first_comment(form: CommentForm, text: Str) -> (Kind?, Int)? {
+  inside = text[form.open.size..]
+  close = form.close else ""
+  body = if close == "" {
+    inside.cut('\n').0.cut('\r').0
+  } else {
+    try block_body(form, close, inside)
+  }
+
+  size = form.open.size + body.size + close.size
+  if not form.protected_by.any(marker => body.starts_with(marker)) { return (none, size) }
+  (if close == "" { :line_comment } else { :block_comment }, size)
+}
+
+// Takes the text after a block comment's opener, and returns the part before its closer.
+fn block_body(form: CommentForm, close: Str, inside: Str) -> Str? {
+  from inside
+
+  var at = 0
+  while not inside[at..].starts_with(close) {
+    if at == inside.size { return none }
+    if form.nests and inside[at..].strip_prefix(form.open) is some(inner) {
+      at += form.open.size + (try block_body(form, close, inner)).size + close.size
+    } else {
+      at += inside[at..].first_chars(1).size
+    }
+  }
+
+  inside[..at]
+}

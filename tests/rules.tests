@@ -1,0 +1,81 @@
+// Checks the rules in NOTES.md, with the model as the judge of what a text's tokens are.
+import squeeze { CommentForm, LineBreaks, NumberForm, ScanError, Squeezer, StringForm, Syntax }
+import ./model
+
+fn expect_rules(syntax: Syntax, squeezer: Squeezer, source: Str) {
+  tokens = model.scan(syntax, source) else {
+    expect squeezer.squeeze(source) fails ScanError { .. }
+    return
+  }
+
+  scanned = squeezer.scan(source)
+  expect scanned.map(token => model.ModelToken { kind: token.kind, text: token.text }) == tokens
+
+  // The tokens are the same. They include strings, protected comments and line breaks that matter.
+  compact = squeezer.squeeze(source)
+  text = compact.text
+  expect model.scan(syntax, text) == tokens
+
+  // No whitespace can be removed.
+  for at, byte in text.bytes {
+    if byte.is_space() {
+      expect model.scan(syntax, text[..at] + text[at + 1..]) != tokens
+    }
+  }
+
+  expect squeezer.squeeze(text).text == text
+
+  // Each byte of each token maps to the same byte of the same token.
+  for index, token in squeezer.scan(text) {
+    for within_token in 0..token.text.size {
+      expect compact.original_offset(token.start + within_token)
+        == scanned[index].start + within_token
+    }
+  }
+}
+
+// Tries every text that's made of `count` of the pieces.
+fn expect_rules_for_all(syntax: Syntax, pieces: [Str], count: Int) {
+  squeezer = Squeezer.new(syntax)
+  var sources: List<Text> = [""]
+  for _ in 0..count {
+    sources = sources.flat_map(source => pieces.map(piece => source + piece))
+  }
+
+  for source in sources { expect_rules(syntax, squeezer, source) }
+}
+
+test "the rules hold for every short text of overlapping operators" {
+  syntax = Syntax { operators: [".", "<", "...", "<.<", ".<..", "<<<<<"] }
+  expect_rules_for_all(syntax, [".", ". ", "<", "< "], count: 6)
+}
+
+test "the rules hold for every short text of the parts of numbers" {
+  form = NumberForm {
+    fraction: each(:inner_point, :any_point),
+    exponent_marks: "e",
+    takes_suffix: each(false, true),
+  }
+
+  syntax = Syntax { operators: [".", "+"], numbers: [form] }
+  expect_rules_for_all(syntax, ["1", "1 ", ".", ". ", "e", "e ", "+", "+ "], count: 4)
+}
+
+test "the rules hold for every short text of quotes" {
+  doubled = StringForm { open: "'", close: "'", escape: '\\', doubles_close: true }
+  syntax = Syntax { strings: [doubled, StringForm { open: "r'", close: "'" }] }
+  expect_rules_for_all(syntax, ["'", "''", "r", "\\", " "], count: 5)
+}
+
+test "the rules hold for every short text of comments and line breaks" {
+  syntax = Syntax {
+    operators: ["/", "*"],
+    comments: [
+      CommentForm { open: "//", protected_by: ["a"] },
+      CommentForm { open: "/*", close: "*/", protected_by: ["a"] },
+    ],
+    line_breaks: LineBreaks { after_words: true },
+  }
+
+  expect_rules_for_all(syntax, ["/", "*", "*/", "a", " ", "\n"], count: 5)
+}
