@@ -1,6 +1,8 @@
 // Checks the rules in NOTES.md, with the model as the judge of what a text's tokens are.
+import random
 import squeeze { CommentForm, LineBreaks, NumberForm, ScanError, Squeezer, StringForm, Syntax }
 import ./model
+import ./random_syntax { draw_source, draw_syntax }
 
 fn expect_rules(syntax: Syntax, squeezer: Squeezer, source: Str) {
   tokens = model.scan(syntax, source) else {
@@ -78,4 +80,13 @@ test "the rules hold for every short text of comments and line breaks" {
   }
 
   expect_rules_for_all(syntax, ["/", "*", "*/", "a", " ", "\n"], count: 5)
+}
+
+test "the rules hold under made-up syntaxes" (seed: u64) {
+  var rng = random.new(seed)
+  syntax = draw_syntax(edit rng)
+  squeezer = Squeezer.new(syntax)
+  for _ in 0..20 {
+    expect_rules(syntax, squeezer, draw_source(edit rng, syntax))
+  }
 }
