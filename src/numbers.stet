@@ -34,6 +34,16 @@ internal fn NumberForm.check(self) {
   check_ascii("list of digits", @digits)
   check_ascii("list of group separators", @group_separators)
   check_ascii("list of exponent marks", @exponent_marks)
+
+  // If e were both a digit and an exponent mark, 1e+1 could be read as a number or as a sum.
+  var taken = if @fraction.allows_point { "." } else { "" }
+  for list in [@digits, @group_separators, @exponent_marks] {
+    if list.bytes.first_where(byte => taken.has(byte)) is some(shared) {
+      fail InvalidSyntax { part: "number character", value: "{Char(shared)}", problem: :ambiguous }
+    }
+
+    taken += list
+  }
 }
 
 fn check_ascii(part: Str, value: Str) {

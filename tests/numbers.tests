@@ -75,3 +75,11 @@ test "a number form needs digits, and its lists are ASCII" {
   expect refusal(with_form(NumberForm { exponent_marks: "⏨" }))
     == `the list of exponent marks "⏨" has a character outside ASCII`
 }
+
+test "a character has only one role in a number" {
+  expect refusal(with_form(NumberForm { digits: "1e", exponent_marks: "e" }))
+    == `the number character "e" is also declared as something else`
+  expect refusal(with_form(NumberForm { group_separators: ".", fraction: :inner_point }))
+    == `the number character "." is also declared as something else`
+  expect texts(with_form(NumberForm { group_separators: "." }), "1.000.000") == ["1.000.000"]
+}

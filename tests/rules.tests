@@ -1,6 +1,8 @@
 // Checks the rules in NOTES.md, with the model as the judge of what a text's tokens are.
 import random
-import squeeze { CommentForm, LineBreaks, NumberForm, ScanError, Squeezer, StringForm, Syntax }
+import squeeze {
+  CommentForm, InvalidSyntax, LineBreaks, NumberForm, ScanError, Squeezer, StringForm, Syntax,
+}
 import ./model
 import ./random_syntax { draw_source, draw_syntax }
 
@@ -85,6 +87,11 @@ test "the rules hold for every short text of comments and line breaks" {
 test "the rules hold under made-up syntaxes" (seed: u64) {
   var rng = random.new(seed)
   syntax = draw_syntax(edit rng)
+  if syntax.numbers.any(form => form.digits.has('e') and form.exponent_marks.has('e')) {
+    expect Squeezer.new(syntax) fails InvalidSyntax { problem: :ambiguous, .. }
+    return
+  }
+
   squeezer = Squeezer.new(syntax)
   for _ in 0..20 {
     expect_rules(syntax, squeezer, draw_source(edit rng, syntax))
