@@ -152,7 +152,7 @@ fn Rule.match_size(self, text: [u8]) -> Size {
 // Returns how far past the end of a token the rule may have to look to find a longer match.
 fn Rule.lookahead(self) -> Size {
   match self {
-    :comment(form) => max(form.open.size, form.close?.size else 0)
+    :comment(form) => form.open.size
     :string(form) => max(form.open.size, form.close.size)
     :operator(operator) => operator.size
     // Past its prefix, a number grows by a character of its suffix, or by at most "e+1".

@@ -83,3 +83,8 @@ test "a character has only one role in a number" {
     == `the number character "." is also declared as something else`
   expect texts(with_form(NumberForm { group_separators: "." }), "1.000.000") == ["1.000.000"]
 }
+
+test "a long prefix is seen across a gap" {
+  syntax = Syntax { operators: ["#"], numbers: [NumberForm { prefix: "#octal" }] }
+  expect squeezed(syntax, "# octal7 # octal") == "# octal7#octal"
+}

@@ -59,3 +59,9 @@ test "an opener has only one meaning" {
     each(Syntax { operators: ["'"], strings: [doubled] }, Syntax { strings: [doubled, doubled] })
   expect refusal(ambiguous) == `the opener "'" is also declared as something else`
 }
+
+test "a long closer is seen across a gap" {
+  form = StringForm { open: "<", close: "finish", doubles_close: true }
+  expect squeezed(Syntax { strings: [form] }, "<finish finish <finish fin")
+    == "<finish finish<finishfin"
+}
