@@ -3,6 +3,8 @@
 
 pub module
 
+must only panic explicitly
+
 import ./src/comments
 import ./src/compact
 import ./src/errors
@@ -51,8 +53,19 @@ pub fn Squeezer.new(declared: Syntax) -> Squeezer fails InvalidSyntax {
 
 // Returns the text with every needless gap closed. It fails exactly when `scan` does.
 pub fn Squeezer.squeeze(self, source: Str) -> Compact fails ScanError {
+  claim terminates
+  claim if @scan(source) returns _ { succeeds }
+  claim if succeeds { result.holds(@scan(source)) }
+  claim if succeeds { result.opens_no_gap(@scan(source)) }
+  claim if succeeds { result.text.size <= source.size }
+
+  // This one holds because of the check at the end.
+  claim if succeeds { token.are_same(@scan(source), @scan(result.text)) }
+
   tokens = @scan(source)
   squeezed = compact.lay_out(tokens, gaps.find_needed(@scanner, tokens))
+
+  proof compact.nothing_moves_later(squeezed, tokens, source.bytes, tokens.size)
 
   // Callers tend to throw the original away, so a bug here mustn't change its meaning unnoticed.
   rescanned = @scan(squeezed.text) catch _ { panic("the compact text doesn't scan") }
@@ -64,6 +77,7 @@ pub fn Squeezer.squeeze(self, source: Str) -> Compact fails ScanError {
 // Returns the tokens of a text, which are what squeezing preserves.
 pub fn Squeezer.scan(self, source: Str) -> List<Token> fails ScanError {
   from source
+  claim if succeeds { token.are_from(result, source.bytes) }
 
   @scanner.scan(source)
 }

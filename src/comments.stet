@@ -14,7 +14,12 @@ pub data CommentForm {
   protected_by: List<Text> = [],
 }
 
+// What the search for a closer needs in order to move forward.
+internal spec fn CommentForm.is_valid(self) -> Bool { @open.size > 0 and @close?.size != 0 }
+
 internal fn CommentForm.check(self) {
+  claim if succeeds { @is_valid() }
+
   check_required("comment opener", @open)
   if @close is some(close) { check_required("comment closer", close) }
 }
@@ -22,7 +27,8 @@ internal fn CommentForm.check(self) {
 // Returns the size of the comment whose opener the text starts with, or none if it isn't closed. A
 // line comment doesn't include the line break after it.
 internal fn CommentForm.full_size(self, text: [u8]) -> Size? {
-  require text.size >= @open.size
+  proved require @is_valid() and text.size >= @open.size
+  claim if result is some(size) { @open.size + (@close?.size else 0) <= size <= text.size }
 
   close = @close else return @open.size + text[@open.size..].find_in_or_end(line_ends)
 
@@ -45,6 +51,8 @@ internal fn CommentForm.full_size(self, text: [u8]) -> Size? {
 
 // Takes a whole comment. Its closer is left out of the test, so that "*" doesn't protect /**/.
 internal fn CommentForm.protects(self, comment: [u8]) -> Bool {
+  proved require comment.size >= @open.size + (@close?.size else 0)
+
   body = comment[@open.size..comment.size - (@close?.size else 0)]
   @protected_by.any(marker => body.starts_with(marker))
 }

@@ -1,15 +1,44 @@
 // The result of squeezing: the compact text, and its map to the original.
-import ./token { Token, separator_after }
+import ./token { Token, are_from, separator_after }
 
 // Where one token starts in each of the two texts, as byte offsets.
 pub data Mapping { compact: Size, original: Size }
 
 // The map has an entry for each token, in order.
 pub type Compact { pub readonly text: Text, pub readonly map: List<Mapping> }
+  claim @start_of(0) == 0
+  claim every i in 0..@map.size {
+    every j in i..=@map.size { @start_of(i) <= @start_of(j) }
+  }
+
+// Where a token starts in the compact text. One past the last token, that's the end of the text.
+pub spec fn Compact.start_of(self, index: Int) -> Int { @map.get(index)?.compact else @text.size }
+
+// How many bytes lie between a token and the next.
+pub spec fn Compact.gap_after(self, tokens: [Token], index: Int) -> Int {
+  @start_of(index + 1) - @start_of(index) - (tokens.get(index)?.text.size else 0)
+}
+
+// The text is just these tokens, each followed by at most one separator, and the map says where
+// each one is and was.
+pub spec fn Compact.holds(self, tokens: [Token]) -> Bool {
+  @map.size == tokens.size and every i, token in tokens {
+    @map[i].original == token.start
+      and appears_at(@text.bytes, token.text.bytes, @map[i].compact)
+      and (@gap_after(tokens, i) == 0
+        or (@gap_after(tokens, i) == 1
+          and @text.bytes.get(@start_of(i + 1) - 1)
+            == if token.kind is :line_comment { '\n' } else { ' ' }))
+  }
+}
 
 // Writes the tokens out, with a separator after those that are marked.
 pub fn lay_out(tokens: [Token], is_separated: [Bool]) -> Compact {
   require is_separated.size == tokens.size
+  claim result.holds(tokens)
+  claim every i, separated in is_separated {
+    result.gap_after(tokens, i) == if separated { 1 } else { 0 }
+  }
 
   var text = "", map = List<Mapping>()
   map.reserve(tokens.size)
@@ -26,9 +55,34 @@ pub fn lay_out(tokens: [Token], is_separated: [Bool]) -> Compact {
 // separator leads to the start of the gap that it replaced, and the end of the text to the end of
 // the last token. Returns none for an offset outside the text.
 pub fn Compact.original_offset(self, offset: Int) -> Int? {
+  claim (result is not none) == (0 <= offset <= @text.size)
+  claim every i, mapping in @map {
+    if mapping.compact <= offset < @start_of(i + 1) {
+      result == mapping.original + offset - mapping.compact
+    }
+  }
+
   if not 0 <= offset <= @text.size { return none }
   if @map.is_empty() { return 0 }
 
   mapping = @map[@map.partition_point(entry => entry.compact <= offset) - 1]
   mapping.original + (offset - mapping.compact)
+}
+
+// A separator stands only between two tokens that didn't touch in the original.
+pub spec fn Compact.opens_no_gap(self, tokens: [Token]) -> Bool {
+  every i, token in tokens {
+    if @gap_after(tokens, i) > 0 {
+      i + 1 < tokens.size and token.start + token.text.size < tokens[i + 1].start
+    }
+  }
+}
+
+// No token moves to a later offset, and nor does the end of the text.
+pub proof fn nothing_moves_later(compact: Compact, tokens: [Token], source: [u8], index: Int) {
+  require are_from(tokens, source), compact.holds(tokens), compact.opens_no_gap(tokens)
+  require 0 <= index <= tokens.size
+  claim compact.start_of(index) <= (tokens.get(index)?.start else source.size)
+
+  if index > 0 { nothing_moves_later(compact, tokens, source, index - 1) }
 }

@@ -11,6 +11,13 @@ import ./token { Token, separator_after }
 // Says for each token whether a separator has to follow it. Tokens that touch in the source form a
 // run, which is never split.
 pub fn find_needed(scanner: Scanner, tokens: [Token]) -> List<Bool> {
+  claim result.size == tokens.size
+  claim every i, needed in result {
+    if needed {
+      i + 1 < tokens.size and tokens[i].end() != tokens[i + 1].start
+    }
+  }
+
   var is_needed = List.filled(tokens.size, false)
 
   // The start of the compact text that comes after the current run, and the same with the run in
@@ -43,6 +50,10 @@ pub fn find_needed(scanner: Scanner, tokens: [Token]) -> List<Bool> {
 fn starts_with_tokens(scanner: Scanner, text: [u8], run: [Token]) -> Bool {
   var at = 0
   for token in run {
+    if at >= text.size {
+      panic("the text has all the tokens of the run, and none is empty")
+    }
+
     if not starts_with_token(scanner, text[at..], token) { return false }
     at += token.text.size
   }
@@ -51,6 +62,8 @@ fn starts_with_tokens(scanner: Scanner, text: [u8], run: [Token]) -> Bool {
 }
 
 fn starts_with_token(scanner: Scanner, text: [u8], token: Token) -> Bool {
+  require text.size > 0
+
   // It's what comes before a line break that makes it a token, so nothing after it can change that.
   if token.kind is :line_break { return true }
 

@@ -6,7 +6,7 @@ import ./numbers { NumberForm }
 import ./position { Position, line_ends }
 import ./strings { StringForm }
 import ./syntax { Syntax }
-import ./token { Kind, Token }
+import ./token { Kind, Token, are_from }
 import ./words { WordForm }
 
 const longest_character = 4  // In bytes of UTF-8.
@@ -27,6 +27,9 @@ pub type Scanner {
   pub readonly lookahead: Size,
   line_breaks: LineBreaks,
 } where rules_by_first_byte.size == 256
+  claim every rules in @rules_by_first_byte {
+    every rule in rules { rule.is_valid() }
+  }
 
 // What a text starts with. Whitespace and unprotected comments aren't tokens, and have no kind.
 pub data Lexeme { kind: Kind?, size: Size }
@@ -68,9 +71,13 @@ fn Scanner.is_code_token(self, text: Str) -> Bool {
 
 pub fn Scanner.scan(self, source: Str) -> List<Token> fails ScanError {
   from source
+  claim if succeeds { are_from(result, source.bytes) }
 
   var tokens = List<Token>(), at = 0, break_matters = false
   while at < source.size {
+    invariant are_from(tokens, source.bytes)
+    invariant if tokens.last() is some(last) { last.start + last.text.size <= at }
+
     lexeme = @read(source.bytes[at..]) catch problem {
       position = Position.of(source, at) else panic("a lexeme starts between characters")
       fail ScanError { problem, position }
@@ -95,6 +102,7 @@ pub fn Scanner.scan(self, source: Str) -> List<Token> fails ScanError {
 // Reads the lexeme at the start of the text. What came before the text makes no difference.
 pub fn Scanner.read(self, text: [u8]) -> Lexeme fails ScanProblem {
   require text.size > 0
+  claim if succeeds { 0 < result.size <= text.size }
 
   if text[0].is_space() {
     return Lexeme { kind: none, size: text.size - text.trim_start().size }
@@ -103,6 +111,8 @@ pub fn Scanner.read(self, text: [u8]) -> Lexeme fails ScanProblem {
   rules = @rules_by_first_byte[text[0]]
   var best = 0, best_size = 0
   for index, rule in rules {
+    invariant best_size == 0 or (0 <= best < index and best_size == rules[best].match_size(text))
+
     size = rule.match_size(text)
     if size > best_size {
       best = index
@@ -122,9 +132,19 @@ pub fn Scanner.read(self, text: [u8]) -> Lexeme fails ScanProblem {
 }
 
 fn read_comment(form: CommentForm, text: [u8]) -> Lexeme fails ScanProblem {
+  proved require form.is_valid() and text.size >= form.open.size
+
   size = form.full_size(text) else fail :unclosed_comment
   if not form.protects(text[..size]) { return Lexeme { kind: none, size } }
   Lexeme { kind: if form.close is none { :line_comment } else { :block_comment }, size }
+}
+
+spec fn Rule.is_valid(self) -> Bool {
+  match self {
+    :comment(form) => form.is_valid()
+    :string(form) => form.is_valid()
+    :operator(_) | :number(_, _) | :word(_) => true
+  }
 }
 
 fn Rule.may_start_with(self, byte: u8) -> Bool {
@@ -140,6 +160,8 @@ fn Rule.may_start_with(self, byte: u8) -> Bool {
 // Returns how many bytes at the start of the text the rule matches, or 0 if it doesn't match. For a
 // string or a comment, that's only the opener.
 fn Rule.match_size(self, text: [u8]) -> Size {
+  claim result <= text.size
+
   match self {
     :comment(form) => literal_size(text, form.open)
     :string(form) => literal_size(text, form.open)

@@ -13,7 +13,12 @@ pub data StringForm {
   is_multiline: Bool = false,
 }
 
+// What the search for a closer needs in order to move forward.
+internal spec fn StringForm.is_valid(self) -> Bool { @close.size > 0 }
+
 internal fn StringForm.check(self) {
+  claim if succeeds { @is_valid() }
+
   check_required("string opener", @open)
   check_required("string closer", @close)
 
@@ -27,6 +32,8 @@ internal fn StringForm.check(self) {
 
 // Returns the size of the string whose opener the text starts with, or none if it isn't closed.
 internal fn StringForm.full_size(self, text: [u8]) -> Size? {
+  proved require @is_valid()
+
   var at = @open.size
   while at < text.size {
     if text[at..].starts_with(@close) {

@@ -19,6 +19,10 @@ pub data Syntax {
 }
 
 internal fn Syntax.check(self) {
+  claim if succeeds {
+    @strings.all(form => form.is_valid()) and @comments.all(form => form.is_valid())
+  }
+
   for operator in @operators { check_required("operator", operator) }
   @words.check()
   for form in @numbers { form.check() }

@@ -10,6 +10,21 @@ pub data Token { kind: Kind, text: Str, start: Size }
 // Returns the offset just after the token.
 pub fn Token.end(self) -> Int { @start + @text.size }
 
+// The tokens are pieces of the source that aren't empty, come in order and don't overlap.
+pub spec fn are_from(tokens: [Token], source: [u8]) -> Bool {
+  (every token in tokens { is_from(token, source) }) and every i in 1..tokens.size {
+    tokens[i - 1].start + tokens[i - 1].text.size <= tokens[i].start
+  }
+}
+
+spec fn is_from(token: Token, source: [u8]) -> Bool {
+  if token.kind is :line_break {
+    token.text == "\n" and source.get(token.start) is some('\n' | '\r')
+  } else {
+    token.text.size > 0 and appears_at(source, token.text.bytes, token.start)
+  }
+}
+
 // Returns what keeps a token of this kind apart from the next one.
 pub fn separator_after(kind: Kind) -> Ascii {
   if kind is :line_comment { '\n' } else { ' ' }
@@ -17,6 +32,10 @@ pub fn separator_after(kind: Kind) -> Ascii {
 
 // Compares two lists of tokens, without regard to where the tokens stood.
 pub fn are_same(left: [Token], right: [Token]) -> Bool {
+  claim result
+    == (left.size == right.size
+      and every i, token in left { token.kind == right[i].kind and token.text == right[i].text })
+
   if left.size != right.size { return false }
   for index, token in left {
     if token.kind != right[index].kind or token.text != right[index].text { return false }
