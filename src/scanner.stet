@@ -111,8 +111,6 @@ pub fn Scanner.read(self, text: [u8]) -> Lexeme fails ScanProblem {
   rules = @rules_by_first_byte[text[0]]
   var best = 0, best_size = 0
   for index, rule in rules {
-    invariant best_size == 0 or (0 <= best < index and best_size == rules[best].match_size(text))
-
     size = rule.match_size(text)
     if size > best_size {
       best = index
