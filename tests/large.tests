@@ -1,0 +1,22 @@
+// Texts on which rescanning what's been squeezed so far would take quadratic time.
+import squeeze { CommentForm, Syntax }
+import ./helpers { squeezed }
+
+const count = 100_000
+
+const syntax = Syntax {
+  operators: ["(", "/", "*"],
+  comments: [CommentForm { open: "/*", close: "*/", nests: true }],
+}
+
+test "a long text in which every gap closes" {
+  expect squeezed(syntax, "( ".repeat(count)) == "(".repeat(count)
+}
+
+test "a long text that keeps nearly opening a comment" {
+  expect squeezed(syntax, "/ * ".repeat(count)) == "/ *".repeat(count)
+}
+
+test "a deeply nested comment" {
+  expect squeezed(syntax, "a{"/* ".repeat(count)}{"*/ ".repeat(count)}b") == "a b"
+}
