@@ -12,3 +12,14 @@
 4. A line break that matters is never lost, and none is made up.
 5. Squeezing compact text again changes nothing.
 6. A position in the compact text leads me back to the same place in my original.
+
+## Other rules
+- Whitespace is a space, a tab, a line feed, a carriage return or a form feed. A byte order mark or a no-break space is refused like any other undeclared character.
+- If any one of several gaps could stay open, the leftmost does, so `. . .` becomes `. ..`.
+- Of several line breaks in a row, only the first matters. It's kept even at the end of the text.
+- A protected comment doesn't change whether the next line break matters. A line break inside one stays there, and isn't a token of its own.
+- A protected line comment keeps its trailing spaces. At the end of the text, no line feed follows it unless that line break matters.
+- An escaped line break stays in its string, even if the string isn't multiline.
+- A separator maps to the start of the gap that it replaced, and the end of the compact text to the end of the last token.
+- A syntax is refused if an opener is declared twice or is also an operator, if a string's closer starts with its escape, or if an entry of `after` or `not_after` isn't one token or is in both lists.
+- A number's digits, group separators and exponent marks are ASCII. No character may have two of those roles, or be the form's point as well.
