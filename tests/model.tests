@@ -2,9 +2,13 @@
 // asks of every prefix of the text whether it's a whole token, and takes the longest that is.
 import squeeze { CommentForm, Kind, LineBreaks, NumberForm, StringForm, Syntax, WordForm }
 
+// The letters and marks outside ASCII that the model's callers use. It takes any other for a
+// symbol.
+const unicode_word_characters = "é\u{93f}"
+
 pub data ModelToken { kind: Kind, text: Text }
 
-// Returns none if the text doesn't scan. It doesn't model `allows_unicode`.
+// Returns none if the text doesn't scan.
 pub fn scan(syntax: Syntax, source: Str) -> List<ModelToken>? {
   var tokens = List<ModelToken>(), rest = source
   while not rest.is_empty() {
@@ -75,15 +79,21 @@ fn is_made_of(text: Str, characters: Str) -> Bool {
   text.char_list().all(character => characters.contains("{character}"))
 }
 
+fn is_made_of_listed(form: WordForm, text: Str, listed: Str) -> Bool {
+  is_made_of(text, listed + if form.allows_unicode { unicode_word_characters } else { "" })
+}
+
 fn is_word(form: WordForm, text: Str) -> Bool {
   first = text.first_chars(1)
-  first != "" and is_made_of(first, form.first) and is_made_of(text[first.size..], form.rest)
+  first != ""
+    and is_made_of_listed(form, first, form.first)
+    and is_made_of_listed(form, text[first.size..], form.rest)
 }
 
 fn is_number(form: NumberForm, words: WordForm, text: Str) -> Bool {
   body = text.strip_prefix(form.prefix) else return false
   cuts(body).any(((value, suffix)) => {
-    (suffix == "" or (form.takes_suffix and is_made_of(suffix, words.rest)))
+    (suffix == "" or (form.takes_suffix and is_made_of_listed(words, suffix, words.rest)))
       and cuts(value).any(
         ((mantissa, exponent)) => (exponent == "" or is_exponent(form, exponent))
           and is_mantissa(form, mantissa)

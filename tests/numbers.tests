@@ -40,6 +40,21 @@ test "four tokens are kept from making an exponent" {
   expect squeezed(syntax, "1 e + x") == "1e+x"
 }
 
+test "an exponent has either sign or none, and only one" {
+  syntax = with_form(NumberForm { ..decimal, takes_suffix: each(false, true) })
+  number = each("1", "1.5") + each("e", "E") + each("", "+", "-") + each("9", "1_0")
+  expect texts(syntax, number) == [number]
+
+  sign = each("+", "-")
+  expect squeezed(syntax, "1e {sign} 9") == "1e {sign}9"
+  expect squeezed(syntax, "1e {sign} - 9") == "1e{sign}-9"
+}
+
+test "an exponent is decimal, whatever the number's digits are" {
+  binary = NumberForm { digits: "01f", exponent_marks: "p", takes_suffix: false }
+  expect texts(with_form(binary), "1fp-29f") == ["1fp-29", "f"]
+}
+
 test "a group separator stands alone between digits" {
   syntax = with_form(NumberForm { ..decimal, takes_suffix: false })
   expect texts(syntax, "1_000.0_1 1__0 1_ _1") == ["1_000.0_1", "1", "__0", "1", "_", "_1"]

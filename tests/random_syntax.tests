@@ -2,14 +2,15 @@
 import random { Rng }
 import squeeze { CommentForm, Fraction, LineBreaks, NumberForm, StringForm, Syntax, WordForm }
 
-const characters: List<Text> = [".", "+", "/", "'", "e", "1", "é"]
+// In UTF-8, é and × start with the same byte. The last of these is a spacing mark.
+const characters: List<Text> = [".", "+", "-", "/", "'", "e", "1", "é", "×", "\u{93f}"]
 const gaps: List<Text> = ["", "", " ", " ", " \t", "\n", "\r\n", "\r"]
 
 pub fn draw_syntax(edit rng: Rng) -> Syntax {
   // Taking the openers and operators from one set keeps them distinct.
   var literals = Set<Text>()
   while literals.size < 8 { literals.add(draw_literal(edit rng)) }
-  literals.extend([".", "+", "/", "'"])
+  literals.extend([".", "+", "-", "/", "'", "×", "\u{93f}"])
   var operators = literals.keys()
 
   strings = List.filled_by(rng.below(3), _ => draw_string(edit rng, operators.remove(0)))
@@ -26,6 +27,7 @@ pub fn draw_syntax(edit rng: Rng) -> Syntax {
   words = WordForm {
     first: pick(edit rng, ["eé", "eé1", "e+"]),
     rest: pick(edit rng, ["eé1", "e.", ""]),
+    allows_unicode: rng.chance(0.3),
   }
 
   numbers = List.filled_by(rng.between(1, 2), _ => draw_number(edit rng))

@@ -61,8 +61,9 @@ test "the rules hold for every short text of the parts of numbers" {
     takes_suffix: each(false, true),
   }
 
-  syntax = Syntax { operators: [".", "+"], numbers: [form] }
-  expect_rules_for_all(syntax, ["1", "1 ", ".", ". ", "e", "e ", "+", "+ "], count: 4)
+  sign = each("+", "-")
+  syntax = Syntax { operators: [".", sign], numbers: [form] }
+  expect_rules_for_all(syntax, ["1", "1 ", ".", ". ", "e", "e ", sign, "{sign} "], count: 4)
 }
 
 test "the rules hold for every short text of quotes" {

@@ -1,5 +1,5 @@
-import squeeze { Position, ScanError, Syntax, WordForm, letters }
-import ./helpers { kinds, refusal, texts }
+import squeeze { NumberForm, Position, ScanError, Syntax, WordForm, letters }
+import ./helpers { kinds, refusal, squeezed, texts }
 
 test "the longest operator wins, whatever the order of the list" {
   syntax = Syntax { operators: ["<<", "<", "<<=", "="] }
@@ -23,6 +23,37 @@ test "Unicode words take letters, marks and digits, but not symbols" {
   syntax = Syntax { operators: ["≤"], words: WordForm { allows_unicode: true } }
   expect texts(syntax, "größe≤数e\u{301}٣") == ["größe", "≤", "数e\u{301}٣"]
   expect texts(Syntax {}, "größe") fails ScanError { problem: :unknown_character, .. }
+}
+
+test "each kind of Unicode letter, mark and digit can start a word or continue one" {
+  syntax = Syntax { words: WordForm { allows_unicode: true } }
+  letter_samples: [Str] = ["É", "é", "ǅ", "ʰ", "क", "𠀀"]  // Upper, lower, title, modifier, other.
+  marks: [Str] = ["\u{301}", "\u{93f}", "\u{20dd}"]        // Nonspacing, spacing and enclosing.
+  numerals: [Str] = ["٣", "Ⅳ"]
+  for character in letter_samples + marks + numerals {
+    expect texts(syntax, "{character}a a{character}") == ["{character}a", "a{character}"]
+    expect squeezed(syntax, "a  {character}") == "a {character}"
+  }
+}
+
+test "a syllable keeps its vowel sign" {
+  expect texts(Syntax { words: WordForm { allows_unicode: true } }, "कि") == ["कि"]
+}
+
+test "no other kind of character is part of a Unicode word" {
+  syntax = Syntax { words: WordForm { allows_unicode: true } }
+  character = each("²", "‿", "—", "«", "¿", "×", "€", "´", "🙂", "\u{85}", "\u{a0}", "\u{feff}")
+  source = each("", "a") + character
+  expect texts(syntax, source) fails ScanError { problem: :unknown_character, .. }
+}
+
+test "a listed word character lets in no other that shares some of its bytes" {
+  syntax = Syntax { words: WordForm { first: "é′𠀀", rest: "é′𠀀" }, numbers: [NumberForm {}] }
+  expect texts(syntax, "é′𠀀 ′é 𠀀 1é′𠀀") == ["é′𠀀", "′é", "𠀀", "1é′𠀀"]
+
+  // Each differs from a listed character in just one byte.
+  source = each("", "é", "1") + each("×", "©", "\u{2033}", "₲", "𠀁")
+  expect texts(syntax, source) fails ScanError { problem: :unknown_character, .. }
 }
 
 test "whitespace has no tokens" { expect texts(Syntax {}, each("", " \t\r\n\u{c}")).is_empty() }
