@@ -1,5 +1,6 @@
 // Numbers: a prefix, digits, and perhaps a fraction, an exponent and a suffix.
 import ./errors { InvalidSyntax, check_characters, check_required }
+import ./spec/forms
 import ./words { WordForm }
 
 // Where a number may have a point: nowhere, as in 1.5 only, also as in .5, also as in 1., or in all
@@ -53,10 +54,13 @@ fn check_ascii(part: Str, value: Str) {
 
 // Returns the size of the number that the text starts with, or 0 if there isn't one.
 internal fn NumberForm.match_size(self, text: [u8], word_form: WordForm) -> Size {
+  claim result == forms.number_size(self, word_form, text)
+
   if not text.starts_with(@prefix) { return 0 }
 
   whole_end = @skip_digits(text, @prefix.size, @digits)
   mantissa_end = @skip_fraction(text, whole_end, has_whole_part: whole_end > @prefix.size)
+  prove mantissa_end == forms.mantissa_end(self, text)
   if mantissa_end == @prefix.size { return 0 }
 
   end = @skip_exponent(text, mantissa_end)
@@ -71,8 +75,14 @@ internal fn NumberForm.may_start_with(self, byte: u8) -> Bool {
 // Each of these returns where its part of the number ends, or `start` if the part isn't there.
 
 fn NumberForm.skip_digits(self, text: [u8], start: Size, digits: Str) -> Size {
+  claim result == forms.digits_end(self, digits.bytes, text, start)
+
   var at = start
   loop {
+    invariant at == start or (at > start and forms.is_listed(digits.bytes, text, at - 1))
+    invariant forms.digits_end(self, digits.bytes, text, max(at - 1, start))
+      == forms.digits_end(self, digits.bytes, text, start)
+
     if is_one_of(text, at, digits) {
       at += 1
     } else if at > start
@@ -94,6 +104,8 @@ fn NumberForm.skip_fraction(self, text: [u8], start: Size, has_whole_part: Bool)
 }
 
 fn NumberForm.skip_exponent(self, text: [u8], start: Size) -> Size {
+  claim result == forms.exponent_end(self, text, start)
+
   if not is_one_of(text, start, @exponent_marks) { return start }
 
   digits_start = if is_one_of(text, start + 1, "+-") { start + 2 } else { start + 1 }

@@ -1,6 +1,7 @@
 // Words: names, keywords and anything else that's a run of declared characters.
 import unicode
 import ./errors { check_characters }
+import ./spec/forms
 
 pub const letters = "abcdefghijklmnopqrstuvwxyzABCDEFGHIJKLMNOPQRSTUVWXYZ"
 pub const digits = "0123456789"
@@ -21,14 +22,20 @@ internal fn WordForm.check(self) {
 
 // Returns the size of the word that the text starts with, or 0 if there isn't one.
 internal fn WordForm.match_size(self, text: [u8]) -> Size {
+  claim result == forms.word_size(self, text)
+
   size = @character_size(text, 0, @first)
   if size == 0 { 0 } else { @skip_rest(text, size) }
 }
 
 // Returns where a run of characters that may continue a word ends.
 internal fn WordForm.skip_rest(self, text: [u8], start: Size) -> Size {
+  claim result == forms.word_end(self, text, start)
+
   var at = start
   loop {
+    invariant forms.word_end(self, text, at) == forms.word_end(self, text, start)
+
     size = @character_size(text, at, @rest)
     if size == 0 { return at }
     at += size
@@ -37,6 +44,8 @@ internal fn WordForm.skip_rest(self, text: [u8], start: Size) -> Size {
 
 // Returns the size of the character at an offset if it belongs to the list, and otherwise 0.
 fn WordForm.character_size(self, text: [u8], at: Size, listed: [u8]) -> Size {
+  claim result == forms.word_character_size(self, listed, text, at)
+
   byte = text.get(at) else return 0
   if byte < 128 {
     return if listed.has(byte) { 1 } else { 0 }

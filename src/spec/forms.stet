@@ -1,0 +1,102 @@
+// Defines how much of a text each declared form matches. The real scanner is proved to agree, so
+// keep these apart from its code: a slip in a shared helper would change both.
+import unicode
+import ../numbers { NumberForm }
+import ../words { WordForm }
+
+pub const decimal_digits = "0123456789"
+
+// The size of the word that the text starts with, or 0 if there isn't one.
+pub spec fn word_size(form: WordForm, text: [u8]) -> Int {
+  claim 0 <= result <= text.size
+
+  first = word_character_size(form, form.first.bytes, text, 0)
+  if first == 0 { 0 } else { word_end(form, text, first) }
+}
+
+pub spec fn word_end(form: WordForm, text: [u8], at: Int) -> Int {
+  decreases max(text.size - at, 0)
+  claim at <= result <= max(at, text.size)
+
+  size = word_character_size(form, form.rest.bytes, text, at)
+  if size == 0 { at } else { word_end(form, text, at + size) }
+}
+
+// The size of the character at an offset, if it's listed or Unicode allows it, and otherwise 0.
+pub spec fn word_character_size(form: WordForm, listed: [u8], text: [u8], at: Int) -> Int {
+  claim result == 0 or (0 <= at and 1 <= result <= 4 and at + result <= text.size)
+
+  if not (0 <= at < text.size and utf8_whole(text, at)) { return 0 }
+  size = utf8_width(text[at])
+  character = text[at..at + size]
+  belongs =
+    listed.contains(character) or (form.allows_unicode and size > 1 and is_wordlike(character))
+  if belongs { size } else { 0 }
+}
+
+spec fn is_wordlike(encoded: [u8]) -> Bool {
+  encoded.size <= 4
+    and encoded.decode_char(0) is some((character, _))
+    and (unicode.is_letter(character)
+      or unicode.category(character) is :nonspacing_mark | :spacing_mark | :enclosing_mark
+      or unicode.category(character) is :decimal_number | :letter_number)
+}
+
+// The size of the number that the text starts with, or 0 if there isn't one.
+pub spec fn number_size(form: NumberForm, words: WordForm, text: [u8]) -> Int {
+  claim 0 <= result <= text.size
+
+  if not appears_at(text, form.prefix.bytes, 0) or mantissa_end(form, text) == form.prefix.size {
+    return 0
+  }
+
+  end = exponent_end(form, text, mantissa_end(form, text))
+  if form.takes_suffix { word_end(words, text, end) } else { end }
+}
+
+// Where the digits and the point after the prefix end.
+pub spec fn mantissa_end(form: NumberForm, text: [u8]) -> Int {
+  claim form.prefix.size <= result <= max(form.prefix.size, text.size)
+
+  point = digits_end(form, form.digits.bytes, text, form.prefix.size)
+  if text.get(point) != '.' { return point }
+
+  end = digits_end(form, form.digits.bytes, text, point + 1)
+  takes_point = match (point > form.prefix.size, end > point + 1) {
+    (true, true) => form.fraction is not :absent
+    (false, true) => form.fraction is :leading_point | :any_point
+    (true, false) => form.fraction is :trailing_point | :any_point
+    (false, false) => false
+  }
+
+  if takes_point { end } else { point }
+}
+
+pub spec fn exponent_end(form: NumberForm, text: [u8], at: Int) -> Int {
+  claim at <= result <= max(at, text.size)
+
+  power = if text.get(at + 1) is some('+' | '-') { at + 2 } else { at + 1 }
+  if is_listed(form.exponent_marks.bytes, text, at)
+      and is_listed(decimal_digits.bytes, text, power) {
+    digits_end(form, decimal_digits.bytes, text, power)
+  } else {
+    at
+  }
+}
+
+// Where a run of digits ends, with single group separators between them.
+pub spec fn digits_end(form: NumberForm, digits: [u8], text: [u8], at: Int) -> Int {
+  decreases max(text.size - at, 0)
+  claim if is_listed(digits, text, at) { at < result <= text.size } else { result == at }
+
+  if not is_listed(digits, text, at) { return at }
+  if is_listed(digits, text, at + 1) { return digits_end(form, digits, text, at + 1) }
+
+  has_next_group =
+    is_listed(form.group_separators.bytes, text, at + 1) and is_listed(digits, text, at + 2)
+  if has_next_group { digits_end(form, digits, text, at + 2) } else { at + 1 }
+}
+
+pub spec fn is_listed(listed: [u8], text: [u8], at: Int) -> Bool {
+  0 <= at < text.size and listed.has(text[at])
+}
