@@ -1,6 +1,7 @@
 // Comments, which are removed unless they're protected.
 import ./errors { check_required }
 import ./position { line_ends }
+import ./spec/forms
 
 // One way to write a comment.
 pub data CommentForm {
@@ -29,11 +30,14 @@ internal fn CommentForm.check(self) {
 internal fn CommentForm.full_size(self, text: [u8]) -> Size? {
   proved require @is_valid() and text.size >= @open.size
   claim if result is some(size) { @open.size + (@close?.size else 0) <= size <= text.size }
+  claim result == forms.comment_size(self, text)
 
   close = @close else return @open.size + text[@open.size..].find_in_or_end(line_ends)
 
   var at = @open.size, depth = 1
   while at < text.size {
+    invariant forms.block_end(self, close.bytes, text, at, depth) == forms.comment_size(self, text)
+
     if text[at..].starts_with(close) {
       at += close.size
       depth -= 1
@@ -52,6 +56,7 @@ internal fn CommentForm.full_size(self, text: [u8]) -> Size? {
 // Takes a whole comment. Its closer is left out of the test, so that "*" doesn't protect /**/.
 internal fn CommentForm.protects(self, comment: [u8]) -> Bool {
   proved require comment.size >= @open.size + (@close?.size else 0)
+  claim result == forms.is_protected(self, comment)
 
   body = comment[@open.size..comment.size - (@close?.size else 0)]
   @protected_by.any(marker => body.starts_with(marker))

@@ -1,6 +1,7 @@
 // Strings, and anything else that's quoted, such as a character or an SQL name.
 import ./errors { InvalidSyntax, check_characters, check_required }
 import ./position { line_ends }
+import ./spec/forms
 
 // One way to write a string. A prefix such as the r in r"…" goes in `open`.
 pub data StringForm {
@@ -33,9 +34,15 @@ internal fn StringForm.check(self) {
 // Returns the size of the string whose opener the text starts with, or none if it isn't closed.
 internal fn StringForm.full_size(self, text: [u8]) -> Size? {
   proved require @is_valid()
+  claim result == forms.string_end(self, text, @open.size)
 
   var at = @open.size
   while at < text.size {
+    invariant forms.string_end(self, text, at) == forms.string_end(self, text, @open.size)
+
+    prove forms.is_escape(self, text, at)
+      == (text.decode_char(at) is some((found, _)) and found == @escape)
+
     if text[at..].starts_with(@close) {
       at += @close.size
       if not (@doubles_close and text[at..].starts_with(@close)) { return at }
@@ -45,6 +52,7 @@ internal fn StringForm.full_size(self, text: [u8]) -> Size? {
     } else if text.decode_char(at) is some((character, size)) and character == @escape {
       // One byte of a longer character is enough to skip, since no delimiter can match the rest.
       at += size
+      prove text[at..].starts_with("\r\n") == (text.get(at) == '\r' and text.get(at + 1) == '\n')
       at += if text[at..].starts_with("\r\n") { 2 } else { 1 }
     } else {
       at += 1

@@ -1,7 +1,9 @@
 // Defines how much of a text each declared form matches. The real scanner is proved to agree, so
 // keep these apart from its code: a slip in a shared helper would change both.
 import unicode
+import ../comments { CommentForm }
 import ../numbers { NumberForm }
+import ../strings { StringForm }
 import ../words { WordForm }
 
 pub const decimal_digits = "0123456789"
@@ -100,3 +102,89 @@ pub spec fn digits_end(form: NumberForm, digits: [u8], text: [u8], at: Int) -> I
 pub spec fn is_listed(listed: [u8], text: [u8], at: Int) -> Bool {
   0 <= at < text.size and listed.has(text[at])
 }
+
+// Where a string ends, given an offset inside it, or none if it isn't closed.
+pub spec fn string_end(form: StringForm, text: [u8], at: Int) -> Int? {
+  decreases max(text.size - at, 0)
+  claim if result is some(end) { at < end <= text.size and at + form.close.size <= end }
+  claim if result is some(end) { appears_at(text, form.close.bytes, end - form.close.size) }
+
+  close = form.close.bytes
+  if not 0 <= at < text.size or close.size == 0 { return none }
+
+  if appears_at(text, close, at) {
+    is_doubled = form.doubles_close and appears_at(text, close, at + close.size)
+    if is_doubled { string_end(form, text, at + 2 * close.size) } else { at + close.size }
+  } else if is_line_end(text[at]) and not form.is_multiline {
+    none
+  } else if is_escape(form, text, at) {
+    escaped = at + utf8_width(text[at])
+    is_pair = text.get(escaped) == '\r' and text.get(escaped + 1) == '\n'
+    string_end(form, text, if is_pair { escaped + 2 } else { escaped + 1 })
+  } else {
+    string_end(form, text, at + 1)
+  }
+}
+
+pub spec fn is_escape(form: StringForm, text: [u8], at: Int) -> Bool {
+  0 <= at < text.size
+    and utf8_whole(text, at)
+    and form.escape is some(escape)
+    and utf8_point(text, at) == Int(escape)
+}
+
+// The size of the comment whose opener the text starts with, or none if it isn't closed.
+pub spec fn comment_size(form: CommentForm, text: [u8]) -> Int? {
+  claim if result is some(size) {
+    0 < form.open.size and form.open.size + (form.close?.size else 0) <= size <= text.size
+  }
+
+  if not 0 < form.open.size <= text.size { return none }
+  if form.close is some(close) {
+    block_end(form, close.bytes, text, form.open.size, 1)
+  } else {
+    line_end(text, form.open.size)
+  }
+}
+
+// Where a block comment ends, given an offset inside it and how many closers are still owed.
+pub spec fn block_end(form: CommentForm, close: [u8], text: [u8], at: Int, depth: Int) -> Int? {
+  decreases max(text.size - at, 0)
+  claim if result is some(end) {
+    at + close.size <= end and appears_at(text, close, end - close.size)
+  }
+
+  if at >= text.size or form.open.size == 0 or close.size == 0 { return none }
+
+  if appears_at(text, close, at) {
+    if depth == 1 {
+      at + close.size
+    } else {
+      block_end(form, close, text, at + close.size, depth - 1)
+    }
+  } else if form.nests and appears_at(text, form.open.bytes, at) {
+    block_end(form, close, text, at + form.open.size, depth + 1)
+  } else {
+    block_end(form, close, text, at + 1, depth)
+  }
+}
+
+// Takes a whole comment.
+pub spec fn is_protected(form: CommentForm, comment: [u8]) -> Bool {
+  any marker in form.protected_by {
+    appears_at(comment, marker.bytes, form.open.size)
+      and form.open.size + marker.size + (form.close?.size else 0) <= comment.size
+  }
+}
+
+// Where the next line ending starts, or the end of the text if there isn't one.
+pub spec fn line_end(text: [u8], at: Int) -> Int {
+  require 0 <= at <= text.size
+  decreases text.size - at
+  claim at <= result <= text.size and (result == text.size or is_line_end(text[result]))
+  claim every i in at..result { not is_line_end(text[i]) }
+
+  if at == text.size or is_line_end(text[at]) { at } else { line_end(text, at + 1) }
+}
+
+pub spec fn is_line_end(byte: u8) -> Bool { byte == '\n' or byte == '\r' }
