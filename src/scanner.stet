@@ -1,9 +1,12 @@
 // Splits text into tokens, by taking the longest match at each place.
+part proofs/first_byte
+
 import ./comments { CommentForm }
 import ./errors { InvalidSyntax, ScanError, ScanProblem }
 import ./line_breaks { LineBreaks }
 import ./numbers { NumberForm }
 import ./position { Position, line_ends }
+import ./spec/lexemes { best_rule, rules_of }
 import ./strings { StringForm }
 import ./syntax { Syntax }
 import ./token { Kind, Token, are_from }
@@ -12,7 +15,7 @@ import ./words { WordForm }
 const longest_character = 4  // In bytes of UTF-8.
 
 // One thing that a syntax declares. A number needs the form of words to read its suffix.
-type Rule =
+pub type Rule =
   | comment(CommentForm)
   | string(StringForm)
   | operator(Text)
@@ -20,6 +23,7 @@ type Rule =
   | word(WordForm)
 
 pub type Scanner {
+  pub readonly syntax: ProofOnly<Syntax>,
   // For each value of a byte, the rules whose match may start with it, in the order that settles
   // ties.
   rules_by_first_byte: List<List<Rule>>,
@@ -30,25 +34,26 @@ pub type Scanner {
   claim every rules in @rules_by_first_byte {
     every rule in rules { rule.is_valid() }
   }
+  claim every byte in 0..256 {
+    @rules_by_first_byte[byte] == starting_with(rules_of(@syntax), u8(byte))
+  }
 
 // What a text starts with. Whitespace and unprotected comments aren't tokens, and have no kind.
 pub data Lexeme { kind: Kind?, size: Size }
 
+pub spec fn Lexeme.reading(self) -> lexemes.Reading {
+  if @kind is some(kind) { :token(kind, @size) } else { :dropped(@size) }
+}
+
 pub fn Scanner.new(syntax: Syntax) -> Scanner {
+  claim if succeeds { result.syntax == syntax }
+
   syntax.check()
 
-  var rules = List<Rule>()
-  for form in syntax.comments { rules.push(:comment(form)) }
-  for form in syntax.strings { rules.push(:string(form)) }
-  for operator in syntax.operators { rules.push(:operator(operator)) }
-  for form in syntax.numbers { rules.push(:number(form, syntax.words)) }
-  rules.push(:word(syntax.words))
-
+  rules = list_rules(syntax)
   scanner = Scanner {
-    rules_by_first_byte: List.filled_by(
-      256,
-      byte => rules.filter(rule => rule.may_start_with(u8(byte))),
-    ),
+    syntax: proof_only(syntax),
+    rules_by_first_byte: index_by_first_byte(rules),
     lookahead: rules.map(rule => rule.lookahead()).max() else panic("there's always a word rule"),
     line_breaks: syntax.line_breaks,
   }
@@ -61,6 +66,29 @@ pub fn Scanner.new(syntax: Syntax) -> Scanner {
   }
 
   scanner
+}
+
+fn list_rules(syntax: Syntax) -> List<Rule> {
+  claim result == rules_of(syntax)
+
+  var rules = List<Rule>()
+  for form in syntax.comments { rules.push(:comment(form)) }
+  for form in syntax.strings { rules.push(:string(form)) }
+  for operator in syntax.operators { rules.push(:operator(operator)) }
+  for form in syntax.numbers { rules.push(:number(form, syntax.words)) }
+  rules.push(:word(syntax.words))
+  rules
+}
+
+fn index_by_first_byte(rules: [Rule]) -> List<List<Rule>> {
+  claim result.size == 256
+  claim every byte in 0..256 { result[byte] == starting_with(rules, u8(byte)) }
+
+  List.filled_by(256, byte => rules.filter(rule => rule.may_start_with(u8(byte))))
+}
+
+spec fn starting_with(rules: [Rule], byte: u8) -> List<Rule> {
+  rules.filter(rule => rule.may_start_with(byte))
 }
 
 fn Scanner.is_code_token(self, text: Str) -> Bool {
@@ -103,6 +131,10 @@ pub fn Scanner.scan(self, source: Str) -> List<Token> fails ScanError {
 pub fn Scanner.read(self, text: [u8]) -> Lexeme fails ScanProblem {
   require text.size > 0
   claim if succeeds { 0 < result.size <= text.size }
+  claim if succeeds { lexemes.read(@syntax, text) == result.reading() }
+  claim if fails problem { lexemes.read(@syntax, text) == :refused(problem) }
+
+  proof unfold lexemes.read(@syntax, text)
 
   if text[0].is_space() {
     return Lexeme { kind: none, size: text.size - text.trim_start().size }
@@ -111,12 +143,17 @@ pub fn Scanner.read(self, text: [u8]) -> Lexeme fails ScanProblem {
   rules = @rules_by_first_byte[text[0]]
   var best = 0, best_size = 0
   for index, rule in rules {
+    invariant best_size == lexemes.best_size(best_rule(rules[..index], text), text)
+    invariant best_size == 0 or best_rule(rules[..index], text) == rules.get(best)
+
     size = rule.match_size(text)
     if size > best_size {
       best = index
       best_size = size
     }
   }
+
+  proof index_keeps_the_best_rule(rules_of(@syntax), text)
 
   if best_size == 0 { fail :unknown_character }
 
@@ -131,6 +168,8 @@ pub fn Scanner.read(self, text: [u8]) -> Lexeme fails ScanProblem {
 
 fn read_comment(form: CommentForm, text: [u8]) -> Lexeme fails ScanProblem {
   proved require form.is_valid() and text.size >= form.open.size
+  claim if succeeds { lexemes.read_by(:comment(form), text) == result.reading() }
+  claim if fails problem { lexemes.read_by(:comment(form), text) == :refused(problem) }
 
   size = form.full_size(text) else fail :unclosed_comment
   if not form.protects(text[..size]) { return Lexeme { kind: none, size } }
@@ -159,6 +198,7 @@ fn Rule.may_start_with(self, byte: u8) -> Bool {
 // string or a comment, that's only the opener.
 fn Rule.match_size(self, text: [u8]) -> Size {
   claim result <= text.size
+  claim result == lexemes.match_size(self, text)
 
   match self {
     :comment(form) => literal_size(text, form.open)

@@ -1,0 +1,23 @@
+// Trying just the rules for a text's first byte gives the same answer as trying them all.
+part of scanner
+
+proof fn index_keeps_the_best_rule(rules: [Rule], text: [u8]) {
+  require text.size > 0
+  claim best_rule(starting_with(rules, text[0]), text) == best_rule(rules, text)
+
+  if rules.last() is some(last) {
+    earlier = rules[..rules.size - 1]
+    index_keeps_the_best_rule(earlier, text)
+    if last.may_start_with(text[0]) {
+      prove starting_with(rules, text[0]) == starting_with(earlier, text[0]) + [last]
+    } else {
+      prove starting_with(rules, text[0]) == starting_with(earlier, text[0])
+      first_byte_rules_out(last, text)
+    }
+  }
+}
+
+proof fn first_byte_rules_out(rule: Rule, text: [u8]) {
+  require text.size > 0, not rule.may_start_with(text[0])
+  claim lexemes.match_size(rule, text) == 0
+}
