@@ -13,6 +13,8 @@ import ./src/line_breaks
 import ./src/numbers
 import ./src/position
 import ./src/scanner { Scanner }
+import ./src/spec/lexemes
+import ./src/spec/scanning { are_pieces, pieces_of, unread }
 import ./src/strings
 import ./src/syntax
 import ./src/token
@@ -47,7 +49,11 @@ pub type ScanProblem = errors.ScanProblem
 // A syntax that has been checked and prepared. Make one, and use it for any number of texts.
 pub type Squeezer { scanner: Scanner }
 
+pub spec fn Squeezer.declared(self) -> Syntax { @scanner.syntax }
+
 pub fn Squeezer.new(declared: Syntax) -> Squeezer fails InvalidSyntax {
+  claim if succeeds { result.declared() == declared }
+
   Squeezer { scanner: Scanner.new(declared) }
 }
 
@@ -77,7 +83,20 @@ pub fn Squeezer.squeeze(self, source: Str) -> Compact fails ScanError {
 // Returns the tokens of a text, which are what squeezing preserves.
 pub fn Squeezer.scan(self, source: Str) -> List<Token> fails ScanError {
   from source
+  spec refused = unread(@declared(), source.bytes)
+
   claim if succeeds { token.are_from(result, source.bytes) }
+
+  // The tokens are those that the declaration defines, and so is any refusal.
+  claim if succeeds {
+    are_pieces(result, pieces_of(@declared(), source.bytes, false), source.size)
+  }
+
+  claim fails == (refused.size > 0)
+  claim if fails error {
+    error.position.offset == source.size - refused.size
+      and lexemes.read(@declared(), refused) == :refused(error.problem)
+  }
 
   @scanner.scan(source)
 }

@@ -1,4 +1,5 @@
 // Which line breaks matter.
+import ./spec/scanning
 import ./token { Token }
 
 // Says after which tokens a line break matters. By default, none does.
@@ -12,9 +13,16 @@ pub data LineBreaks {
   not_after: List<Text> = [],
 }
 
+internal spec fn LineBreaks.is_valid(self) -> Bool {
+  every entry in @after { not @not_after.has(entry) }
+}
+
 // Says whether a line break matters after the token, given whether one did before it. A comment
 // doesn't change that, and of several line breaks in a row only the first matters.
 internal fn LineBreaks.matters_after(self, token: Token, mattered_before: Bool) -> Bool {
+  proved require @is_valid()
+  claim result == scanning.matters_after(self, token.kind, token.text.bytes, mattered_before)
+
   by_kind = match token.kind {
     :line_comment | :block_comment => return mattered_before
     :line_break => return false

@@ -7,6 +7,7 @@ import ./line_breaks { LineBreaks }
 import ./numbers { NumberForm }
 import ./position { Position, line_ends }
 import ./spec/lexemes { best_rule, rules_of }
+import ./spec/scanning { Piece, are_pieces, pieces_of, unread }
 import ./strings { StringForm }
 import ./syntax { Syntax }
 import ./token { Kind, Token, are_from }
@@ -31,6 +32,7 @@ pub type Scanner {
   pub readonly lookahead: Size,
   line_breaks: LineBreaks,
 } where rules_by_first_byte.size == 256
+  claim @line_breaks == @syntax.line_breaks and @line_breaks.is_valid()
   claim every rules in @rules_by_first_byte {
     every rule in rules { rule.is_valid() }
   }
@@ -99,12 +101,24 @@ fn Scanner.is_code_token(self, text: Str) -> Bool {
 
 pub fn Scanner.scan(self, source: Str) -> List<Token> fails ScanError {
   from source
+  spec pieces = pieces_of(@syntax, source.bytes, false)
+  spec refused = unread(@syntax, source.bytes)
   claim if succeeds { are_from(result, source.bytes) }
+  claim if succeeds { are_pieces(result, pieces, source.size) }
+  claim fails == (refused.size > 0)
+  claim if fails error {
+    error.position.offset == source.size - refused.size
+      and lexemes.read(@syntax, refused) == :refused(error.problem)
+  }
 
   var tokens = List<Token>(), at = 0, break_matters = false
+  spec var found: List<Piece> = []
   while at < source.size {
     invariant are_from(tokens, source.bytes)
     invariant if tokens.last() is some(last) { last.start + last.text.size <= at }
+    invariant are_pieces(tokens, found, source.size)
+    invariant pieces == found + pieces_of(@syntax, source.bytes[at..], break_matters)
+    invariant refused == unread(@syntax, source.bytes[at..])
 
     lexeme = @read(source.bytes[at..]) catch problem {
       position = Position.of(source, at) else panic("a lexeme starts between characters")
@@ -116,8 +130,12 @@ pub fn Scanner.scan(self, source: Str) -> List<Token> fails ScanError {
       token = Token { kind, text, start: at }
       break_matters = @line_breaks.matters_after(token, break_matters)
       tokens.push(token)
+      spec found += [
+        Piece { kind, text: text.bytes, rest: source.bytes[at + text.size..], break_matters },
+      ]
     } else if break_matters and text.bytes.find_in(line_ends) is some(offset) {
       tokens.push(Token { kind: :line_break, text: "\n", start: at + offset })
+      spec found += [scanning.line_break_before(source.bytes[at + offset + 1..])]
       break_matters = false
     }
 

@@ -19,6 +19,7 @@ pub data Syntax {
 }
 
 internal fn Syntax.check(self) {
+  claim if succeeds { @line_breaks.is_valid() }
   claim if succeeds {
     @strings.all(form => form.is_valid()) and @comments.all(form => form.is_valid())
   }

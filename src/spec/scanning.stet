@@ -1,0 +1,72 @@
+// Defines the tokens of a text, and which texts are refused.
+import ../line_breaks { LineBreaks }
+import ../syntax { Syntax }
+import ../token { Kind, Token }
+import ./forms { line_end }
+import ./lexemes
+
+// A token, with all the text that follows it, and whether a line break there would matter.
+pub spec data Piece { kind: Kind, text: List<u8>, rest: List<u8>, break_matters: Bool }
+
+// The tokens of a text, as far as it can be read.
+pub spec fn pieces_of(syntax: Syntax, text: [u8], break_matters: Bool) -> List<Piece> {
+  decreases text.size
+
+  match lexemes.read(syntax, text) {
+    :token(kind, size) => {
+      matters = matters_after(syntax.line_breaks, kind, text[..size], break_matters)
+      [Piece { kind, text: text[..size], rest: text[size..], break_matters: matters }]
+        + pieces_of(syntax, text[size..], matters)
+    }
+    :dropped(size) => if break_matters and line_end(text, 0) < size {
+      [line_break_before(text[line_end(text, 0) + 1..])] + pieces_of(syntax, text[size..], false)
+    } else {
+      pieces_of(syntax, text[size..], break_matters)
+    }
+    :refused(_) => []
+  }
+}
+
+pub spec fn line_break_before(rest: [u8]) -> Piece {
+  Piece { kind: :line_break, text: ['\n'], rest, break_matters: false }
+}
+
+// The text from the first place where it's refused. It's empty if the whole text scans.
+pub spec fn unread(syntax: Syntax, text: [u8]) -> [u8] {
+  decreases text.size
+
+  match lexemes.read(syntax, text) {
+    :token(_, size) | :dropped(size) => unread(syntax, text[size..])
+    :refused(_) => text
+  }
+}
+
+// Whether a line break matters after a token, given whether one did before it.
+pub spec fn matters_after(
+  rules: LineBreaks,
+  kind: Kind,
+  text: [u8],
+  mattered_before: Bool,
+) -> Bool {
+  opaque
+
+  claim if kind == :line_break { not result }
+
+  if kind is :line_comment | :block_comment { return mattered_before }
+  if kind == :line_break or (any entry in rules.not_after { entry.bytes == text }) { return false }
+
+  (any entry in rules.after { entry.bytes == text })
+    or (kind == :word and rules.after_words)
+    or (kind == :number and rules.after_numbers)
+    or (kind == :string and rules.after_strings)
+    or (kind == :operator and rules.after_operators)
+}
+
+// The tokens are these pieces of a text of this size, each at its own offset.
+pub spec fn are_pieces(tokens: [Token], pieces: [Piece], size: Int) -> Bool {
+  tokens.size == pieces.size and every i, token in tokens {
+    token.kind == pieces[i].kind
+      and token.text.bytes == pieces[i].text
+      and token.start + pieces[i].text.size + pieces[i].rest.size == size
+  }
+}
