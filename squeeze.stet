@@ -13,6 +13,7 @@ import ./src/line_breaks
 import ./src/numbers
 import ./src/position
 import ./src/scanner { Scanner }
+import ./src/spec/between { have_the_line_breaks, leave_only_filler }
 import ./src/spec/lexemes
 import ./src/spec/scanning { are_pieces, pieces_of, unread }
 import ./src/strings
@@ -85,7 +86,16 @@ pub fn Squeezer.scan(self, source: Str) -> List<Token> fails ScanError {
   from source
   spec refused = unread(@declared(), source.bytes)
 
+  // The tokens are pieces of the source, and all the rest is whitespace and unprotected comments.
   claim if succeeds { token.are_from(result, source.bytes) }
+  claim if succeeds {
+    leave_only_filler(result, @declared().comments, source.bytes, source.size)
+  }
+
+  // No line break that matters is lost, and none is made up.
+  claim if succeeds {
+    have_the_line_breaks(result, @declared().line_breaks, source.bytes, source.size)
+  }
 
   // The tokens are those that the declaration defines, and so is any refusal.
   claim if succeeds {

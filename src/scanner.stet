@@ -6,6 +6,8 @@ import ./errors { InvalidSyntax, ScanError, ScanProblem }
 import ./line_breaks { LineBreaks }
 import ./numbers { NumberForm }
 import ./position { Position, line_ends }
+import ./proofs/filler
+import ./spec/between { break_matters_after, have_the_line_breaks, leave_only_filler }
 import ./spec/lexemes { best_rule, rules_of }
 import ./spec/scanning { Piece, are_pieces, pieces_of, unread }
 import ./strings { StringForm }
@@ -105,6 +107,14 @@ pub fn Scanner.scan(self, source: Str) -> List<Token> fails ScanError {
   spec refused = unread(@syntax, source.bytes)
   claim if succeeds { are_from(result, source.bytes) }
   claim if succeeds { are_pieces(result, pieces, source.size) }
+  claim if succeeds {
+    leave_only_filler(result, @syntax.comments, source.bytes, source.size)
+  }
+
+  claim if succeeds {
+    have_the_line_breaks(result, @syntax.line_breaks, source.bytes, source.size)
+  }
+
   claim fails == (refused.size > 0)
   claim if fails error {
     error.position.offset == source.size - refused.size
@@ -118,11 +128,18 @@ pub fn Scanner.scan(self, source: Str) -> List<Token> fails ScanError {
     invariant if tokens.last() is some(last) { last.start + last.text.size <= at }
     invariant are_pieces(tokens, found, source.size)
     invariant pieces == found + pieces_of(@syntax, source.bytes[at..], break_matters)
+    invariant leave_only_filler(tokens, @syntax.comments, source.bytes, at)
+    invariant break_matters == break_matters_after(tokens, @syntax.line_breaks)
+    invariant have_the_line_breaks(tokens, @syntax.line_breaks, source.bytes, at)
     invariant refused == unread(@syntax, source.bytes[at..])
 
     lexeme = @read(source.bytes[at..]) catch problem {
       position = Position.of(source, at) else panic("a lexeme starts between characters")
       fail ScanError { problem, position }
+    }
+
+    proof if lexeme.kind is none {
+      filler.only_filler_is_dropped(@syntax, tokens, source.bytes, at, lexeme.size)
     }
 
     text = source.slice(at, at + lexeme.size) else panic("a lexeme is made of whole characters")
