@@ -1,5 +1,5 @@
 // Comments, which are removed unless they're protected.
-import ./errors { check_required }
+import ./errors { check_required, has_no_space }
 import ./position { line_ends }
 import ./spec/forms
 
@@ -15,8 +15,10 @@ pub data CommentForm {
   protected_by: List<Text> = [],
 }
 
-// What the search for a closer needs in order to move forward.
-internal spec fn CommentForm.is_valid(self) -> Bool { @open.size > 0 and @close?.size != 0 }
+// What the search for a closer needs in order to move forward, and a space to break up an opener.
+internal spec fn CommentForm.is_valid(self) -> Bool {
+  @open.size > 0 and @close?.size != 0 and has_no_space(@open.bytes)
+}
 
 internal fn CommentForm.check(self) {
   claim if succeeds { @is_valid() }

@@ -32,6 +32,8 @@ pub ScanError is Shown {
 
 // If whitespace could be part of a word or a delimiter, a space would no longer keep tokens apart.
 pub fn check_characters(part: Str, value: Str) {
+  claim succeeds == has_no_space(value.bytes)
+
   if value.bytes.any(byte => byte.is_space()) {
     fail InvalidSyntax { part, value, problem: :has_whitespace }
   }
@@ -40,4 +42,8 @@ pub fn check_characters(part: Str, value: Str) {
 pub fn check_required(part: Str, value: Str) {
   if value.is_empty() { fail InvalidSyntax { part, value, problem: :empty } }
   check_characters(part, value)
+}
+
+pub spec fn has_no_space(text: [u8]) -> Bool {
+  every byte in text { not byte.is_space() }
 }

@@ -1,5 +1,5 @@
 // Numbers: a prefix, digits, and perhaps a fraction, an exponent and a suffix.
-import ./errors { InvalidSyntax, check_characters, check_required }
+import ./errors { InvalidSyntax, check_characters, check_required, has_no_space }
 import ./spec/forms
 import ./words { WordForm }
 
@@ -29,7 +29,17 @@ pub data NumberForm {
   takes_suffix: Bool = true,
 }
 
+// What it takes for a space to end any number.
+internal spec fn NumberForm.is_valid(self) -> Bool {
+  has_no_space(@prefix.bytes)
+    and has_no_space(@digits.bytes)
+    and has_no_space(@group_separators.bytes)
+    and has_no_space(@exponent_marks.bytes)
+}
+
 internal fn NumberForm.check(self) {
+  claim if succeeds { @is_valid() }
+
   check_characters("number prefix", @prefix)
   check_required("list of digits", @digits)
   check_ascii("list of digits", @digits)

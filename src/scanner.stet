@@ -1,13 +1,15 @@
 // Splits text into tokens, by taking the longest match at each place.
-part proofs/first_byte
+part proofs/first_byte, proofs/lookahead
 
 import ./comments { CommentForm }
-import ./errors { InvalidSyntax, ScanError, ScanProblem }
+import ./errors { InvalidSyntax, ScanError, ScanProblem, has_no_space }
 import ./line_breaks { LineBreaks }
 import ./numbers { NumberForm }
 import ./position { Position, line_ends }
 import ./proofs/filler
+import ./proofs/form_ends { agree }
 import ./spec/between { break_matters_after, have_the_line_breaks, leave_only_filler }
+import ./spec/forms { is_line_end }
 import ./spec/lexemes { best_rule, rules_of }
 import ./spec/scanning { Piece, are_pieces, pieces_of, unread }
 import ./strings { StringForm }
@@ -35,6 +37,8 @@ pub type Scanner {
   line_breaks: LineBreaks,
 } where rules_by_first_byte.size == 256
   claim @line_breaks == @syntax.line_breaks and @line_breaks.is_valid()
+  claim @lookahead >= longest_character
+  claim every rule in rules_of(@syntax) { rule.is_valid() and rule.lookahead() <= @lookahead }
   claim every rules in @rules_by_first_byte {
     every rule in rules { rule.is_valid() }
   }
@@ -74,6 +78,10 @@ pub fn Scanner.new(syntax: Syntax) -> Scanner {
 
 fn list_rules(syntax: Syntax) -> List<Rule> {
   claim result == rules_of(syntax)
+  claim result.last() is some(:word(_))
+  claim if syntax.is_valid() {
+    every rule in result { rule.is_valid() }
+  }
 
   var rules = List<Rule>()
   for form in syntax.comments { rules.push(:comment(form)) }
@@ -215,7 +223,9 @@ spec fn Rule.is_valid(self) -> Bool {
   match self {
     :comment(form) => form.is_valid()
     :string(form) => form.is_valid()
-    :operator(_) | :number(_, _) | :word(_) => true
+    :operator(operator) => has_no_space(operator.bytes)
+    :number(form, word_form) => form.is_valid() and word_form.is_valid()
+    :word(form) => form.is_valid()
   }
 }
 

@@ -1,5 +1,5 @@
 // Strings, and anything else that's quoted, such as a character or an SQL name.
-import ./errors { InvalidSyntax, check_characters, check_required }
+import ./errors { InvalidSyntax, check_characters, check_required, has_no_space }
 import ./position { line_ends }
 import ./spec/forms
 
@@ -14,8 +14,10 @@ pub data StringForm {
   is_multiline: Bool = false,
 }
 
-// What the search for a closer needs in order to move forward.
-internal spec fn StringForm.is_valid(self) -> Bool { @close.size > 0 }
+// What the search for a closer needs in order to move forward, and a space to break up a delimiter.
+internal spec fn StringForm.is_valid(self) -> Bool {
+  @close.size > 0 and has_no_space(@open.bytes) and has_no_space(@close.bytes)
+}
 
 internal fn StringForm.check(self) {
   claim if succeeds { @is_valid() }

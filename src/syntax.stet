@@ -1,6 +1,6 @@
 // The declaration of a notation's tokens.
 import ./comments { CommentForm }
-import ./errors { InvalidSyntax, check_required }
+import ./errors { InvalidSyntax, check_required, has_no_space }
 import ./line_breaks { LineBreaks }
 import ./numbers { NumberForm }
 import ./strings { StringForm }
@@ -18,11 +18,17 @@ pub data Syntax {
   line_breaks: LineBreaks = LineBreaks {},
 }
 
+internal spec fn Syntax.is_valid(self) -> Bool {
+  @operators.all(operator => has_no_space(operator.bytes))
+    and @words.is_valid()
+    and @numbers.all(form => form.is_valid())
+    and @strings.all(form => form.is_valid())
+    and @comments.all(form => form.is_valid())
+    and @line_breaks.is_valid()
+}
+
 internal fn Syntax.check(self) {
-  claim if succeeds { @line_breaks.is_valid() }
-  claim if succeeds {
-    @strings.all(form => form.is_valid()) and @comments.all(form => form.is_valid())
-  }
+  claim if succeeds { @is_valid() }
 
   for operator in @operators { check_required("operator", operator) }
   @words.check()

@@ -1,6 +1,6 @@
 // Words: names, keywords and anything else that's a run of declared characters.
 import unicode
-import ./errors { check_characters }
+import ./errors { check_characters, has_no_space }
 import ./spec/forms
 
 pub const letters = "abcdefghijklmnopqrstuvwxyzABCDEFGHIJKLMNOPQRSTUVWXYZ"
@@ -15,7 +15,13 @@ pub data WordForm {
   allows_unicode: Bool = false,
 }
 
+internal spec fn WordForm.is_valid(self) -> Bool {
+  has_no_space(@first.bytes) and has_no_space(@rest.bytes)
+}
+
 internal fn WordForm.check(self) {
+  claim succeeds == @is_valid()
+
   check_characters("list of word characters", @first)
   check_characters("list of word characters", @rest)
 }
