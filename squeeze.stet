@@ -12,10 +12,12 @@ import ./src/gaps
 import ./src/line_breaks
 import ./src/numbers
 import ./src/position
+import ./src/proofs/layout
 import ./src/scanner { Scanner }
 import ./src/spec/between { have_the_line_breaks, leave_only_filler }
 import ./src/spec/lexemes
 import ./src/spec/scanning { are_pieces, pieces_of, unread }
+import ./src/spec/squeezing { compact_from }
 import ./src/strings
 import ./src/syntax
 import ./src/token
@@ -60,19 +62,23 @@ pub fn Squeezer.new(declared: Syntax) -> Squeezer fails InvalidSyntax {
 
 // Returns the text with every needless gap closed. It fails exactly when `scan` does.
 pub fn Squeezer.squeeze(self, source: Str) -> Compact fails ScanError {
+  spec pieces = pieces_of(@declared(), source.bytes, false)
+
   claim terminates
   claim if @scan(source) returns _ { succeeds }
   claim if succeeds { result.holds(@scan(source)) }
   claim if succeeds { result.opens_no_gap(@scan(source)) }
   claim if succeeds { result.text.size <= source.size }
+  claim if succeeds { result.text.bytes == compact_from(@declared(), pieces, 0) }
 
   // This one holds because of the check at the end.
   claim if succeeds { token.are_same(@scan(source), @scan(result.text)) }
 
   tokens = @scan(source)
-  squeezed = compact.lay_out(tokens, gaps.find_needed(@scanner, tokens))
+  squeezed = compact.lay_out(tokens, gaps.find_needed(@scanner, tokens, proof_only(source.bytes)))
 
   proof compact.nothing_moves_later(squeezed, tokens, source.bytes, tokens.size)
+  proof layout.text_is_as_defined(@declared(), squeezed, tokens, pieces, source.size, 0)
 
   // Callers tend to throw the original away, so a bug here mustn't change its meaning unnoticed.
   rescanned = @scan(squeezed.text) catch _ { panic("the compact text doesn't scan") }

@@ -5,13 +5,24 @@
 // gaps are decided from last to first, each by trying the real scanner on the text that will really
 // follow. Later decisions can't change that text, so they never make a closed gap unsafe or an open
 // one needless.
-import ./scanner { Lexeme, Scanner }
+part proofs/search
+
+import ./scanner { Lexeme, Scanner, same_token }
+import ./spec/lexemes
+import ./spec/scanning { Piece, are_pieces, pieces_of }
+import ./spec/squeezing {
+  compact_after, compact_from, is_separated, reads_back, run_reads_back, touches_next,
+}
+import ./syntax { Syntax }
 import ./token { Token, separator_after }
 
 // Says for each token whether a separator has to follow it. Tokens that touch in the source form a
 // run, which is never split.
-pub fn find_needed(scanner: Scanner, tokens: [Token]) -> List<Bool> {
+pub fn find_needed(scanner: Scanner, tokens: [Token], source: ProofOnly<List<u8>>) -> List<Bool> {
+  spec pieces = pieces_of(scanner.syntax, source, false)
+  proved require are_pieces(tokens, pieces, source.size)
   claim result.size == tokens.size
+  claim every i, needed in result { needed == is_separated(scanner.syntax, pieces, i) }
   claim every i, needed in result {
     if needed {
       i + 1 < tokens.size and tokens[i].end() != tokens[i + 1].start
@@ -26,11 +37,25 @@ pub fn find_needed(scanner: Scanner, tokens: [Token]) -> List<Bool> {
 
   var end = tokens.size
   for start in reverse 0..tokens.size {
+    invariant start <= end <= tokens.size and not touches_next(pieces, end - 1)
+    invariant every i in start - 1..end - 1 { touches_next(pieces, i) }
+    invariant following == visible(scanner, compact_from(scanner.syntax, pieces, end))
+    invariant every i, needed in is_needed {
+      needed == (i >= end and is_separated(scanner.syntax, pieces, i))
+    }
+
     if start > 0 and tokens[start - 1].end() == tokens[start].start { continue }
+
+    proof pass_is_right(scanner, tokens, pieces, source.size, start, end, following)
 
     run = tokens[start..end]
     trial.clear()
-    for token in run { trial.extend(token.text) }
+    for done, token in run {
+      invariant trial + joined(pieces, start + done, end) == joined(pieces, start, end)
+
+      trial.extend(token.text)
+    }
+
     gap = trial.size
     trial.extend(following)
 
@@ -48,8 +73,13 @@ pub fn find_needed(scanner: Scanner, tokens: [Token]) -> List<Bool> {
 }
 
 fn starts_with_tokens(scanner: Scanner, text: [u8], run: [Token]) -> Bool {
+  claim result == starts_with_run(scanner.syntax, text, run)
+
   var at = 0
-  for token in run {
+  for done, token in run {
+    invariant starts_with_run(scanner.syntax, text, run)
+      == starts_with_run(scanner.syntax, text[min(at, text.size)..], run[done..])
+
     if at >= text.size {
       panic("the text has all the tokens of the run, and none is empty")
     }

@@ -1,0 +1,140 @@
+// The search decides a whole run at once, from just the start of what follows it. That gives the
+// answers that spec/squeezing.stet defines.
+part of gaps
+
+spec fn joined(pieces: [Piece], start: Int, end: Int) -> [u8] {
+  decreases max(end - start, 0)
+
+  if 0 <= start < end <= pieces.size {
+    pieces[start].text + joined(pieces, start + 1, end)
+  } else {
+    []
+  }
+}
+
+// As much of a text as the scanner may look at, if it comes after a token.
+spec fn visible(scanner: Scanner, text: [u8]) -> [u8] { text[..min(scanner.lookahead, text.size)] }
+
+spec fn all_touch(pieces: [Piece], start: Int, end: Int) -> Bool {
+  0 <= start < end <= pieces.size and every i in start..end - 1 { touches_next(pieces, i) }
+}
+
+spec fn starts_with_run(syntax: Syntax, text: [u8], run: [Token]) -> Bool {
+  decreases run.size
+
+  first = run.first() else return true
+  (first.kind is :line_break or lexemes.read(syntax, text) == :token(first.kind, first.text.size))
+    and starts_with_run(syntax, text[min(first.text.size, text.size)..], run[1..])
+}
+
+proof fn run_is_tried_in_order(
+  syntax: Syntax,
+  tokens: [Token],
+  pieces: [Piece],
+  source_size: Int,
+  start: Int,
+  end: Int,
+  following: [u8],
+) {
+  spec text = joined(pieces, start, end) + following
+
+  require are_pieces(tokens, pieces, source_size), all_touch(pieces, start, end)
+  decreases end - start
+
+  claim run_reads_back(syntax, pieces, end - 1, following)
+    == (starts_with_run(syntax, text, tokens[start..end])
+      and (not touches_next(pieces, start - 1) or run_reads_back(syntax, pieces, start - 1, text)))
+
+  rest = joined(pieces, start + 1, end) + following
+  prove text == pieces[start].text + rest
+  prove text[pieces[start].text.size..] == rest
+  prove tokens[start..end][1..] == tokens[start + 1..end]
+  prove starts_with_run(syntax, text, tokens[start..end])
+    == (reads_back(syntax, pieces[start], rest)
+      and starts_with_run(syntax, rest, tokens[start + 1..end]))
+  if start + 1 < end {
+    run_is_tried_in_order(syntax, tokens, pieces, source_size, start + 1, end, following)
+  }
+}
+
+proof fn only_visible_text_matters(
+  scanner: Scanner,
+  pieces: [Piece],
+  index: Int,
+  a: [u8],
+  b: [u8],
+) {
+  require 0 <= index < pieces.size, visible(scanner, a) == visible(scanner, b)
+  decreases index
+  claim run_reads_back(scanner.syntax, pieces, index, a)
+    == run_reads_back(scanner.syntax, pieces, index, b)
+
+  if a.size < scanner.lookahead {
+    prove a == b
+    return
+  }
+
+  piece = pieces[index]
+  shared = piece.text.size + scanner.lookahead
+  prove (piece.text + a)[..shared] == (piece.text + b)[..shared]
+  if piece.kind is not :line_break and reads_back(scanner.syntax, piece, a) {
+    same_token(scanner, piece.text + a, piece.text + b, shared, piece.kind, piece.text.size)
+  }
+
+  if piece.kind is not :line_break and reads_back(scanner.syntax, piece, b) {
+    same_token(scanner, piece.text + b, piece.text + a, shared, piece.kind, piece.text.size)
+  }
+
+  same_view_from_earlier(scanner, piece.text, a, b)
+  if index > 0 {
+    only_visible_text_matters(scanner, pieces, index - 1, piece.text + a, piece.text + b)
+  }
+}
+
+proof fn same_view_from_earlier(scanner: Scanner, front: [u8], a: [u8], b: [u8]) {
+  require visible(scanner, a) == visible(scanner, b)
+  claim visible(scanner, front + a) == visible(scanner, front + b)
+}
+
+proof fn run_is_written_whole(syntax: Syntax, pieces: [Piece], start: Int, end: Int) {
+  require all_touch(pieces, start, end)
+  decreases end - start
+  claim compact_from(syntax, pieces, start)
+    == joined(pieces, start, end) + compact_after(syntax, pieces, end - 1)
+
+  if start + 1 < end { run_is_written_whole(syntax, pieces, start + 1, end) }
+}
+
+// One pass of the search: what it decides about a run, and what it keeps for the run before.
+proof fn pass_is_right(
+  scanner: Scanner,
+  tokens: [Token],
+  pieces: [Piece],
+  source_size: Int,
+  start: Int,
+  end: Int,
+  following: [u8],
+) {
+  spec syntax = scanner.syntax
+  spec run = joined(pieces, start, end)
+
+  require are_pieces(tokens, pieces, source_size), all_touch(pieces, start, end)
+  require not touches_next(pieces, start - 1), not touches_next(pieces, end - 1)
+  require following == visible(scanner, compact_from(syntax, pieces, end))
+
+  claim is_separated(syntax, pieces, end - 1)
+    == (end < tokens.size and not starts_with_run(syntax, run + following, tokens[start..end]))
+  claim visible(scanner, compact_from(syntax, pieces, start))
+    == if is_separated(syntax, pieces, end - 1) {
+      visible(scanner, run + [separator_after(tokens[end - 1].kind)] + following)
+    } else {
+      visible(scanner, run + following)
+    }
+
+  rest = compact_from(syntax, pieces, end)
+  run_is_tried_in_order(syntax, tokens, pieces, source_size, start, end, following)
+  only_visible_text_matters(scanner, pieces, end - 1, following, rest)
+  run_is_written_whole(syntax, pieces, start, end)
+  same_view_from_earlier(scanner, run, following, rest)
+  same_view_from_earlier(scanner, run + [separator_after(tokens[end - 1].kind)], following, rest)
+}
