@@ -92,6 +92,9 @@ pub fn Squeezer.scan(self, source: Str) -> List<Token> fails ScanError {
   from source
   spec refused = unread(@declared(), source.bytes)
 
+  claim never panics
+  claim terminates
+
   // The tokens are pieces of the source, and all the rest is whitespace and unprotected comments.
   claim if succeeds { token.are_from(result, source.bytes) }
   claim if succeeds {

@@ -29,12 +29,13 @@ pub data NumberForm {
   takes_suffix: Bool = true,
 }
 
-// What it takes for a space to end any number.
+// What it takes for a space to end any number, and for no number to end inside a character.
 internal spec fn NumberForm.is_valid(self) -> Bool {
   has_no_space(@prefix.bytes)
     and has_no_space(@digits.bytes)
     and has_no_space(@group_separators.bytes)
     and has_no_space(@exponent_marks.bytes)
+    and every digit in @digits.bytes { digit < 128 }
 }
 
 internal fn NumberForm.check(self) {

@@ -6,6 +6,7 @@ import ./errors { InvalidSyntax, ScanError, ScanProblem, has_no_space }
 import ./line_breaks { LineBreaks }
 import ./numbers { NumberForm }
 import ./position { Position, line_ends }
+import ./proofs/boundaries
 import ./proofs/filler
 import ./proofs/form_ends { agree }
 import ./spec/between { break_matters_after, have_the_line_breaks, leave_only_filler }
@@ -113,6 +114,8 @@ pub fn Scanner.scan(self, source: Str) -> List<Token> fails ScanError {
   from source
   spec pieces = pieces_of(@syntax, source.bytes, false)
   spec refused = unread(@syntax, source.bytes)
+  claim never panics
+  claim terminates
   claim if succeeds { are_from(result, source.bytes) }
   claim if succeeds { are_pieces(result, pieces, source.size) }
   claim if succeeds {
@@ -132,6 +135,7 @@ pub fn Scanner.scan(self, source: Str) -> List<Token> fails ScanError {
   var tokens = List<Token>(), at = 0, break_matters = false
   spec var found: List<Piece> = []
   while at < source.size {
+    invariant source.is_boundary(at) and tokens.size <= at
     invariant are_from(tokens, source.bytes)
     invariant if tokens.last() is some(last) { last.start + last.text.size <= at }
     invariant are_pieces(tokens, found, source.size)
@@ -146,6 +150,7 @@ pub fn Scanner.scan(self, source: Str) -> List<Token> fails ScanError {
       fail ScanError { problem, position }
     }
 
+    proof boundaries.lexeme_is_whole(@syntax, source.bytes[at..], lexeme.size)
     proof if lexeme.kind is none {
       filler.only_filler_is_dropped(@syntax, tokens, source.bytes, at, lexeme.size)
     }
@@ -219,7 +224,7 @@ fn read_comment(form: CommentForm, text: [u8]) -> Lexeme fails ScanProblem {
   Lexeme { kind: if form.close is none { :line_comment } else { :block_comment }, size }
 }
 
-spec fn Rule.is_valid(self) -> Bool {
+pub spec fn Rule.is_valid(self) -> Bool {
   match self {
     :comment(form) => form.is_valid()
     :string(form) => form.is_valid()

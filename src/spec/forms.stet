@@ -89,7 +89,11 @@ pub spec fn exponent_end(form: NumberForm, text: [u8], at: Int) -> Int {
 // Where a run of digits ends, with single group separators between them.
 pub spec fn digits_end(form: NumberForm, digits: [u8], text: [u8], at: Int) -> Int {
   decreases max(text.size - at, 0)
-  claim if is_listed(digits, text, at) { at < result <= text.size } else { result == at }
+  claim if is_listed(digits, text, at) {
+    at < result and is_listed(digits, text, result - 1)
+  } else {
+    result == at
+  }
 
   if not is_listed(digits, text, at) { return at }
   if is_listed(digits, text, at + 1) { return digits_end(form, digits, text, at + 1) }
