@@ -13,6 +13,8 @@ import ./src/line_breaks
 import ./src/numbers
 import ./src/position
 import ./src/proofs/layout
+import ./src/proofs/same_tokens
+import ./src/proofs/scanned
 import ./src/scanner { Scanner }
 import ./src/spec/between { have_the_line_breaks, leave_only_filler }
 import ./src/spec/lexemes
@@ -71,18 +73,11 @@ pub fn Squeezer.squeeze(self, source: Str) -> Compact fails ScanError {
   claim if succeeds { result.text.size <= source.size }
   claim if succeeds { result.text.bytes == compact_from(@declared(), pieces, 0) }
 
-  // This one holds because of the check at the end.
-  claim if succeeds { token.are_same(@scan(source), @scan(result.text)) }
-
   tokens = @scan(source)
   squeezed = compact.lay_out(tokens, gaps.find_needed(@scanner, tokens, proof_only(source.bytes)))
 
   proof compact.nothing_moves_later(squeezed, tokens, source.bytes, tokens.size)
   proof layout.text_is_as_defined(@declared(), squeezed, tokens, pieces, source.size, 0)
-
-  // Callers tend to throw the original away, so a bug here mustn't change its meaning unnoticed.
-  rescanned = @scan(squeezed.text) catch _ { panic("the compact text doesn't scan") }
-  if not token.are_same(tokens, rescanned) { panic("the compact text has different tokens") }
 
   squeezed
 }
@@ -118,4 +113,16 @@ pub fn Squeezer.scan(self, source: Str) -> List<Token> fails ScanError {
   }
 
   @scanner.scan(source)
+}
+
+// The compact text scans, and to the same tokens. Those include strings, protected comments and the
+// line breaks that matter.
+pub proof fn squeezing_keeps_the_tokens(squeezer: Squeezer, source: Str) {
+  claim if squeezer.squeeze(source) returns squeezed {
+    token.are_same(squeezer.scan(source), squeezer.scan(squeezed.text))
+  }
+
+  pieces = pieces_of(squeezer.declared(), source.bytes, false)
+  scanned.pieces_are_scanned(squeezer.declared(), source.bytes, false)
+  same_tokens.compact_text_scans_back(squeezer.scanner, pieces, 0)
 }

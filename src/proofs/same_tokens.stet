@@ -1,0 +1,161 @@
+// The compact text scans to the same tokens as the original.
+import ../scanner { Scanner, line_comment_ends_its_line, same_token }
+import ../spec/forms { is_line_end }
+import ../spec/lexemes
+import ../spec/scanning { Piece, line_break_before, pieces_of, unread }
+import ../spec/squeezing { compact_after, compact_from, is_separated, run_reads_back, touches_next }
+import ../syntax { Syntax }
+import ../token { separator_after }
+import ./form_ends { agree }
+import ./scanned { are_scanned, matters_before }
+
+// The same tokens, as they stand in the compact text.
+pub spec fn moved(syntax: Syntax, pieces: [Piece]) -> List<Piece> {
+  opaque
+
+  claim result.size == pieces.size
+  claim every i, piece in pieces {
+    result[i] == Piece { ..piece, rest: compact_after(syntax, pieces, i) }
+  }
+
+  range_list(0, pieces.size).map(i => Piece { ..pieces[i], rest: compact_after(syntax, pieces, i) })
+}
+
+pub proof fn compact_text_scans_back(scanner: Scanner, pieces: [Piece], index: Int) {
+  spec syntax = scanner.syntax
+  spec text = compact_from(syntax, pieces, index)
+
+  require are_scanned(syntax, pieces, false), 0 <= index <= pieces.size
+  decreases pieces.size - index
+
+  claim unread(syntax, text).size == 0
+  claim pieces_of(syntax, text, matters_before(pieces, index)) == moved(syntax, pieces)[index..]
+
+  if index == pieces.size { return }
+  piece = pieces[index]
+  rest = compact_from(syntax, pieces, index + 1)
+  following = compact_after(syntax, pieces, index)
+
+  compact_text_scans_back(scanner, pieces, index + 1)
+  token_reads_back(scanner, pieces, index)
+  separator_is_no_token(scanner, pieces, index, rest)
+  prove text[..piece.text.size] == piece.text and text[piece.text.size..] == following
+  if piece.kind is :line_break { one_space(syntax, '\n', rest, true) }
+
+  prove pieces_of(syntax, text, matters_before(pieces, index))
+    == [moved(syntax, pieces)[index]] + pieces_of(syntax, rest, piece.break_matters)
+}
+
+// A token reads as itself where it stands in the compact text. If the gap after its run is closed,
+// that's why it was closed. Otherwise the run is as it was in the source, and then there's a space.
+proof fn token_reads_back(scanner: Scanner, pieces: [Piece], index: Int) {
+  spec following = compact_after(scanner.syntax, pieces, index)
+
+  require are_scanned(scanner.syntax, pieces, false), 0 <= index < pieces.size
+  decreases pieces.size - index
+
+  claim run_reads_back(scanner.syntax, pieces, index, following)
+
+  if touches_next(pieces, index) {
+    token_reads_back(scanner, pieces, index + 1)
+  } else if index + 1 == pieces.size or is_separated(scanner.syntax, pieces, index) {
+    whitespace_ends_a_run(scanner, pieces, index, following, 0)
+  }
+}
+
+// What follows is `shared` bytes of what followed in the source, and then whitespace or nothing.
+proof fn whitespace_ends_a_run(
+  scanner: Scanner,
+  pieces: [Piece],
+  index: Int,
+  following: [u8],
+  shared: Int,
+) {
+  require are_scanned(scanner.syntax, pieces, false), 0 <= index < pieces.size
+  require agree(pieces[index].rest, following, shared, shared, 1)
+  require pieces[index].kind != :line_comment
+    or shared > 0
+    or following.size == 0
+    or is_line_end(following[0])
+  decreases index
+  claim run_reads_back(scanner.syntax, pieces, index, following)
+
+  piece = pieces[index]
+  size = piece.text.size
+  if piece.kind is not :line_break {
+    same_token(
+      scanner,
+      piece.text + piece.rest,
+      piece.text + following,
+      size + shared,
+      piece.kind,
+      size,
+    )
+  }
+
+  if touches_next(pieces, index - 1) {
+    whitespace_ends_a_run(
+      scanner,
+      pieces,
+      index - 1,
+      piece.text + following,
+      if piece.kind is :line_break { 0 } else { size + shared },
+    )
+  }
+}
+
+// No separator stands beside a line break, and none is read as one.
+pub proof fn separator_is_no_token(scanner: Scanner, pieces: [Piece], index: Int, rest: [u8]) {
+  spec syntax = scanner.syntax
+  spec piece = pieces[index]
+  spec text = [u8(separator_after(piece.kind))] + rest
+
+  require are_scanned(syntax, pieces, false), 0 <= index < pieces.size
+
+  claim if is_separated(syntax, pieces, index) {
+    piece.kind != :line_break and pieces[index + 1].kind != :line_break
+  }
+
+  claim if is_separated(syntax, pieces, index) and not starts_with_space(rest) {
+    unread(syntax, text) == unread(syntax, rest)
+      and pieces_of(syntax, text, piece.break_matters)
+        == pieces_of(syntax, rest, piece.break_matters)
+  }
+
+  if not is_separated(syntax, pieces, index) { return }
+  following = compact_from(syntax, pieces, index + 1)
+  if pieces[index + 1].kind is :line_break {
+    whitespace_ends_a_run(scanner, pieces, index, following, 0)
+  }
+
+  if piece.kind is :line_break and index > 0 {
+    whitespace_ends_a_run(scanner, pieces, index - 1, piece.text + following, 0)
+  }
+
+  if piece.kind is :line_comment {
+    line_comment_ends_its_line(syntax, piece.text + piece.rest, piece.text.size)
+    prove not piece.break_matters
+  }
+
+  if not starts_with_space(rest) {
+    one_space(syntax, separator_after(piece.kind), rest, piece.break_matters)
+  }
+}
+
+pub spec fn starts_with_space(text: [u8]) -> Bool { text.size > 0 and text[0].is_space() }
+
+pub proof fn one_space(syntax: Syntax, space: u8, rest: [u8], break_matters: Bool) {
+  require space.is_space(), not starts_with_space(rest)
+  claim unread(syntax, [space] + rest) == unread(syntax, rest)
+  claim pieces_of(syntax, [space] + rest, break_matters)
+    == if break_matters and is_line_end(space) {
+      [line_break_before(rest)] + pieces_of(syntax, rest, false)
+    } else {
+      pieces_of(syntax, rest, break_matters)
+    }
+
+  text = [space] + rest
+  prove lexemes.space_end(text, 1) == 1
+  prove lexemes.read(syntax, text) == :dropped(1) by { unfold lexemes.read(syntax, text) }
+  prove text[1..] == rest
+}
