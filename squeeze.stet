@@ -66,6 +66,7 @@ pub fn Squeezer.new(declared: Syntax) -> Squeezer fails InvalidSyntax {
 pub fn Squeezer.squeeze(self, source: Str) -> Compact fails ScanError {
   spec pieces = pieces_of(@declared(), source.bytes, false)
 
+  claim never panics
   claim terminates
   claim if @scan(source) returns _ { succeeds }
   claim if succeeds { result.holds(@scan(source)) }

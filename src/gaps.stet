@@ -21,6 +21,8 @@ import ./token { Token, separator_after }
 pub fn find_needed(scanner: Scanner, tokens: [Token], source: ProofOnly<List<u8>>) -> List<Bool> {
   spec pieces = pieces_of(scanner.syntax, source, false)
   proved require are_pieces(tokens, pieces, source.size)
+  proved require every token in tokens { token.text.size > 0 }
+  claim never panics
   claim result.size == tokens.size
   claim every i, needed in result { needed == is_separated(scanner.syntax, pieces, i) }
   claim every i, needed in result {
@@ -51,6 +53,7 @@ pub fn find_needed(scanner: Scanner, tokens: [Token], source: ProofOnly<List<u8>
     run = tokens[start..end]
     trial.clear()
     for done, token in run {
+      invariant trial.size == run[..done].sum(each => each.text.size)
       invariant trial + joined(pieces, start + done, end) == joined(pieces, start, end)
 
       trial.extend(token.text)
@@ -73,10 +76,14 @@ pub fn find_needed(scanner: Scanner, tokens: [Token], source: ProofOnly<List<u8>
 }
 
 fn starts_with_tokens(scanner: Scanner, text: [u8], run: [Token]) -> Bool {
+  proved require every token in run { token.text.size > 0 }
+  proved require run.sum(token => token.text.size) <= text.size
+  claim never panics
   claim result == starts_with_run(scanner.syntax, text, run)
 
   var at = 0
   for done, token in run {
+    invariant at == run[..done].sum(each => each.text.size)
     invariant starts_with_run(scanner.syntax, text, run)
       == starts_with_run(scanner.syntax, text[min(at, text.size)..], run[done..])
 
