@@ -15,6 +15,7 @@ import ./src/position
 import ./src/proofs/layout
 import ./src/proofs/same_tokens
 import ./src/proofs/scanned
+import ./src/proofs/second_squeeze
 import ./src/scanner { Scanner }
 import ./src/spec/between { have_the_line_breaks, leave_only_filler }
 import ./src/spec/lexemes
@@ -68,6 +69,7 @@ pub fn Squeezer.squeeze(self, source: Str) -> Compact fails ScanError {
 
   claim never panics
   claim terminates
+  claim fails == (unread(@declared(), source.bytes).size > 0)
   claim if @scan(source) returns _ { succeeds }
   claim if succeeds { result.holds(@scan(source)) }
   claim if succeeds { result.opens_no_gap(@scan(source)) }
@@ -126,4 +128,19 @@ pub proof fn squeezing_keeps_the_tokens(squeezer: Squeezer, source: Str) {
   pieces = pieces_of(squeezer.declared(), source.bytes, false)
   scanned.pieces_are_scanned(squeezer.declared(), source.bytes, false)
   same_tokens.compact_text_scans_back(squeezer.scanner, pieces, 0)
+}
+
+pub proof fn squeezing_twice_changes_nothing(squeezer: Squeezer, source: Str) {
+  claim if squeezer.squeeze(source) returns once { squeezer.squeeze(once.text).text == once.text }
+
+  pieces = pieces_of(squeezer.declared(), source.bytes, false)
+  scanned.pieces_are_scanned(squeezer.declared(), source.bytes, false)
+  same_tokens.compact_text_scans_back(squeezer.scanner, pieces, 0)
+  second_squeeze.text_is_settled(squeezer.declared(), pieces, 0)
+  if squeezer.squeeze(source) returns once {
+    prove once.text.bytes == compact_from(squeezer.declared(), pieces, 0)
+    prove unread(squeezer.declared(), once.text.bytes).size == 0
+    prove pieces_of(squeezer.declared(), once.text.bytes, false)
+      == same_tokens.moved(squeezer.declared(), pieces)
+  }
 }

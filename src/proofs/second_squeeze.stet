@@ -1,0 +1,35 @@
+// A second squeeze keeps just the same separators. Its runs are longer, but each ends with the run
+// that needed the separator the first time.
+import ../spec/scanning { Piece }
+import ../spec/squeezing { compact_from, is_separated, run_reads_back, touches_next }
+import ../syntax { Syntax }
+import ./same_tokens { moved }
+
+pub proof fn text_is_settled(syntax: Syntax, pieces: [Piece], index: Int) {
+  require 0 <= index <= pieces.size
+  decreases pieces.size - index
+  claim compact_from(syntax, moved(syntax, pieces), index) == compact_from(syntax, pieces, index)
+
+  if index == pieces.size { return }
+  text_is_settled(syntax, pieces, index + 1)
+  only_separators_part_runs(syntax, pieces, index)
+  longer_run_asks_more(syntax, pieces, index, compact_from(syntax, pieces, index + 1))
+}
+
+proof fn only_separators_part_runs(syntax: Syntax, pieces: [Piece], index: Int) {
+  claim touches_next(moved(syntax, pieces), index)
+    == (0 <= index < pieces.size - 1 and not is_separated(syntax, pieces, index))
+}
+
+proof fn longer_run_asks_more(syntax: Syntax, pieces: [Piece], index: Int, following: [u8]) {
+  require 0 <= index < pieces.size
+  decreases index
+  claim if run_reads_back(syntax, moved(syntax, pieces), index, following) {
+    run_reads_back(syntax, pieces, index, following)
+  }
+
+  if touches_next(pieces, index - 1) {
+    only_separators_part_runs(syntax, pieces, index - 1)
+    longer_run_asks_more(syntax, pieces, index - 1, pieces[index].text + following)
+  }
+}
