@@ -13,6 +13,7 @@ import ./src/line_breaks
 import ./src/numbers
 import ./src/position
 import ./src/proofs/layout
+import ./src/proofs/needed_spaces
 import ./src/proofs/same_tokens
 import ./src/proofs/scanned
 import ./src/proofs/second_squeeze
@@ -142,5 +143,27 @@ pub proof fn squeezing_twice_changes_nothing(squeezer: Squeezer, source: Str) {
     prove unread(squeezer.declared(), once.text.bytes).size == 0
     prove pieces_of(squeezer.declared(), once.text.bytes, false)
       == same_tokens.moved(squeezer.declared(), pieces)
+  }
+}
+
+// Without any one of its bytes of whitespace, the compact text is refused or has other tokens.
+pub proof fn every_remaining_space_is_needed(
+  squeezer: Squeezer,
+  source: Str,
+  at: Int,
+  shorter: Str,
+) {
+  claim if squeezer.squeeze(source) returns squeezed
+      and squeezed.text.get(at) is some(byte)
+      and byte.is_space()
+      and shorter.bytes == squeezed.text.bytes.without(at)
+      and squeezer.scan(shorter) returns tokens {
+    not token.are_same(tokens, squeezer.scan(source))
+  }
+
+  pieces = pieces_of(squeezer.declared(), source.bytes, false)
+  scanned.pieces_are_scanned(squeezer.declared(), source.bytes, false)
+  if compact_from(squeezer.declared(), pieces, 0).get(at) is some(byte) and byte.is_space() {
+    needed_spaces.no_space_can_go(squeezer.scanner, pieces, at)
   }
 }

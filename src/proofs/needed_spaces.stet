@@ -1,0 +1,164 @@
+// Taking any one byte of whitespace out of the compact text changes its tokens.
+//
+// The search only shows that some token would be misread where it stands. The shorter text could
+// still have the same tokens in other places, if it opened a comment that was then dropped. But the
+// tokens need all of the text's ink, meaning its bytes that aren't whitespace, so none is dropped.
+import ../scanner { Scanner }
+import ../spec/forms { line_end }
+import ../spec/lexemes
+import ../spec/scanning { Piece, matters_after, pieces_of }
+import ../spec/squeezing { compact_after, compact_from, is_separated, run_reads_back, touches_next }
+import ../syntax { Syntax }
+import ../token { separator_after }
+import ./same_tokens { one_space, separator_is_no_token, starts_with_space }
+import ./scanned { are_scanned, matters_before }
+
+pub spec fn are_alike(left: [Piece], right: [Piece]) -> Bool {
+  left.size == right.size
+    and every i, piece in left { piece.kind == right[i].kind and piece.text == right[i].text }
+}
+
+pub proof fn no_space_can_go(scanner: Scanner, pieces: [Piece], at: Int) {
+  spec text = compact_from(scanner.syntax, pieces, 0)
+
+  require are_scanned(scanner.syntax, pieces, false), 0 <= at < text.size, text[at].is_space()
+
+  claim not are_alike(pieces_of(scanner.syntax, text.without(at), false), pieces)
+
+  none_can_go_from(scanner, pieces, 0, at)
+  text_has_just_the_tokens_ink(scanner.syntax, pieces, 0)
+  prove ink(text.without(at)) == ink(text)
+}
+
+// The text has the tokens from an index on and no other ink, and doesn't disturb the run before it.
+spec fn could_stand_in(syntax: Syntax, pieces: [Piece], index: Int, text: [u8]) -> Bool {
+  require 0 <= index <= pieces.size
+
+  are_alike(pieces_of(syntax, text, matters_before(pieces, index)), pieces[index..])
+    and ink(text) == total_ink(pieces[index..])
+    and (not touches_next(pieces, index - 1) or run_reads_back(syntax, pieces, index - 1, text))
+}
+
+proof fn none_can_go_from(scanner: Scanner, pieces: [Piece], index: Int, at: Int) {
+  spec syntax = scanner.syntax
+  spec text = compact_from(syntax, pieces, index)
+
+  require are_scanned(syntax, pieces, false), 0 <= index < pieces.size
+  require 0 <= at < text.size, text[at].is_space()
+  decreases (pieces.size - index, text.size - at)
+
+  claim not could_stand_in(syntax, pieces, index, text.without(at))
+
+  shorter = text.without(at)
+  if not could_stand_in(syntax, pieces, index, shorter) { return }
+
+  size = pieces[index].text.size
+  rest = compact_from(syntax, pieces, index + 1)
+  following = compact_after(syntax, pieces, index)
+  separator_is_no_token(scanner, pieces, index, rest)
+  prove if pieces[index].kind is :line_break or is_separated(syntax, pieces, index) {
+    not starts_with_space(rest)
+  }
+
+  if pieces[index].kind is :line_break and at > 0 {
+    prove shorter == ['\n'] + rest.without(at - 1)
+    line_break_is_in_place(syntax, pieces, index, rest.without(at - 1))
+  } else {
+    token_is_in_place(syntax, pieces, index, shorter)
+  }
+
+  // A token only survives losing a byte if the next byte is the same, and so could go instead.
+  if at < size {
+    prove text[at + 1] == text[at]
+    prove text.without(at + 1) == shorter
+    none_can_go_from(scanner, pieces, index, at + 1)
+    return
+  }
+
+  prove shorter[size..] == following.without(at - size)
+  if not is_separated(syntax, pieces, index) {
+    none_can_go_from(scanner, pieces, index + 1, at - size)
+  } else if at > size {
+    later = rest.without(at - size - 1)
+    prove shorter[size..] == [u8(separator_after(pieces[index].kind))] + later
+    prove not starts_with_space(later)
+    separator_is_no_token(scanner, pieces, index, later)
+    prove could_stand_in(syntax, pieces, index + 1, later)
+    none_can_go_from(scanner, pieces, index + 1, at - size - 1)
+  } else {
+    // It's this token's separator that went, and that was kept because the run doesn't read back.
+    prove shorter[size..] == rest
+  }
+}
+
+proof fn token_is_in_place(syntax: Syntax, pieces: [Piece], index: Int, text: [u8]) {
+  spec size = pieces[index].text.size
+
+  require are_scanned(syntax, pieces, false), 0 <= index < pieces.size
+  require could_stand_in(syntax, pieces, index, text), not starts_with_space(text)
+
+  claim pieces[index].kind != :line_break and text.starts_with(pieces[index].text)
+  claim run_reads_back(syntax, pieces, index, text[size..])
+  claim could_stand_in(syntax, pieces, index + 1, text[size..])
+
+  found = pieces_of(syntax, text, matters_before(pieces, index))
+  alike_have_the_same_ink(found, pieces[index..])
+  scanning_adds_no_ink(syntax, text, matters_before(pieces, index))
+  prove found[0].kind == pieces[index].kind and found[0].text == pieces[index].text
+  prove lexemes.read(syntax, text) == :token(pieces[index].kind, size)
+  prove text == pieces[index].text + text[size..]
+  prove found[1..] == pieces_of(syntax, text[size..], pieces[index].break_matters)
+  prove are_alike(found[1..], pieces[index + 1..])
+}
+
+proof fn line_break_is_in_place(syntax: Syntax, pieces: [Piece], index: Int, rest: [u8]) {
+  require are_scanned(syntax, pieces, false), pieces.get(index)?.kind == :line_break
+  require could_stand_in(syntax, pieces, index, ['\n'] + rest), not starts_with_space(rest)
+  claim could_stand_in(syntax, pieces, index + 1, rest)
+
+  one_space(syntax, '\n', rest, true)
+  found = pieces_of(syntax, ['\n'] + rest, matters_before(pieces, index))
+  prove found[1..] == pieces_of(syntax, rest, pieces[index].break_matters)
+  prove are_alike(found[1..], pieces[index + 1..])
+}
+
+spec fn ink(text: [u8]) -> Int { text.count(byte => not byte.is_space()) }
+
+spec fn total_ink(pieces: [Piece]) -> Int { pieces.sum(piece => ink(piece.text)) }
+
+proof fn scanning_adds_no_ink(syntax: Syntax, text: [u8], break_matters: Bool) {
+  spec kept = total_ink(pieces_of(syntax, text, break_matters))
+
+  decreases text.size
+
+  claim kept <= ink(text)
+  claim if lexemes.read(syntax, text) is :dropped(_) and not starts_with_space(text) {
+    kept < ink(text)
+  }
+
+  if lexemes.read(syntax, text) is :token(kind, size) {
+    prove ink(text) == ink(text[..size]) + ink(text[size..])
+    scanning_adds_no_ink(
+      syntax,
+      text[size..],
+      matters_after(syntax.line_breaks, kind, text[..size], break_matters),
+    )
+  } else if lexemes.read(syntax, text) is :dropped(size) {
+    prove ink(text) == ink(text[..size]) + ink(text[size..])
+    prove starts_with_space(text) or ink(text[..size]) > 0
+    scanning_adds_no_ink(syntax, text[size..], break_matters and line_end(text, 0) >= size)
+  }
+}
+
+proof fn text_has_just_the_tokens_ink(syntax: Syntax, pieces: [Piece], index: Int) {
+  require 0 <= index <= pieces.size
+  decreases pieces.size - index
+  claim ink(compact_from(syntax, pieces, index)) == total_ink(pieces[index..])
+
+  if index < pieces.size { text_has_just_the_tokens_ink(syntax, pieces, index + 1) }
+}
+
+proof fn alike_have_the_same_ink(left: [Piece], right: [Piece]) {
+  require are_alike(left, right)
+  claim total_ink(left) == total_ink(right)
+}
