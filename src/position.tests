@@ -16,3 +16,19 @@ test "the end of a text is a position" {
 test "there's no position outside the text or inside a character" {
   expect Position.of("é", each(-1, 1, 3, Int.min_value(), Int.max_value())) is none
 }
+
+test "every place in a short text has the line and column that counting characters gives" {
+  pieces = List.filled_by(4, _ => each("a", "é", "\n", "\r"))
+  text = pieces.join("")
+  var expected = Position { offset: 0, line: 1, column: 1 }
+  for index, piece in pieces {
+    expected.offset += piece.size
+    expected.column += 1
+    if piece == "\n" or (piece == "\r" and pieces.get(index + 1) != "\n") {
+      expected.line += 1
+      expected.column = 1
+    }
+
+    expect Position.of(text, expected.offset) == expected
+  }
+}

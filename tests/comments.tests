@@ -22,6 +22,15 @@ test "a line comment can end the text" { expect squeezed(syntax, "a // b") == "a
 
 test "comments nest only if that's declared" { expect squeezed(syntax, "/* /* */ a") == "a" }
 
+test "a nested opener shares no character with a closer" {
+  expect squeezed(syntax, "(* (*) *) a *) b") == "b"
+}
+
+test "a long opener is seen across a gap" {
+  long = Syntax { operators: ["#"], comments: [CommentForm { open: "#comment" }] }
+  expect squeezed(long, "# comment # commend") == "# comment#commend"
+}
+
 test "a comment inside a string isn't one" {
   expect squeezed(syntax, "'/* a */ // b' + c") == "'/* a */ // b'+c"
 }

@@ -20,3 +20,8 @@ test "a long text that keeps nearly opening a comment" {
 test "a deeply nested comment" {
   expect squeezed(syntax, "a{"/* ".repeat(count)}{"*/ ".repeat(count)}b") == "a b"
 }
+
+test "a long text of long tokens, which would be slow even to copy at each gap" {
+  word = "a".repeat(50)
+  expect squeezed(syntax, "{word} ( ".repeat(count)) == "{word}(".repeat(count)
+}

@@ -61,6 +61,11 @@ test "a group separator stands alone between digits" {
   expect squeezed(syntax, "1 _0 + 1 _a") == "1 _0+1_a"
 }
 
+test "a group separator can't come before the first digit of any part" {
+  syntax = with_form(NumberForm { ..decimal, prefix: "+", takes_suffix: false })
+  expect texts(syntax, "+_1 +1._5 +1e_5") == ["+", "_1", "+1", ".", "_5", "+1", "e_5"]
+}
+
 test "a prefix isn't made by accident" {
   hex = NumberForm { prefix: "0x", digits: "{digits}abcdef", takes_suffix: false }
   syntax = Syntax { operators: ["+"], numbers: [NumberForm { takes_suffix: false }, hex] }
@@ -83,6 +88,8 @@ test "a number beats a word only in a tie" {
 
 test "a number form needs digits, and its lists are ASCII" {
   expect refusal(with_form(NumberForm { digits: "" })) == `the list of digits "" is empty`
+  expect refusal(with_form(NumberForm { digits: "٣" }))
+    == `the list of digits "٣" has a character outside ASCII`
   expect refusal(with_form(NumberForm { prefix: "0 " }))
     == `the number prefix "0 " contains whitespace`
   expect refusal(with_form(NumberForm { group_separators: " " }))
@@ -102,4 +109,16 @@ test "a character has only one role in a number" {
 test "a long prefix is seen across a gap" {
   syntax = Syntax { operators: ["#"], numbers: [NumberForm { prefix: "#octal" }] }
   expect squeezed(syntax, "# octal7 # octal") == "# octal7#octal"
+}
+
+test "a point and a digit are seen beyond a long prefix" {
+  syntax = Syntax {
+    operators: ["#", "."],
+    numbers: [NumberForm { prefix: "#real", fraction: :leading_point }],
+  }
+
+  expect squeezed(syntax, "# real . #real.5") == "#real.#real.5"
+
+  digit_words = Syntax { ..syntax, words: WordForm { first: "{letters}{digits}" } }
+  expect squeezed(digit_words, "# real . 5") == "# real.5"
 }

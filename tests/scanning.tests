@@ -1,5 +1,7 @@
-import squeeze { NumberForm, Position, ScanError, Syntax, WordForm, letters }
-import ./helpers { kinds, refusal, squeezed, texts }
+import squeeze {
+  CommentForm, NumberForm, Position, ScanError, StringForm, Syntax, WordForm, letters,
+}
+import ./helpers { kinds, refusal, scan_error, squeezed, texts }
 
 test "the longest operator wins, whatever the order of the list" {
   syntax = Syntax { operators: ["<<", "<", "<<=", "="] }
@@ -12,6 +14,19 @@ test "an unfinished operator is read as shorter ones" {
 
 test "an operator beats a word only in a tie" {
   expect kinds(Syntax { operators: ["and"] }, "and android") == [:operator, :word]
+}
+
+test "by default, words are C identifiers and numbers are decimal" {
+  syntax = Syntax { numbers: [NumberForm {}] }
+  character = Char(u8(each(0..128)))
+  match character {
+    'a'..='z' | 'A'..='Z' | '_' =>
+      expect kinds(syntax, "{character} x{character}") == [:word, :word]
+    '0'..='9' => expect kinds(syntax, "{character} x{character}") == [:number, :word]
+    ' ' | '\t' | '\n' | '\r' | '\u{c}' => expect texts(syntax, "x{character}y") == ["x", "y"]
+    else =>
+      expect scan_error(syntax, "{each("", "x", "1")}{character}1")?.problem == :unknown_character
+  }
 }
 
 test "a word's first character has its own list" {
@@ -75,4 +90,25 @@ test "an operator can't be empty, and nothing declared can hold whitespace" {
   expect refusal(Syntax { operators: ["is not"] }) == `the operator "is not" contains whitespace`
   expect refusal(Syntax { words: each(WordForm { first: "a b" }, WordForm { rest: "a b" }) })
     == `the list of word characters "a b" contains whitespace`
+}
+
+test "no part of a syntax can hold any kind of whitespace" {
+  space: Char = each(' ', '\t', '\n', '\r', '\u{c}')
+  value = "#{space}"
+  syntax = each(
+    Syntax { operators: [value] },
+    Syntax { words: WordForm { first: value } },
+    Syntax { words: WordForm { rest: value } },
+    Syntax { numbers: [NumberForm { prefix: value }] },
+    Syntax { numbers: [NumberForm { digits: value }] },
+    Syntax { numbers: [NumberForm { group_separators: value }] },
+    Syntax { numbers: [NumberForm { exponent_marks: value }] },
+    Syntax { strings: [StringForm { open: value, close: "'" }] },
+    Syntax { strings: [StringForm { open: "'", close: value }] },
+    Syntax { strings: [StringForm { open: "'", close: "'", escape: space }] },
+    Syntax { comments: [CommentForm { open: value }] },
+    Syntax { comments: [CommentForm { open: "/*", close: value }] },
+  )
+
+  expect refusal(syntax) is some(message) and message.ends_with("{space}\" contains whitespace")
 }

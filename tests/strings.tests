@@ -65,3 +65,13 @@ test "a long closer is seen across a gap" {
   expect squeezed(Syntax { strings: [form] }, "<finish finish <finish fin")
     == "<finish finish<finishfin"
 }
+
+test "a long opener is seen across a gap" {
+  long = Syntax { operators: ["#"], strings: [StringForm { open: "#quoted", close: "'" }] }
+  expect squeezed(long, "# quoted # quotes") == "# quoted#quotes"
+}
+
+test "a doubled closer is passed over whole" {
+  brackets = StringForm { open: "[[", close: "]]", doubles_close: true }
+  expect texts(Syntax { strings: [brackets] }, "[[a]]]]] b]] c") == ["[[a]]]]] b]]", "c"]
+}
