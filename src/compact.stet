@@ -57,7 +57,8 @@ pub fn lay_out(tokens: [Token], is_separated: [Bool]) -> Compact {
 pub fn Compact.original_offset(self, offset: Int) -> Int? {
   claim (result is not none) == (0 <= offset <= @text.size)
   claim every i, mapping in @map {
-    if mapping.compact <= offset < @start_of(i + 1) {
+    if mapping.compact <= offset < @start_of(i + 1)
+        or (i + 1 == @map.size and offset == @text.size) {
       result == mapping.original + offset - mapping.compact
     }
   }
