@@ -138,12 +138,6 @@ pub proof fn squeezing_twice_changes_nothing(squeezer: Squeezer, source: Str) {
   scanned.pieces_are_scanned(squeezer.declared(), source.bytes, false)
   same_tokens.compact_text_scans_back(squeezer.scanner, pieces, 0)
   second_squeeze.text_is_settled(squeezer.declared(), pieces, 0)
-  if squeezer.squeeze(source) returns once {
-    prove once.text.bytes == compact_from(squeezer.declared(), pieces, 0)
-    prove unread(squeezer.declared(), once.text.bytes).size == 0
-    prove pieces_of(squeezer.declared(), once.text.bytes, false)
-      == same_tokens.moved(squeezer.declared(), pieces)
-  }
 }
 
 // Without any one of its bytes of whitespace, the compact text is refused or has other tokens.

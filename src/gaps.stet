@@ -83,7 +83,6 @@ fn starts_with_tokens(scanner: Scanner, text: [u8], run: [Token]) -> Bool {
 
   var at = 0
   for done, token in run {
-    invariant at == run[..done].sum(each => each.text.size)
     invariant starts_with_run(scanner.syntax, text, run)
       == starts_with_run(scanner.syntax, text[min(at, text.size)..], run[done..])
 

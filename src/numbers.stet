@@ -71,7 +71,6 @@ internal fn NumberForm.match_size(self, text: [u8], word_form: WordForm) -> Size
 
   whole_end = @skip_digits(text, @prefix.size, @digits)
   mantissa_end = @skip_fraction(text, whole_end, has_whole_part: whole_end > @prefix.size)
-  prove mantissa_end == forms.mantissa_end(self, text)
   if mantissa_end == @prefix.size { return 0 }
 
   end = @skip_exponent(text, mantissa_end)

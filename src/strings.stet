@@ -54,7 +54,6 @@ internal fn StringForm.full_size(self, text: [u8]) -> Size? {
     } else if text.decode_char(at) is some((character, size)) and character == @escape {
       // One byte of a longer character is enough to skip, since no delimiter can match the rest.
       at += size
-      prove text[at..].starts_with("\r\n") == (text.get(at) == '\r' and text.get(at + 1) == '\n')
       at += if text[at..].starts_with("\r\n") { 2 } else { 1 }
     } else {
       at += 1

@@ -40,8 +40,6 @@ internal fn WordForm.skip_rest(self, text: [u8], start: Size) -> Size {
 
   var at = start
   loop {
-    invariant forms.word_end(self, text, at) == forms.word_end(self, text, start)
-
     size = @character_size(text, at, @rest)
     if size == 0 { return at }
     at += size

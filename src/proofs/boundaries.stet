@@ -11,10 +11,7 @@ pub proof fn lexeme_is_whole(syntax: Syntax, text: [u8], size: Int) {
   require lexemes.read(syntax, text) is :token(_, end) | :dropped(end) and end == size
   claim text.is_boundary(size)
 
-  unfold lexemes.read(syntax, text)
-  if text[0].is_space() {
-    character_is_whole(text, size - 1)
-  } else if best_rule(rules_of(syntax), text) is some(rule) {
+  if not text[0].is_space() and best_rule(rules_of(syntax), text) is some(rule) {
     match_is_whole(rule, text, size)
   }
 }
@@ -28,11 +25,8 @@ proof fn match_is_whole(rule: Rule, text: [u8], size: Int) {
     utf8_match(text, close.bytes, size - close.size)
   }
 
-  if rule is :string(form) { utf8_match(text, form.close.bytes, size - form.close.size) }
-  if rule is :operator(operator) { utf8_match(text, operator.bytes, 0) }
   if rule is :number(form, words) { number_is_whole(form, words, text) }
   if rule is :word(form) {
-    character_is_whole(text, 0)
     word_is_whole(form, text, word_character_size(form, form.first.bytes, text, 0))
   }
 }
@@ -41,11 +35,7 @@ proof fn number_is_whole(form: NumberForm, words: WordForm, text: [u8]) {
   require is_utf8(text), form.is_valid(), number_size(form, words, text) > 0
   claim text.is_boundary(number_size(form, words, text))
 
-  prove text[mantissa_end(form, text) - 1] < 128
-
   end = exponent_end(form, text, mantissa_end(form, text))
-  prove text[end - 1] < 128
-  character_is_whole(text, end - 1)
   word_is_whole(words, text, end)
 }
 
@@ -55,16 +45,5 @@ proof fn word_is_whole(form: WordForm, text: [u8], at: Int) {
   claim text.is_boundary(word_end(form, text, at))
 
   size = word_character_size(form, form.rest.bytes, text, at)
-  if size > 0 {
-    character_is_whole(text, at)
-    word_is_whole(form, text, at + size)
-  }
-}
-
-proof fn character_is_whole(text: [u8], at: Int) {
-  require is_utf8(text), 0 <= at < text.size, utf8_whole(text, at)
-  claim text.is_boundary(at + utf8_width(text[at]))
-
-  utf8_part(text, at, text.size)
-  utf8_rest(text[at..])
+  if size > 0 { word_is_whole(form, text, at + size) }
 }

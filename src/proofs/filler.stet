@@ -1,7 +1,7 @@
 // Whatever the scanner passes over is whitespace or an unprotected comment.
 import ../comments { CommentForm }
 import ../spec/between { is_filler, leave_only_filler, removable_size }
-import ../spec/lexemes { best_rule, rules_of }
+import ../spec/lexemes
 import ../syntax { Syntax }
 import ../token { Token }
 
@@ -17,24 +17,8 @@ pub proof fn only_filler_is_dropped(
   claim leave_only_filler(tokens, syntax.comments, source, at + size)
 
   unfold lexemes.read(syntax, source[at..])
-  if source[at].is_space() {
-    prove every i in at..at + size { source[at..][i - at].is_space() }
-    whitespace_is_filler(syntax.comments, source, at, at + size)
-  } else if best_rule(rules_of(syntax), source[at..]) is some(:comment(form)) {
-    prove syntax.comments.has(form) by { unfold rules_of(syntax) }
-    prove removable_size(form, source[at..]) == size
-    prove is_filler(syntax.comments, source, at + size, at + size)
-  }
 
   gap_grows(tokens, syntax.comments, source, at, at + size)
-}
-
-proof fn whitespace_is_filler(comments: [CommentForm], source: [u8], start: Int, end: Int) {
-  require 0 <= start <= end <= source.size, every i in start..end { source[i].is_space() }
-  decreases end - start
-  claim is_filler(comments, source, start, end)
-
-  if start < end { whitespace_is_filler(comments, source, start + 1, end) }
 }
 
 proof fn gap_grows(tokens: [Token], comments: [CommentForm], source: [u8], at: Int, end: Int) {
@@ -47,8 +31,6 @@ proof fn gap_grows(tokens: [Token], comments: [CommentForm], source: [u8], at: I
     } else {
       filler_joins(comments, source, last.start + last.text.size, at, end)
     }
-  } else {
-    filler_joins(comments, source, 0, at, end)
   }
 }
 

@@ -8,12 +8,7 @@ proof fn index_keeps_the_best_rule(rules: [Rule], text: [u8]) {
   if rules.last() is some(last) {
     earlier = rules[..rules.size - 1]
     index_keeps_the_best_rule(earlier, text)
-    if last.may_start_with(text[0]) {
-      prove starting_with(rules, text[0]) == starting_with(earlier, text[0]) + [last]
-    } else {
-      prove starting_with(rules, text[0]) == starting_with(earlier, text[0])
-      first_byte_rules_out(last, text)
-    }
+    if not last.may_start_with(text[0]) { first_byte_rules_out(last, text) }
   }
 }
 

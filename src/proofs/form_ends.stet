@@ -22,13 +22,6 @@ pub spec fn agree(a: [u8], b: [u8], shared: Int, end: Int, reach: Int) -> Bool {
 pub proof fn same_literal(literal: [u8], a: [u8], b: [u8], shared: Int, at: Int) {
   require has_no_space(literal), agree(a, b, shared, at, literal.size)
   claim appears_at(b, literal, at) == (appears_at(a, literal, at) and at + literal.size <= shared)
-
-  if shared < at + literal.size { prove not literal[shared - at].is_space() }
-}
-
-proof fn same_character(a: [u8], b: [u8], shared: Int, at: Int) {
-  require agree(a, b, shared, at, 4), at < shared
-  claim utf8_whole(b, at) == (utf8_whole(a, at) and at + utf8_width(a[at]) <= shared)
 }
 
 pub proof fn same_word(form: WordForm, a: [u8], b: [u8], shared: Int) {
@@ -36,7 +29,6 @@ pub proof fn same_word(form: WordForm, a: [u8], b: [u8], shared: Int) {
   claim word_size(form, b) == word_size(form, a)
 
   first = word_character_size(form, form.first.bytes, a, 0)
-  same_word_character(form, form.first.bytes, a, b, shared, 0)
   if first > 0 { same_word_end(form, a, b, shared, first) }
 }
 
@@ -46,23 +38,7 @@ proof fn same_word_end(form: WordForm, a: [u8], b: [u8], shared: Int, at: Int) {
   claim word_end(form, b, at) == word_end(form, a, at)
 
   size = word_character_size(form, form.rest.bytes, a, at)
-  same_word_character(form, form.rest.bytes, a, b, shared, at)
   if size > 0 { same_word_end(form, a, b, shared, at + size) }
-}
-
-proof fn same_word_character(form: WordForm, listed: [u8], a: [u8], b: [u8], shared: Int, at: Int) {
-  require has_no_space(listed), at >= 0
-  require agree(a, b, shared, at + word_character_size(form, listed, a, at), 4)
-  claim word_character_size(form, listed, b, at) == word_character_size(form, listed, a, at)
-
-  if at < shared {
-    same_character(a, b, shared, at)
-    end = at + utf8_width(a[at])
-    if end <= shared { prove a[at..end] == b[at..end] }
-  } else if at < b.size {
-    prove b[at..at + 1][0].is_space()
-    prove not listed.contains(b[at..at + 1])
-  }
 }
 
 pub proof fn same_number(form: NumberForm, words: WordForm, a: [u8], b: [u8], shared: Int) {
@@ -70,7 +46,6 @@ pub proof fn same_number(form: NumberForm, words: WordForm, a: [u8], b: [u8], sh
   require agree(a, b, shared, number_size(form, words, a), form.prefix.size + 4)
   claim number_size(form, words, b) == number_size(form, words, a)
 
-  same_literal(form.prefix.bytes, a, b, shared, 0)
   if not appears_at(b, form.prefix.bytes, 0) { return }
 
   same_mantissa(form, a, b, shared)
@@ -89,22 +64,16 @@ proof fn same_mantissa(form: NumberForm, a: [u8], b: [u8], shared: Int) {
   digits = form.digits.bytes
   point = digits_end(form, digits, a, form.prefix.size)
   same_digits(form, digits, a, b, shared, form.prefix.size)
-  if mantissa_end(form, a) > point {
-    same_digits(form, digits, a, b, shared, point + 1)
-  } else if b.get(point) == '.' {
-    same_listed(digits, a, b, shared, point + 1)
-  }
+  if mantissa_end(form, a) > point { same_digits(form, digits, a, b, shared, point + 1) }
 }
 
 proof fn same_exponent(form: NumberForm, a: [u8], b: [u8], shared: Int, at: Int) {
   require form.is_valid(), at >= 0, agree(a, b, shared, exponent_end(form, a, at), 4)
   claim exponent_end(form, b, at) == exponent_end(form, a, at)
 
-  same_listed(form.exponent_marks.bytes, a, b, shared, at)
   if not is_listed(form.exponent_marks.bytes, b, at) { return }
 
   power = if b.get(at + 1) is some('+' | '-') { at + 2 } else { at + 1 }
-  same_listed(decimal_digits.bytes, a, b, shared, power)
   if exponent_end(form, a, at) > at { same_digits(form, decimal_digits.bytes, a, b, shared, power) }
 }
 
@@ -114,22 +83,13 @@ proof fn same_digits(form: NumberForm, digits: [u8], a: [u8], b: [u8], shared: I
   decreases shared - at
   claim digits_end(form, digits, b, at) == digits_end(form, digits, a, at)
 
-  same_listed(digits, a, b, shared, at)
   if not is_listed(digits, a, at) { return }
 
-  same_listed(digits, a, b, shared, at + 1)
-  same_listed(form.group_separators.bytes, a, b, shared, at + 1)
   if is_listed(digits, a, at + 1) {
     same_digits(form, digits, a, b, shared, at + 1)
   } else if is_listed(form.group_separators.bytes, b, at + 1) {
-    same_listed(digits, a, b, shared, at + 2)
     if is_listed(digits, a, at + 2) { same_digits(form, digits, a, b, shared, at + 2) }
   }
-}
-
-proof fn same_listed(listed: [u8], a: [u8], b: [u8], shared: Int, at: Int) {
-  require has_no_space(listed), agree(a, b, shared, at, 1)
-  claim is_listed(listed, b, at) == (is_listed(listed, a, at) and at < shared)
 }
 
 pub proof fn same_string_end(form: StringForm, a: [u8], b: [u8], shared: Int, at: Int) {
@@ -141,7 +101,6 @@ pub proof fn same_string_end(form: StringForm, a: [u8], b: [u8], shared: Int, at
   close = form.close.bytes
   same_literal(close, a, b, shared, at)
   if appears_at(a, close, at) {
-    same_literal(close, a, b, shared, at + close.size)
     if form.doubles_close and appears_at(a, close, at + close.size) {
       same_string_end(form, a, b, shared, at + 2 * close.size)
     }
@@ -149,7 +108,6 @@ pub proof fn same_string_end(form: StringForm, a: [u8], b: [u8], shared: Int, at
     return
   }
 
-  prove is_escape(form, b, at) == is_escape(form, a, at) by { same_character(a, b, shared, at) }
   if is_escape(form, a, at) {
     escaped = at + utf8_width(a[at])
     is_pair = a.get(escaped) == '\r' and a.get(escaped + 1) == '\n'
@@ -174,9 +132,6 @@ pub proof fn same_block_end(
   decreases shared - at
   claim block_end(form, close, b, at, depth) == block_end(form, close, a, at, depth)
 
-  prove appears_at(b, close, at) == appears_at(a, close, at)
-
-  same_literal(form.open.bytes, a, b, shared, at)
   if appears_at(a, close, at) {
     if depth != 1 {
       same_block_end(form, close, a, b, shared, at + close.size, depth - 1)

@@ -3,7 +3,7 @@ import ../compact { Compact }
 import ../spec/scanning { Piece, are_pieces }
 import ../spec/squeezing { compact_from, is_separated }
 import ../syntax { Syntax }
-import ../token { Token, separator_after }
+import ../token { Token }
 
 pub proof fn text_is_as_defined(
   syntax: Syntax,
@@ -23,9 +23,4 @@ pub proof fn text_is_as_defined(
 
   if index == tokens.size { return }
   text_is_as_defined(syntax, compact, tokens, pieces, source_size, index + 1)
-
-  text = compact.text.bytes
-  end = compact.start_of(index) + tokens[index].text.size
-  prove text[compact.start_of(index)..end] == pieces[index].text
-  prove text[end..] == squeezing.compact_after(syntax, pieces, index)
 }

@@ -9,9 +9,7 @@ pub proof fn same_token(scanner: Scanner, a: [u8], b: [u8], shared: Int, kind: K
 
   rules = rules_of(scanner.syntax)
   token_is_read_by_best_rule(scanner.syntax, a)
-  token_is_read_by_best_rule(scanner.syntax, b)
   if best_rule(rules, a) is some(best) {
-    prove lexemes.match_size(best, a) <= size
     prove every rule in rules { lexemes.match_size(rule, b) == lexemes.match_size(rule, a) } by {
       same_match(rule, a, b, shared)
     }
@@ -24,8 +22,6 @@ pub proof fn same_token(scanner: Scanner, a: [u8], b: [u8], shared: Int, kind: K
 pub proof fn line_comment_ends_its_line(syntax: Syntax, text: [u8], size: Int) {
   require lexemes.read(syntax, text) == :token(:line_comment, size)
   claim size == text.size or is_line_end(text[size])
-
-  token_is_read_by_best_rule(syntax, text)
 }
 
 proof fn token_is_read_by_best_rule(syntax: Syntax, text: [u8]) {
@@ -34,17 +30,12 @@ proof fn token_is_read_by_best_rule(syntax: Syntax, text: [u8]) {
     some(best) => lexemes.read_by(best, text)
     none => :refused(:unknown_character)
   }
-
-  unfold lexemes.read(syntax, text)
 }
 
 proof fn same_match(rule: Rule, a: [u8], b: [u8], shared: Int) {
   require rule.is_valid(), agree(a, b, shared, lexemes.match_size(rule, a), rule.lookahead())
   claim lexemes.match_size(rule, b) == lexemes.match_size(rule, a)
 
-  if rule is :comment(form) { form_ends.same_literal(form.open.bytes, a, b, shared, 0) }
-  if rule is :string(form) { form_ends.same_literal(form.open.bytes, a, b, shared, 0) }
-  if rule is :operator(operator) { form_ends.same_literal(operator.bytes, a, b, shared, 0) }
   if rule is :number(form, word_form) { form_ends.same_number(form, word_form, a, b, shared) }
   if rule is :word(form) { form_ends.same_word(form, a, b, shared) }
 }
@@ -71,8 +62,5 @@ proof fn same_reading(rule: Rule, a: [u8], b: [u8], shared: Int, kind: Kind, siz
     if form.close is some(close) {
       form_ends.same_block_end(form, close.bytes, a, b, shared, form.open.size, 1)
     }
-
-    prove forms.comment_size(form, b) == size
-    prove b[..size] == a[..size]
   }
 }

@@ -7,10 +7,10 @@ import ../scanner { Scanner }
 import ../spec/forms { line_end }
 import ../spec/lexemes
 import ../spec/scanning { Piece, matters_after, pieces_of }
-import ../spec/squeezing { compact_after, compact_from, is_separated, run_reads_back, touches_next }
+import ../spec/squeezing { compact_from, is_separated, run_reads_back, touches_next }
 import ../syntax { Syntax }
 import ../token { separator_after }
-import ./same_tokens { one_space, separator_is_no_token, starts_with_space }
+import ./same_tokens { separator_is_no_token, starts_with_space }
 import ./scanned { are_scanned, matters_before }
 
 pub spec fn are_alike(left: [Piece], right: [Piece]) -> Bool {
@@ -27,7 +27,6 @@ pub proof fn no_space_can_go(scanner: Scanner, pieces: [Piece], at: Int) {
 
   none_can_go_from(scanner, pieces, 0, at)
   text_has_just_the_tokens_ink(scanner.syntax, pieces, 0)
-  prove ink(text.without(at)) == ink(text)
 }
 
 // The text has the tokens from an index on and no other ink, and doesn't disturb the run before it.
@@ -54,11 +53,7 @@ proof fn none_can_go_from(scanner: Scanner, pieces: [Piece], index: Int, at: Int
 
   size = pieces[index].text.size
   rest = compact_from(syntax, pieces, index + 1)
-  following = compact_after(syntax, pieces, index)
   separator_is_no_token(scanner, pieces, index, rest)
-  prove if pieces[index].kind is :line_break or is_separated(syntax, pieces, index) {
-    not starts_with_space(rest)
-  }
 
   if pieces[index].kind is :line_break and at > 0 {
     prove shorter == ['\n'] + rest.without(at - 1)
@@ -75,7 +70,6 @@ proof fn none_can_go_from(scanner: Scanner, pieces: [Piece], index: Int, at: Int
     return
   }
 
-  prove shorter[size..] == following.without(at - size)
   if not is_separated(syntax, pieces, index) {
     none_can_go_from(scanner, pieces, index + 1, at - size)
   } else if at > size {
@@ -104,9 +98,9 @@ proof fn token_is_in_place(syntax: Syntax, pieces: [Piece], index: Int, text: [u
   found = pieces_of(syntax, text, matters_before(pieces, index))
   alike_have_the_same_ink(found, pieces[index..])
   scanning_adds_no_ink(syntax, text, matters_before(pieces, index))
-  prove found[0].kind == pieces[index].kind and found[0].text == pieces[index].text
+
+  // There's no ink to spare for a comment in front of the token.
   prove lexemes.read(syntax, text) == :token(pieces[index].kind, size)
-  prove text == pieces[index].text + text[size..]
   prove found[1..] == pieces_of(syntax, text[size..], pieces[index].break_matters)
   prove are_alike(found[1..], pieces[index + 1..])
 }
@@ -115,11 +109,6 @@ proof fn line_break_is_in_place(syntax: Syntax, pieces: [Piece], index: Int, res
   require are_scanned(syntax, pieces, false), pieces.get(index)?.kind == :line_break
   require could_stand_in(syntax, pieces, index, ['\n'] + rest), not starts_with_space(rest)
   claim could_stand_in(syntax, pieces, index + 1, rest)
-
-  one_space(syntax, '\n', rest, true)
-  found = pieces_of(syntax, ['\n'] + rest, matters_before(pieces, index))
-  prove found[1..] == pieces_of(syntax, rest, pieces[index].break_matters)
-  prove are_alike(found[1..], pieces[index + 1..])
 }
 
 spec fn ink(text: [u8]) -> Int { text.count(byte => not byte.is_space()) }
@@ -137,14 +126,12 @@ proof fn scanning_adds_no_ink(syntax: Syntax, text: [u8], break_matters: Bool) {
   }
 
   if lexemes.read(syntax, text) is :token(kind, size) {
-    prove ink(text) == ink(text[..size]) + ink(text[size..])
     scanning_adds_no_ink(
       syntax,
       text[size..],
       matters_after(syntax.line_breaks, kind, text[..size], break_matters),
     )
   } else if lexemes.read(syntax, text) is :dropped(size) {
-    prove ink(text) == ink(text[..size]) + ink(text[size..])
     prove starts_with_space(text) or ink(text[..size]) > 0
     scanning_adds_no_ink(syntax, text[size..], break_matters and line_end(text, 0) >= size)
   }

@@ -1,7 +1,6 @@
 // The compact text scans to the same tokens as the original.
 import ../scanner { Scanner, line_comment_ends_its_line, same_token }
 import ../spec/forms { is_line_end }
-import ../spec/lexemes
 import ../spec/scanning { Piece, line_break_before, pieces_of, unread }
 import ../spec/squeezing { compact_after, compact_from, is_separated, run_reads_back, touches_next }
 import ../syntax { Syntax }
@@ -134,17 +133,15 @@ pub proof fn separator_is_no_token(scanner: Scanner, pieces: [Piece], index: Int
 
   if piece.kind is :line_comment {
     line_comment_ends_its_line(syntax, piece.text + piece.rest, piece.text.size)
-    prove not piece.break_matters
-  }
 
-  if not starts_with_space(rest) {
-    one_space(syntax, separator_after(piece.kind), rest, piece.break_matters)
+    // If the end of its line mattered, the next token would be a line break.
+    prove not piece.break_matters
   }
 }
 
 pub spec fn starts_with_space(text: [u8]) -> Bool { text.size > 0 and text[0].is_space() }
 
-pub proof fn one_space(syntax: Syntax, space: u8, rest: [u8], break_matters: Bool) {
+proof fn one_space(syntax: Syntax, space: u8, rest: [u8], break_matters: Bool) {
   require space.is_space(), not starts_with_space(rest)
   claim unread(syntax, [space] + rest) == unread(syntax, rest)
   claim pieces_of(syntax, [space] + rest, break_matters)
@@ -153,9 +150,4 @@ pub proof fn one_space(syntax: Syntax, space: u8, rest: [u8], break_matters: Boo
     } else {
       pieces_of(syntax, rest, break_matters)
     }
-
-  text = [space] + rest
-  prove lexemes.space_end(text, 1) == 1
-  prove lexemes.read(syntax, text) == :dropped(1) by { unfold lexemes.read(syntax, text) }
-  prove text[1..] == rest
 }

@@ -1,7 +1,7 @@
 // What the other proofs need to know of a text's tokens, stated for each token and its neighbor.
 import ../spec/forms { is_line_end, line_end }
 import ../spec/lexemes
-import ../spec/scanning { Piece, line_break_before, matters_after, pieces_of }
+import ../spec/scanning { Piece, matters_after, pieces_of }
 import ../spec/squeezing { reads_back }
 import ../syntax { Syntax }
 
@@ -46,26 +46,12 @@ pub proof fn pieces_are_scanned(syntax: Syntax, text: [u8], break_matters: Bool)
   claim if pieces.first() is some(first) { is_first_in(text, first, break_matters) }
 
   if lexemes.read(syntax, text) is :token(_, size) {
-    prove text[..size] + text[size..] == text
     pieces_are_scanned(syntax, text[size..], pieces[0].break_matters)
-    one_more(
-      syntax,
-      pieces[0],
-      pieces_of(syntax, text[size..], pieces[0].break_matters),
-      break_matters,
-    )
   } else if lexemes.read(syntax, text) is :dropped(size) {
     if break_matters and line_end(text, 0) < size {
       pieces_are_scanned(syntax, text[size..], false)
-      one_more(syntax, pieces[0], pieces_of(syntax, text[size..], false), break_matters)
     } else {
       pieces_are_scanned(syntax, text[size..], break_matters)
     }
   }
-}
-
-proof fn one_more(syntax: Syntax, first: Piece, rest: [Piece], break_matters: Bool) {
-  require is_token(syntax, first, break_matters), are_scanned(syntax, rest, first.break_matters)
-  require rest.size == 0 or is_first_in(first.rest, rest[0], first.break_matters)
-  claim are_scanned(syntax, [first] + rest, break_matters)
 }

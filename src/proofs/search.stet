@@ -45,13 +45,6 @@ proof fn run_is_tried_in_order(
     == (starts_with_run(syntax, text, tokens[start..end])
       and (not touches_next(pieces, start - 1) or run_reads_back(syntax, pieces, start - 1, text)))
 
-  rest = joined(pieces, start + 1, end) + following
-  prove text == pieces[start].text + rest
-  prove text[pieces[start].text.size..] == rest
-  prove tokens[start..end][1..] == tokens[start + 1..end]
-  prove starts_with_run(syntax, text, tokens[start..end])
-    == (reads_back(syntax, pieces[start], rest)
-      and starts_with_run(syntax, rest, tokens[start + 1..end]))
   if start + 1 < end {
     run_is_tried_in_order(syntax, tokens, pieces, source_size, start + 1, end, following)
   }
@@ -69,14 +62,10 @@ proof fn only_visible_text_matters(
   claim run_reads_back(scanner.syntax, pieces, index, a)
     == run_reads_back(scanner.syntax, pieces, index, b)
 
-  if a.size < scanner.lookahead {
-    prove a == b
-    return
-  }
+  if a.size < scanner.lookahead { return }
 
   piece = pieces[index]
   shared = piece.text.size + scanner.lookahead
-  prove (piece.text + a)[..shared] == (piece.text + b)[..shared]
   if piece.kind is not :line_break and reads_back(scanner.syntax, piece, a) {
     same_token(scanner, piece.text + a, piece.text + b, shared, piece.kind, piece.text.size)
   }
@@ -85,15 +74,9 @@ proof fn only_visible_text_matters(
     same_token(scanner, piece.text + b, piece.text + a, shared, piece.kind, piece.text.size)
   }
 
-  same_view_from_earlier(scanner, piece.text, a, b)
   if index > 0 {
     only_visible_text_matters(scanner, pieces, index - 1, piece.text + a, piece.text + b)
   }
-}
-
-proof fn same_view_from_earlier(scanner: Scanner, front: [u8], a: [u8], b: [u8]) {
-  require visible(scanner, a) == visible(scanner, b)
-  claim visible(scanner, front + a) == visible(scanner, front + b)
 }
 
 proof fn run_is_written_whole(syntax: Syntax, pieces: [Piece], start: Int, end: Int) {
@@ -135,6 +118,4 @@ proof fn pass_is_right(
   run_is_tried_in_order(syntax, tokens, pieces, source_size, start, end, following)
   only_visible_text_matters(scanner, pieces, end - 1, following, rest)
   run_is_written_whole(syntax, pieces, start, end)
-  same_view_from_earlier(scanner, run, following, rest)
-  same_view_from_earlier(scanner, run + [separator_after(tokens[end - 1].kind)], following, rest)
 }

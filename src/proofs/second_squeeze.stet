@@ -12,6 +12,8 @@ pub proof fn text_is_settled(syntax: Syntax, pieces: [Piece], index: Int) {
 
   if index == pieces.size { return }
   text_is_settled(syntax, pieces, index + 1)
+
+  // Where a gap was closed, the tokens now touch, so it stays closed.
   only_separators_part_runs(syntax, pieces, index)
   longer_run_asks_more(syntax, pieces, index, compact_from(syntax, pieces, index + 1))
 }
@@ -29,7 +31,6 @@ proof fn longer_run_asks_more(syntax: Syntax, pieces: [Piece], index: Int, follo
   }
 
   if touches_next(pieces, index - 1) {
-    only_separators_part_runs(syntax, pieces, index - 1)
     longer_run_asks_more(syntax, pieces, index - 1, pieces[index].text + following)
   }
 }
