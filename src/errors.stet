@@ -40,6 +40,8 @@ pub fn check_characters(part: Str, value: Str) {
 }
 
 pub fn check_required(part: Str, value: Str) {
+  claim succeeds == (value.size > 0 and has_no_space(value.bytes))
+
   if value.is_empty() { fail InvalidSyntax { part, value, problem: :empty } }
   check_characters(part, value)
 }

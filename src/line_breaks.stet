@@ -1,4 +1,5 @@
 // Which line breaks matter.
+import ./errors { InvalidSyntax }
 import ./spec/scanning
 import ./token { Token }
 
@@ -15,6 +16,14 @@ pub data LineBreaks {
 
 internal spec fn LineBreaks.is_valid(self) -> Bool {
   every entry in @after { not @not_after.has(entry) }
+}
+
+internal fn LineBreaks.check(self) {
+  claim succeeds == @is_valid()
+
+  if @after.first_where(text => @not_after.has(text)) is some(value) {
+    fail InvalidSyntax { part: "token before a line break", value, problem: :ambiguous }
+  }
 }
 
 // Says whether a line break matters after the token, given whether one did before it. A comment

@@ -35,8 +35,12 @@ internal fn Syntax.check(self) {
   for form in @numbers { form.check() }
   for form in @strings { form.check() }
   for form in @comments { form.check() }
+  @check_openers()
+  @line_breaks.check()
+}
 
-  // If the same text had two meanings, one of them would be silently ignored.
+// If the same text had two meanings, one of them would be silently ignored.
+fn Syntax.check_openers(self) {
   var declared = Set.of(@operators)
   for opener in @strings.map(form => form.open) + @comments.map(form => form.open) {
     if declared.has(opener) {
@@ -44,9 +48,5 @@ internal fn Syntax.check(self) {
     }
 
     declared.add(opener)
-  }
-
-  if @line_breaks.after.first_where(text => @line_breaks.not_after.has(text)) is some(value) {
-    fail InvalidSyntax { part: "token before a line break", value, problem: :ambiguous }
   }
 }

@@ -1,0 +1,21 @@
+#!/bin/sh
+# Adds the package to a new program, and proves and runs the README's example there. `stet add`
+# leaves out proofs/found/, so a claim that needs a saved search would pass here and fail for users.
+set -eu
+
+package=$PWD
+program=$(mktemp -d)
+trap 'rm -rf "$program"' EXIT
+
+readme_block() { sed -n "/^\`\`\`$1\$/,/^\`\`\`\$/p" "$package/README.md" | grep -v '^```'; }
+
+cd "$program"
+stet new . tool empty
+rm -f src/main.tests
+stet add "$package" text/squeeze
+readme_block stet > src/main.stet
+
+stet prove
+stet build -o tmp/example
+tmp/example > tmp/printed
+readme_block text | diff - tmp/printed
