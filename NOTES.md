@@ -12,6 +12,7 @@
 4. A line break that matters is never lost, and none is made up.
 5. Squeezing compact text again changes nothing.
 6. A position in the compact text leads me back to the same place in my original.
+7. Nothing that I wrote is dropped but whitespace and unprotected comments.
 
 ## Other rules
 - Whitespace is a space, a tab, a line feed, a carriage return or a form feed. A byte order mark or a no-break space is refused like any other undeclared character.

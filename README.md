@@ -68,18 +68,22 @@ For a given syntax, time and memory grow linearly with the text. Squeezing 88 MB
 
 ## How far you can rely on it
 
-**Proved,** for every syntax and text:
-- The compact text is just the scanned tokens, in order and byte for byte, including strings and protected comments. A line break that matters is written as one line feed.
+**Proved,** for every syntax that `Squeezer.new` accepts and every text:
+- The compact text scans to exactly the same tokens as the original. Strings and protected comments come through byte for byte.
+- Nothing is dropped but whitespace and whole, unprotected comments.
+- No line break that matters is lost, and none is made up. Each is written as one line feed.
+- If you remove any one space, line break or other byte of whitespace from the compact text, it has different tokens or doesn't scan.
+- Squeezing the compact text again succeeds, and gives the same text.
 - Between two tokens there's at most one space, or one line feed after a line comment. Tokens that touched still touch, and the text never gets longer.
-- An offset in any token maps to the same place in that token in the original.
-- Squeezing always ends, and refuses only the texts that scanning refuses. No index goes out of range.
+- An offset in any token maps to the same place in that token in the original. A separator, or the end of the text, maps to just after the token before it.
+- Scanning and squeezing always end, and never panic, given enough memory. They refuse a text only at an undeclared character or an unclosed string or comment, and `scan` reports the first such problem and its offset.
 
-**Checked on every call:** the compact text scans to the same tokens as the original. If it didn't, `squeeze` would panic and not return it.
+**Where the proofs stop.** What a declaration means, such as what makes a number or protects a comment, is defined in src/spec/, and the scanner is proved to follow that definition. A misreading that's in both would get past the proofs. They also trust Stet's Unicode tables, and can't know whether your declaration matches the text's real reader.
 
 **Only tested:**
-- The scanner reads tokens as you declared them, drops only whitespace and unprotected comments, and finds the line breaks that matter.
-- The check above never fails.
-- Removing any remaining space changes the tokens, and squeezing twice changes nothing more.
-- Lines and columns are right.
+- That definition is the one that this page describes. The package is compared with a separate, plain scanner, on all short texts over a few troublesome alphabets and on random texts under random syntaxes. Unicode's kinds of word character are tested by examples.
+- Which syntaxes `Squeezer.new` accepts and refuses, and the defaults of each form.
+- Lines, columns and the wording of errors, and that `squeeze` passes on the error from `scan` unchanged.
+- Long texts don't take quadratic time.
 
-The first three are tested against a separate, plain scanner, on all short texts over a few troublesome alphabets and on random texts under random syntaxes. Unicode words, lines and columns are tested by examples.
+No rule rests on a check at run time. The claims are in squeeze.stet and src/compact.stet, and the lemmas behind them are in src/proofs/.
