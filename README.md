@@ -64,7 +64,7 @@ A token is read in the same way wherever it stands, and no delimiter can contain
 | `compact.original_offset(offset)` | Converts any byte offset in the compact text to one in the original. |
 | `Position.of(text, offset)` | Finds an offset's line and column. |
 
-For a given syntax, time and memory grow linearly with the text. Squeezing 88 MB of Go took about 3 seconds, and about 80 bytes for each token.
+For a given syntax, time and memory grow linearly with the text. Squeezing a million copies of the example above, or 49 MB, took about a second, and about 55 bytes for each token.
 
 ## How far you can rely on it
 
