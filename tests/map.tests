@@ -1,4 +1,4 @@
-import squeeze { Mapping, Position, Squeezer, Syntax }
+import squeeze { LineBreaks, Mapping, Position, Squeezer, Syntax }
 
 const syntax = Syntax { operators: ["=", "≠"] }
 
@@ -33,4 +33,13 @@ test "an offset in the compact text gives a line and column in the original" {
   compact = Squeezer.new(syntax).squeeze(source)
   offset = compact.original_offset("a=b≠".size) else panic("the offset is in the text")
   expect Position.of(source, offset) == Position { offset: 12, line: 2, column: 7 }
+}
+
+test "the end of a text that ends with a line break leads to the start of the next line" {
+  squeezer = Squeezer.new(Syntax { line_breaks: LineBreaks { after_words: true } })
+  source = "a" + each("\n", "\r", "\r\n")
+  compact = squeezer.squeeze(source)
+  offset = compact.original_offset(compact.text.size) else panic("the end is in the text")
+  expect Position.of(source, offset) == Position { offset: source.size, line: 2, column: 1 }
+  expect squeezer.scan(source).map(token => token.end()) == [1, source.size]
 }
