@@ -140,6 +140,12 @@ pub proof fn squeezing_twice_changes_nothing(squeezer: Squeezer, source: Str) {
   second_squeeze.text_is_settled(squeezer.declared(), pieces, 0)
 }
 
+pub proof fn the_end_maps_past_the_last_token(squeezer: Squeezer, source: Str) {
+  claim if squeezer.squeeze(source) returns squeezed {
+    squeezed.original_offset(squeezed.text.size) == (squeezer.scan(source).last()?.end() else 0)
+  }
+}
+
 // Without any one of its bytes of whitespace, the compact text is refused or has other tokens.
 pub proof fn every_remaining_space_is_needed(
   squeezer: Squeezer,

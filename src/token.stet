@@ -12,16 +12,26 @@ pub fn Token.end(self) -> Int { @start + @text.size }
 
 // The tokens are pieces of the source that aren't empty, come in order and don't overlap.
 pub spec fn are_from(tokens: [Token], source: [u8]) -> Bool {
-  (every token in tokens { is_from(token, source) }) and every i in 1..tokens.size {
-    tokens[i - 1].start + tokens[i - 1].text.size <= tokens[i].start
-  }
+  (every token in tokens { is_from(token, source) })
+    and every i in 1..tokens.size { tokens[i - 1].end() <= tokens[i].start }
 }
 
 spec fn is_from(token: Token, source: [u8]) -> Bool {
   if token.kind is :line_break {
-    token.text == "\n" and source.get(token.start) is some('\n' | '\r')
+    token.text == "\n" and is_line_ending(source, token.start, token.end())
   } else {
-    token.text.size > 0 and appears_at(source, token.text.bytes, token.start)
+    token.text.size > 0
+      and appears_at(source, token.text.bytes, token.start)
+      and token.end() == token.start + token.text.size
+  }
+}
+
+// A line ending starts at `start`, and all of it comes before `end`.
+spec fn is_line_ending(source: [u8], start: Int, end: Int) -> Bool {
+  if source.get(start) == '\r' and source.get(start + 1) == '\n' {
+    end == start + 2
+  } else {
+    source.get(start) is some('\n' | '\r') and end == start + 1
   }
 }
 

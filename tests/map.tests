@@ -1,4 +1,4 @@
-import squeeze { LineBreaks, Mapping, Position, Squeezer, Syntax }
+import squeeze { CommentForm, LineBreaks, Mapping, Position, Squeezer, Syntax }
 
 const syntax = Syntax { operators: ["=", "≠"] }
 
@@ -42,4 +42,28 @@ test "the end of a text that ends with a line break leads to the start of the ne
   offset = compact.original_offset(compact.text.size) else panic("the end is in the text")
   expect Position.of(source, offset) == Position { offset: source.size, line: 2, column: 1 }
   expect squeezer.scan(source).map(token => token.end()) == [1, source.size]
+}
+
+// Returns the line and column that each offset in the compact text leads back to.
+fn original_places(squeezer: Squeezer, source: Str) -> List<Text> {
+  compact = squeezer.squeeze(source)
+  List.filled_by(compact.text.size + 1, offset => {
+    original = compact.original_offset(offset) else panic("the offset is in the text")
+    position = Position.of(source, original) else panic("the source is ASCII")
+    "{position}"
+  })
+}
+
+test "no line or column depends on the original's kind of line ending" {
+  squeezer = Squeezer.new(Syntax {
+    operators: ["="],
+    comments: [CommentForm { open: "#" }, CommentForm { open: "(", close: ")" }],
+    line_breaks: LineBreaks { after_words: true },
+  })
+
+  source = List.filled_by(4, _ => each("a", "=", " ", "\n", "#\n", "(\n)")).join("")
+  for ending in ["\r\n", "\r"] {
+    expect original_places(squeezer, source.replace("\n", ending))
+      == original_places(squeezer, source)
+  }
 }
