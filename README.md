@@ -75,7 +75,7 @@ For a given syntax, time and memory grow linearly with the text. Squeezing a mil
 - If you remove any one space, line break or other byte of whitespace from the compact text, it has different tokens or doesn't scan.
 - Squeezing the compact text again succeeds, and gives the same text.
 - Between two tokens there's at most one space, or one line feed after a line comment. Tokens that touched still touch, and the text never gets longer.
-- An offset in any token maps to the same place in that token in the original. A separator, or the end of the text, maps to just after the token before it.
+- An offset in any token maps to the same place in that token in the original. A separator, or the end of the text, maps to just after the token before it. For a line break, that's after the whole of a CR LF.
 - Scanning and squeezing always end, and never panic, given enough memory. They refuse a text only at an undeclared character or an unclosed string or comment, and `scan` reports the first such problem and its offset.
 
 **Where the proofs stop.** What a declaration means, such as what makes a number or protects a comment, is defined in src/spec/, and the scanner is proved to follow that definition. A misreading that's in both would get past the proofs. They also trust Stet's Unicode tables, and can't know whether your declaration matches the text's real reader.

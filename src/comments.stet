@@ -15,9 +15,11 @@ pub data CommentForm {
   protected_by: List<Text> = [],
 }
 
-// What the search for a closer needs in order to move forward, and a space to break up an opener.
+// What the search for a closer needs in order to move forward, and a space to break up a delimiter.
 internal spec fn CommentForm.is_valid(self) -> Bool {
-  @open.size > 0 and @close?.size != 0 and has_no_space(@open.bytes)
+  @open.size > 0
+    and has_no_space(@open.bytes)
+    and if @close is some(close) { close.size > 0 and has_no_space(close.bytes) }
 }
 
 internal fn CommentForm.check(self) {

@@ -4,8 +4,13 @@ import ./token { Token, are_from, separator_after }
 // Where one token starts in each of the two texts, as byte offsets.
 pub data Mapping { compact: Size, original: Size }
 
-// The map has an entry for each token, in order.
-pub type Compact { pub readonly text: Text, pub readonly map: List<Mapping> }
+pub type Compact {
+  pub readonly text: Text,
+  // An entry for each token, in order.
+  pub readonly map: List<Mapping>,
+  // Where the last token ends in the original, or 0 if there are no tokens.
+  pub readonly original_end: Int,
+}
   claim @start_of(0) == 0
   claim every i in 0..@map.size {
     every j in i..=@map.size { @start_of(i) <= @start_of(j) }
@@ -22,14 +27,16 @@ pub spec fn Compact.gap_after(self, tokens: [Token], index: Int) -> Int {
 // The text is just these tokens, each followed by at most one separator, and the map says where
 // each one is and was.
 pub spec fn Compact.holds(self, tokens: [Token]) -> Bool {
-  @map.size == tokens.size and every i, token in tokens {
-    @map[i].original == token.start
-      and appears_at(@text.bytes, token.text.bytes, @map[i].compact)
-      and (@gap_after(tokens, i) == 0
-        or (@gap_after(tokens, i) == 1
-          and @text.bytes.get(@start_of(i + 1) - 1)
-            == if token.kind is :line_comment { '\n' } else { ' ' }))
-  }
+  @map.size == tokens.size
+    and @original_end == (tokens.last()?.end() else 0)
+    and every i, token in tokens {
+      @map[i].original == token.start
+        and appears_at(@text.bytes, token.text.bytes, @map[i].compact)
+        and (@gap_after(tokens, i) == 0
+          or (@gap_after(tokens, i) == 1
+            and @text.bytes.get(@start_of(i + 1) - 1)
+              == if token.kind is :line_comment { '\n' } else { ' ' }))
+    }
 }
 
 // Writes the tokens out, with a separator after those that are marked.
@@ -48,7 +55,7 @@ pub fn lay_out(tokens: [Token], is_separated: [Bool]) -> Compact {
     if is_separated[index] { text.push(separator_after(token.kind)) }
   }
 
-  Compact { text, map }
+  Compact { text, map, original_end: tokens.last()?.end() else 0 }
 }
 
 // Converts a byte offset in the compact text to one in the original, by a binary search. A
@@ -56,15 +63,15 @@ pub fn lay_out(tokens: [Token], is_separated: [Bool]) -> Compact {
 // the last token. Returns none for an offset outside the text.
 pub fn Compact.original_offset(self, offset: Int) -> Int? {
   claim (result is not none) == (0 <= offset <= @text.size)
+  claim if offset == @text.size { result == @original_end }
   claim every i, mapping in @map {
-    if mapping.compact <= offset < @start_of(i + 1)
-        or (i + 1 == @map.size and offset == @text.size) {
+    if mapping.compact <= offset < @start_of(i + 1) {
       result == mapping.original + offset - mapping.compact
     }
   }
 
   if not 0 <= offset <= @text.size { return none }
-  if @map.is_empty() { return 0 }
+  if offset == @text.size { return @original_end }
 
   mapping = @map[@map.partition_point(entry => entry.compact <= offset) - 1]
   mapping.original + (offset - mapping.compact)
@@ -73,9 +80,7 @@ pub fn Compact.original_offset(self, offset: Int) -> Int? {
 // A separator stands only between two tokens that didn't touch in the original.
 pub spec fn Compact.opens_no_gap(self, tokens: [Token]) -> Bool {
   every i, token in tokens {
-    if @gap_after(tokens, i) > 0 {
-      i + 1 < tokens.size and token.start + token.text.size < tokens[i + 1].start
-    }
+    if @gap_after(tokens, i) > 0 { i + 1 < tokens.size and token.end() < tokens[i + 1].start }
   }
 }
 

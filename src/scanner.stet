@@ -137,7 +137,7 @@ pub fn Scanner.scan(self, source: Str) -> List<Token> fails ScanError {
   while at < source.size {
     invariant source.is_boundary(at) and tokens.size <= at
     invariant are_from(tokens, source.bytes)
-    invariant if tokens.last() is some(last) { last.start + last.text.size <= at }
+    invariant if tokens.last() is some(last) { last.end() <= at }
     invariant are_pieces(tokens, found, source.size)
     invariant pieces == found + pieces_of(@syntax, source.bytes[at..], break_matters)
     invariant leave_only_filler(tokens, @syntax.comments, source.bytes, at)
@@ -153,6 +153,7 @@ pub fn Scanner.scan(self, source: Str) -> List<Token> fails ScanError {
     proof boundaries.lexeme_is_whole(@syntax, source.bytes[at..], lexeme.size)
     proof if lexeme.kind is none {
       filler.only_filler_is_dropped(@syntax, tokens, source.bytes, at, lexeme.size)
+      boundaries.line_ending_is_whole(@syntax, source.bytes[at..], lexeme.size)
     }
 
     text = source.slice(at, at + lexeme.size) else panic("a lexeme is made of whole characters")
@@ -161,11 +162,18 @@ pub fn Scanner.scan(self, source: Str) -> List<Token> fails ScanError {
       break_matters = @line_breaks.matters_after(token, break_matters)
       tokens.push(token)
       spec found += [
-        Piece { kind, text: text.bytes, rest: source.bytes[at + text.size..], break_matters },
+        Piece {
+          kind,
+          text: text.bytes,
+          size: text.size,
+          rest: source.bytes[at + text.size..],
+          break_matters,
+        },
       ]
     } else if break_matters and text.bytes.find_in(line_ends) is some(offset) {
-      tokens.push(Token { kind: :line_break, text: "\n", start: at + offset })
-      spec found += [scanning.line_break_before(source.bytes[at + offset + 1..])]
+      is_cr_lf = source.bytes[at + offset..].starts_with("\r\n")
+      tokens.push(Token { kind: :line_break, text: "\n", start: at + offset, is_cr_lf })
+      spec found += [scanning.first_line_break(source.bytes[at + offset..])]
       break_matters = false
     }
 

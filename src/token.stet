@@ -5,10 +5,18 @@
 pub type Kind = word | number | string | operator | line_comment | block_comment | line_break
 
 // `start` is the token's byte offset in the text that was scanned.
-pub data Token { kind: Kind, text: Str, start: Size }
+pub data Token {
+  kind: Kind,
+  text: Str,
+  start: Size,
+  // Whether it's a line break that stands for CR LF, and so covers more than its text does.
+  is_cr_lf: Bool = false,
+}
 
-// Returns the offset just after the token.
-pub fn Token.end(self) -> Int { @start + @text.size }
+// Returns the offset just after the token, in the text that was scanned.
+pub fn Token.end(self) -> Int {
+  @start + if @is_cr_lf { 2 } else { @text.size }
+}
 
 // The tokens are pieces of the source that aren't empty, come in order and don't overlap.
 pub spec fn are_from(tokens: [Token], source: [u8]) -> Bool {

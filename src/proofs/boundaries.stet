@@ -1,4 +1,4 @@
-// The scanner reads bytes, but no lexeme ends inside a character.
+// The scanner reads bytes, but no lexeme ends inside a character or a CR LF.
 import ../numbers { NumberForm }
 import ../scanner { Rule }
 import ../spec/forms { exponent_end, mantissa_end, number_size, word_character_size, word_end }
@@ -46,4 +46,12 @@ proof fn word_is_whole(form: WordForm, text: [u8], at: Int) {
 
   size = word_character_size(form, form.rest.bytes, text, at)
   if size > 0 { word_is_whole(form, text, at + size) }
+}
+
+pub proof fn line_ending_is_whole(syntax: Syntax, text: [u8], size: Int) {
+  require every rule in rules_of(syntax) { rule.is_valid() }
+  require lexemes.read(syntax, text) == :dropped(size)
+  claim not (text[size - 1] == '\r' and text.get(size) == '\n')
+
+  unfold lexemes.read(syntax, text)
 }

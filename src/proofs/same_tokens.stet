@@ -1,7 +1,7 @@
 // The compact text scans to the same tokens as the original.
 import ../scanner { Scanner, line_comment_ends_its_line, same_token }
 import ../spec/forms { is_line_end }
-import ../spec/scanning { Piece, line_break_before, pieces_of, unread }
+import ../spec/scanning { Piece, first_line_break, pieces_of, unread }
 import ../spec/squeezing { compact_after, compact_from, is_separated, run_reads_back, touches_next }
 import ../syntax { Syntax }
 import ../token { separator_after }
@@ -14,10 +14,14 @@ pub spec fn moved(syntax: Syntax, pieces: [Piece]) -> List<Piece> {
 
   claim result.size == pieces.size
   claim every i, piece in pieces {
-    result[i] == Piece { ..piece, rest: compact_after(syntax, pieces, i) }
+    result[i] == Piece { ..piece, size: piece.text.size, rest: compact_after(syntax, pieces, i) }
   }
 
-  range_list(0, pieces.size).map(i => Piece { ..pieces[i], rest: compact_after(syntax, pieces, i) })
+  range_list(0, pieces.size).map(i => Piece {
+    ..pieces[i],
+    size: pieces[i].text.size,
+    rest: compact_after(syntax, pieces, i),
+  })
 }
 
 pub proof fn compact_text_scans_back(scanner: Scanner, pieces: [Piece], index: Int) {
@@ -146,7 +150,7 @@ proof fn one_space(syntax: Syntax, space: u8, rest: [u8], break_matters: Bool) {
   claim unread(syntax, [space] + rest) == unread(syntax, rest)
   claim pieces_of(syntax, [space] + rest, break_matters)
     == if break_matters and is_line_end(space) {
-      [line_break_before(rest)] + pieces_of(syntax, rest, false)
+      [first_line_break([space] + rest)] + pieces_of(syntax, rest, false)
     } else {
       pieces_of(syntax, rest, break_matters)
     }

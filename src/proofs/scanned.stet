@@ -4,6 +4,7 @@ import ../spec/lexemes
 import ../spec/scanning { Piece, matters_after, pieces_of }
 import ../spec/squeezing { reads_back }
 import ../syntax { Syntax }
+import ./boundaries
 
 pub spec fn are_scanned(syntax: Syntax, pieces: [Piece], break_matters: Bool) -> Bool {
   every i, piece in pieces {
@@ -21,12 +22,15 @@ pub spec fn is_token(syntax: Syntax, piece: Piece, mattered_before: Bool) -> Boo
     and if piece.kind is :line_break {
       mattered_before and piece.text == ['\n']
     } else {
-      piece.text.size > 0 and not piece.text[0].is_space() and reads_back(syntax, piece, piece.rest)
+      piece.size == piece.text.size
+        and piece.size > 0
+        and not piece.text[0].is_space()
+        and reads_back(syntax, piece, piece.rest)
     }
 }
 
 pub spec fn is_first_in(text: [u8], piece: Piece, break_matters: Bool) -> Bool {
-  gap = text.size - piece.text.size - piece.rest.size
+  gap = text.size - piece.size - piece.rest.size
   if piece.kind is :line_break { return gap >= 0 }
 
   (gap > 0 or text == piece.text + piece.rest)
@@ -40,6 +44,7 @@ pub spec fn matters_before(pieces: [Piece], index: Int) -> Bool {
 pub proof fn pieces_are_scanned(syntax: Syntax, text: [u8], break_matters: Bool) {
   spec pieces = pieces_of(syntax, text, break_matters)
 
+  require every rule in lexemes.rules_of(syntax) { rule.is_valid() }
   decreases text.size
 
   claim are_scanned(syntax, pieces, break_matters)
@@ -49,6 +54,7 @@ pub proof fn pieces_are_scanned(syntax: Syntax, text: [u8], break_matters: Bool)
     pieces_are_scanned(syntax, text[size..], pieces[0].break_matters)
   } else if lexemes.read(syntax, text) is :dropped(size) {
     if break_matters and line_end(text, 0) < size {
+      boundaries.line_ending_is_whole(syntax, text, size)
       pieces_are_scanned(syntax, text[size..], false)
     } else {
       pieces_are_scanned(syntax, text[size..], break_matters)

@@ -5,8 +5,9 @@ import ../token { Kind, Token }
 import ./forms { line_end }
 import ./lexemes
 
-// A token, with all the text that follows it, and whether a line break there would matter.
-pub spec data Piece { kind: Kind, text: List<u8>, rest: List<u8>, break_matters: Bool }
+// A token, with how many bytes it covers, all the text that follows those, and whether a line break
+// there would matter.
+pub spec data Piece { kind: Kind, text: List<u8>, size: Int, rest: List<u8>, break_matters: Bool }
 
 // The tokens of a text, as far as it can be read.
 pub spec fn pieces_of(syntax: Syntax, text: [u8], break_matters: Bool) -> List<Piece> {
@@ -15,11 +16,11 @@ pub spec fn pieces_of(syntax: Syntax, text: [u8], break_matters: Bool) -> List<P
   match lexemes.read(syntax, text) {
     :token(kind, size) => {
       matters = matters_after(syntax.line_breaks, kind, text[..size], break_matters)
-      [Piece { kind, text: text[..size], rest: text[size..], break_matters: matters }]
+      [Piece { kind, text: text[..size], size, rest: text[size..], break_matters: matters }]
         + pieces_of(syntax, text[size..], matters)
     }
     :dropped(size) => if break_matters and line_end(text, 0) < size {
-      [line_break_before(text[line_end(text, 0) + 1..])] + pieces_of(syntax, text[size..], false)
+      [first_line_break(text[line_end(text, 0)..])] + pieces_of(syntax, text[size..], false)
     } else {
       pieces_of(syntax, text[size..], break_matters)
     }
@@ -27,8 +28,12 @@ pub spec fn pieces_of(syntax: Syntax, text: [u8], break_matters: Bool) -> List<P
   }
 }
 
-pub spec fn line_break_before(rest: [u8]) -> Piece {
-  Piece { kind: :line_break, text: ['\n'], rest, break_matters: false }
+// The token for the line ending that a text starts with.
+pub spec fn first_line_break(text: [u8]) -> Piece {
+  require text.size > 0
+
+  size = if text[0] == '\r' and text.get(1) == '\n' { 2 } else { 1 }
+  Piece { kind: :line_break, text: ['\n'], size, rest: text[size..], break_matters: false }
 }
 
 // The text from the first place where it's refused. It's empty if the whole text scans.
@@ -67,6 +72,7 @@ pub spec fn are_pieces(tokens: [Token], pieces: [Piece], size: Int) -> Bool {
   tokens.size == pieces.size and every i, token in tokens {
     token.kind == pieces[i].kind
       and token.text.bytes == pieces[i].text
-      and token.start + pieces[i].text.size + pieces[i].rest.size == size
+      and token.start + pieces[i].size == token.end()
+      and token.end() + pieces[i].rest.size == size
   }
 }

@@ -58,5 +58,5 @@ pub spec fn reads_back(syntax: Syntax, piece: Piece, following: [u8]) -> Bool {
 
 pub spec fn touches_next(pieces: [Piece], index: Int) -> Bool {
   0 <= index < pieces.size - 1
-    and pieces[index].rest.size == pieces[index + 1].text.size + pieces[index + 1].rest.size
+    and pieces[index].rest.size == pieces[index + 1].size + pieces[index + 1].rest.size
 }
