@@ -70,3 +70,10 @@ test "a comment form that can't work is refused" {
   expect refusal(Syntax { operators: ["--"], comments: [CommentForm { open: "--" }] })
     == `the opener "--" is also declared as something else`
 }
+
+test "a comment can't be declared to nest if its opener would be read as its closer" {
+  form = CommentForm { open: each("#", "#("), close: "#", nests: true }
+  expect refusal(Syntax { comments: [form] })
+    == `the comment closer "#" also starts its opener, so the comment can't nest`
+  expect refusal(Syntax { comments: [CommentForm { ..form, nests: false }] }) is none
+}
