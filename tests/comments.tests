@@ -22,6 +22,15 @@ test "a line comment can end the text" { expect squeezed(syntax, "a // b") == "a
 
 test "comments nest only if that's declared" { expect squeezed(syntax, "/* /* */ a") == "a" }
 
+test "every comment that's accepted as nesting does nest" {
+  open = List.filled_by(each(1..=3), _ => each("(", "*")).join("")
+  close = List.filled_by(each(1..=3), _ => each("(", "*")).join("")
+  nesting = Syntax { comments: [CommentForm { open, close, nests: true }] }
+  if refusal(nesting) is none {
+    expect squeezed(nesting, "a {open} b {open} c {close} d {close} e") == "a e"
+  }
+}
+
 test "a nested opener shares no character with a closer" {
   expect squeezed(syntax, "(* (*) *) a *) b") == "b"
 }
