@@ -22,5 +22,5 @@
 - A protected line comment keeps its trailing spaces. At the end of the text, no line feed follows it unless that line break matters.
 - An escaped line break stays in its string, even if the string isn't multiline.
 - A separator maps to the start of the gap that it replaced, and the end of the compact text to the end of the last token.
-- A syntax is refused if an opener is declared twice or is also an operator, if a string's closer starts with its escape, or if an entry of `after` or `not_after` isn't one token or is in both lists.
+- A syntax is refused if an opener is declared twice or is also an operator, if a string's closer starts with its escape, if a nesting comment's opener starts with its closer, or if an entry of `after` or `not_after` isn't one token or is in both lists.
 - A number's digits, group separators and exponent marks are ASCII. No character may have two of those roles, or be the form's point as well.

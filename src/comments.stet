@@ -1,5 +1,5 @@
 // Comments, which are removed unless they're protected.
-import ./errors { check_required, has_no_space }
+import ./errors { InvalidSyntax, check_required, has_no_space }
 import ./position { line_ends }
 import ./spec/forms
 
@@ -26,7 +26,13 @@ internal fn CommentForm.check(self) {
   claim if succeeds { @is_valid() }
 
   check_required("comment opener", @open)
-  if @close is some(close) { check_required("comment closer", close) }
+  close = @close else return
+  check_required("comment closer", close)
+
+  // Each inner opener would end the comment, and the rest of the comment would be kept as code.
+  if @nests and @open.starts_with(close) {
+    fail InvalidSyntax { part: "comment closer", value: close, problem: :starts_opener }
+  }
 }
 
 // Returns the size of the comment whose opener the text starts with, or none if it isn't closed. A

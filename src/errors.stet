@@ -7,6 +7,7 @@ pub table SyntaxProblem | description: Str {
   not_ascii             | "has a character outside ASCII"
   ambiguous             | "is also declared as something else"
   starts_closer         | "also starts its string's closer, so use doubles_close instead"
+  starts_opener         | "also starts its opener, so the comment can't nest"
   not_a_token           | "isn't a single word, number, string or operator"
 }
 

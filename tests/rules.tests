@@ -93,6 +93,13 @@ test "the rules hold under made-up syntaxes" (seed: u64) {
     return
   }
 
+  if syntax.comments.any(
+    form => form.nests and form.close is some(close) and form.open.starts_with(close)
+  ) {
+    expect Squeezer.new(syntax) fails InvalidSyntax { problem: :starts_opener, .. }
+    return
+  }
+
   squeezer = Squeezer.new(syntax)
   for _ in 0..20 {
     expect_rules(syntax, squeezer, draw_source(edit rng, syntax))
