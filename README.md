@@ -34,7 +34,7 @@ say('a  b')
 byte 19 was at line 4, column 7
 ```
 
-demo/main.stet declares SQL and a small script language. Build it with `stet build demo/main.stet -o tmp/demo`, and run `tmp/demo`.
+demo/main.stet declares a part of standard SQL and a small script language. Build it with `stet build demo/main.stet -o tmp/demo`, and run `tmp/demo`.
 
 ## Declaring a syntax
 

@@ -1,17 +1,25 @@
 // Squeezes a query and a script, and traces a place in each compact text back to its original.
 import squeeze { CommentForm, LineBreaks, NumberForm, Position, Squeezer, StringForm, Syntax }
 
+// Without these prefixes, a column and its alias in `x 'ab'` would become the blob `x'ab'`.
+const sql_strings = ["", "B", "b", "N", "n", "X", "x"].map(prefix => StringForm {
+  open: "{prefix}'",
+  close: "'",
+  doubles_close: true,
+  is_multiline: true,
+})
+
+// This is a part of standard SQL. A real database has more operators and prefixes to declare.
 const sql = Syntax {
   operators: ["(", ")", ",", ".", ";", "+", "-", "*", "/", "=", "<", ">", "<=", ">=", "<>", "||"],
   numbers: [NumberForm { fraction: :any_point, exponent_marks: "eE" }],
-  strings: [
-    StringForm { open: "'", close: "'", doubles_close: true, is_multiline: true },
-    StringForm { open: `"`, close: `"`, doubles_close: true },
-  ],
+  strings: sql_strings + [StringForm { open: `"`, close: `"`, doubles_close: true }],
   comments: [
     CommentForm { open: "--" },
     CommentForm { open: "/*", close: "*/", protected_by: ["+"] },  // This keeps optimizer hints.
   ],
+  // Two strings with a line break between them are read as one.
+  line_breaks: LineBreaks { after_strings: true },
 }
 
 const query = """
