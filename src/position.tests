@@ -8,6 +8,14 @@ test "a column counts characters" {
   expect Position.of("é≤x", 5) == Position { offset: 5, line: 1, column: 3 }
 }
 
+test "every character but a line ending takes one column" {
+  character = each(Char(u8(each(0..128))), '\u{85}', '\u{301}', '\u{2028}', '𠀀')
+  if character is not '\n' | '\r' {
+    offset = character.utf8_size()
+    expect Position.of("{character}", offset) == Position { offset, line: 1, column: 2 }
+  }
+}
+
 test "the end of a text is a position" {
   expect Position.of("", 0) == Position { offset: 0, line: 1, column: 1 }
   expect Position.of("a\n", 2) == Position { offset: 2, line: 2, column: 1 }
