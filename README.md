@@ -76,14 +76,15 @@ For a given syntax, time and memory grow linearly with the text. Squeezing a mil
 - Squeezing the compact text again succeeds, and gives the same text.
 - Between two tokens there's at most one space, or one line feed after a line comment. Tokens that touched still touch, and the text never gets longer.
 - An offset in any token maps to the same place in that token in the original. A separator, or the end of the text, maps to just after the token before it. For a line break, that's after the whole of a CR LF.
-- Scanning and squeezing always end, and never panic, given enough memory. They refuse a text only at an undeclared character or an unclosed string or comment, and `scan` reports the first such problem and its offset.
+- Scanning and squeezing refuse a text only where no declared token starts, or at an unclosed string or comment. Both report the first such problem and its offset.
+- Each call in the table above always ends, and never panics, given enough memory.
 
 **Where the proofs stop.** What a declaration means, such as what makes a number or protects a comment, is defined in src/spec/, and the scanner is proved to follow that definition. A misreading that's in both would get past the proofs. They also trust Stet's Unicode tables, and can't know whether your declaration matches the text's real reader.
 
 **Only tested:**
 - That definition is the one that this page describes. The package is compared with a separate, plain scanner, on all short texts over a few troublesome alphabets and on random texts under random syntaxes. Unicode's kinds of word character are tested by examples.
 - Which syntaxes `Squeezer.new` accepts and refuses, and the defaults of each form.
-- Lines, columns and the wording of errors, and that `squeeze` passes on the error from `scan` unchanged.
+- Lines, columns and the wording of errors.
 - Long texts don't take quadratic time.
 
 No rule rests on a check at run time. The claims are in squeeze.stet and src/compact.stet, and the lemmas behind them are in src/proofs/.

@@ -59,6 +59,8 @@ pub type Squeezer { scanner: Scanner }
 pub spec fn Squeezer.declared(self) -> Syntax { @scanner.syntax }
 
 pub fn Squeezer.new(declared: Syntax) -> Squeezer fails InvalidSyntax {
+  claim never panics
+  claim terminates
   claim if succeeds { result.declared() == declared }
 
   Squeezer { scanner: Scanner.new(declared) }
@@ -72,6 +74,7 @@ pub fn Squeezer.squeeze(self, source: Str) -> Compact fails ScanError {
   claim terminates
   claim fails == (unread(@declared(), source.bytes).size > 0)
   claim if @scan(source) returns _ { succeeds }
+  claim if fails error { @scan(source) fails scan_error and error == scan_error }
   claim if succeeds { result.holds(@scan(source)) }
   claim if succeeds { result.opens_no_gap(@scan(source)) }
   claim if succeeds { result.text.size <= source.size }
@@ -113,6 +116,7 @@ pub fn Squeezer.scan(self, source: Str) -> List<Token> fails ScanError {
   claim fails == (refused.size > 0)
   claim if fails error {
     error.position.offset == source.size - refused.size
+      and Position.of(source, error.position.offset) == error.position
       and lexemes.read(@declared(), refused) == :refused(error.problem)
   }
 

@@ -62,6 +62,8 @@ pub fn lay_out(tokens: [Token], is_separated: [Bool]) -> Compact {
 // separator leads to the start of the gap that it replaced, and the end of the text to the end of
 // the last token. Returns none for an offset outside the text.
 pub fn Compact.original_offset(self, offset: Int) -> Int? {
+  claim never panics
+  claim terminates
   claim (result is not none) == (0 <= offset <= @text.size)
   claim if offset == @text.size { result == @original_end }
   claim every i, mapping in @map {

@@ -9,6 +9,8 @@ pub data Position { offset: Int, line: Int, column: Int }
 // Finds the line and column of a byte offset, by reading the text up to it. Returns none if the
 // offset is outside the text or inside a character. The end of the text is a valid position.
 pub fn Position.of(text: Str, offset: Int) -> Position? {
+  claim never panics
+  claim terminates
   claim result?.offset == if text.is_boundary(offset) { offset } else { none }
 
   before = try text.slice(0, offset)

@@ -129,6 +129,7 @@ pub fn Scanner.scan(self, source: Str) -> List<Token> fails ScanError {
   claim fails == (refused.size > 0)
   claim if fails error {
     error.position.offset == source.size - refused.size
+      and Position.of(source, error.position.offset) == error.position
       and lexemes.read(@syntax, refused) == :refused(error.problem)
   }
 
