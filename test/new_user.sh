@@ -16,6 +16,7 @@ stet add "$package" text/squeeze
 readme_block stet > src/main.stet
 
 stet prove
+stet prove deps  # The line above proves only the claims that the example relies on.
 stet build -o tmp/example
 tmp/example > tmp/printed
 readme_block text | diff - tmp/printed
