@@ -1,5 +1,5 @@
 // Texts on which rescanning what's been squeezed so far would take quadratic time.
-import squeeze { CommentForm, Syntax }
+import squeeze { CommentForm, LineBreaks, NumberForm, StringForm, Syntax }
 import ./helpers { squeezed }
 
 const count = 100_000
@@ -24,4 +24,15 @@ test "a deeply nested comment" {
 test "a long text of long tokens, which would be slow even to copy at each gap" {
   word = "a".repeat(50)
   expect squeezed(syntax, "{word} ( ".repeat(count)) == "{word}(".repeat(count)
+}
+
+test "a long text of numbers, strings, line comments and line breaks" {
+  script = Syntax {
+    numbers: [NumberForm { fraction: :inner_point }],
+    strings: [StringForm { open: "'", close: "'" }],
+    comments: [CommentForm { open: "#", protected_by: ["!"] }],
+    line_breaks: LineBreaks { after_strings: true },
+  }
+
+  expect squeezed(script, "1.5 'a' #! b\r\n# c\r\n".repeat(count)) == "1.5'a'#! b\n".repeat(count)
 }
