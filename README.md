@@ -51,17 +51,19 @@ At each place the longest match wins, and a string or a comment competes with ju
 
 **Declare every token that the text's real reader knows, even if you never write it.** If `--` isn't declared, nothing keeps `a - -b` from becoming `a--b`. The same goes for string prefixes such as `x'`.
 
-A token is read in the same way wherever it stands, and no delimiter can contain whitespace. So a syntax can't describe significant indentation, here-documents, JavaScript's regular expressions, or strings nested in an interpolation.
+A token is read in the same way wherever it stands, and no delimiter can contain whitespace. So a syntax can't describe significant indentation, here-documents, JavaScript's regular expressions, or strings nested in an interpolation. **A text that has those may be damaged with no error,** as when `/a + b/` becomes `/a+b/`.
+
+A line ends at LF, at CR LF or at a CR by itself, and nowhere else. So if your reader takes a lone CR as part of a line comment, as SQLite does, the rest of that comment becomes code. If it ends a comment at U+2028, as JavaScript does, the code after that is dropped with the comment.
 
 ## Calls
 
 | Call | What it does |
 |-|-|
-| `Squeezer.new(syntax)` | Prepares a syntax for any number of texts. It fails with `InvalidSyntax` if a declaration is empty, contains whitespace or is ambiguous. |
+| `Squeezer.new(syntax)` | Prepares a syntax for any number of texts. It fails with `InvalidSyntax` if, for example, an operator or a delimiter is empty, contains whitespace or is ambiguous. NOTES.md has the other rules. |
 | `squeezer.squeeze(source)` | Returns a `Compact`. It fails with a `ScanError`, which has a position, at an undeclared character or an unclosed string or comment. |
 | `squeezer.scan(source)` | Returns the tokens, including protected comments and the line breaks that matter. |
 | `compact.text`, `compact.map` | The compact text, and each token's byte offset in both texts. |
-| `compact.original_offset(offset)` | Converts any byte offset in the compact text to one in the original. |
+| `compact.original_offset(offset)` | Converts any byte offset in the compact text to one in the original. The end of the text gives `compact.original_end`, where the last token ended. |
 | `Position.of(text, offset)` | Finds an offset's line and column. |
 
 For a given syntax, time and memory grow linearly with the text. Squeezing a million copies of the example above, or 49 MB, took about a second, and about 55 bytes for each token.
@@ -71,7 +73,7 @@ For a given syntax, time and memory grow linearly with the text. Squeezing a mil
 **Proved,** for every syntax that `Squeezer.new` accepts and every text:
 - The compact text scans to exactly the same tokens as the original. Strings and protected comments come through byte for byte.
 - Nothing is dropped but whitespace and whole, unprotected comments.
-- No line break that matters is lost, and none is made up. Each is written as one line feed.
+- No line break that matters is lost, and none is made up. Each is written as one line feed. One inside a string or a protected comment just stays as it was.
 - If you remove any one space, line break or other byte of whitespace from the compact text, it has different tokens or doesn't scan.
 - Squeezing the compact text again succeeds, and gives the same text.
 - Between two tokens there's at most one space, or one line feed after a line comment. Tokens that touched still touch, and the text never gets longer.
