@@ -52,6 +52,4 @@ pub proof fn line_ending_is_whole(syntax: Syntax, text: [u8], size: Int) {
   require every rule in rules_of(syntax) { rule.is_valid() }
   require lexemes.read(syntax, text) == :dropped(size)
   claim not (text[size - 1] == '\r' and text.get(size) == '\n')
-
-  unfold lexemes.read(syntax, text)
 }

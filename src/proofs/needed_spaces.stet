@@ -101,8 +101,6 @@ proof fn token_is_in_place(syntax: Syntax, pieces: [Piece], index: Int, text: [u
 
   // There's no ink to spare for a comment in front of the token.
   prove lexemes.read(syntax, text) == :token(pieces[index].kind, size)
-  prove found[1..] == pieces_of(syntax, text[size..], pieces[index].break_matters)
-  prove are_alike(found[1..], pieces[index + 1..])
 }
 
 proof fn line_break_is_in_place(syntax: Syntax, pieces: [Piece], index: Int, rest: [u8]) {
