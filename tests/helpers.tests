@@ -1,4 +1,15 @@
-import squeeze { Kind, ScanError, Squeezer, Syntax }
+import squeeze { CommentForm, Kind, NumberForm, ScanError, Squeezer, StringForm, Syntax }
+
+// A small query language, in which no line break matters.
+pub const queries = Syntax {
+  operators: ["+", "=", ";", "(", ")"],
+  numbers: [NumberForm {}],
+  strings: [StringForm { open: "'", close: "'", is_multiline: true }],
+  comments: [
+    CommentForm { open: "--", protected_by: ["!"] },
+    CommentForm { open: "/*", close: "*/" },
+  ],
+}
 
 pub fn squeezed(syntax: Syntax, source: Str) -> Text { Squeezer.new(syntax).squeeze(source).text }
 
