@@ -12,6 +12,7 @@ import ./src/gaps
 import ./src/line_breaks
 import ./src/numbers
 import ./src/position
+import ./src/proofs/comment_ends { line_comments_end_clearly }
 import ./src/proofs/layout
 import ./src/proofs/needed_spaces
 import ./src/proofs/same_tokens
@@ -142,6 +143,18 @@ pub proof fn squeezing_twice_changes_nothing(squeezer: Squeezer, source: Str) {
   scanned.pieces_are_scanned(squeezer.declared(), source.bytes, false)
   same_tokens.compact_text_scans_back(squeezer.scanner, pieces, 0)
   second_squeeze.text_is_settled(squeezer.declared(), pieces, 0)
+}
+
+// In a text that's accepted, each line comment ends at LF, at CR LF or at the end of the text.
+// After its opener, it holds none of U+0085, U+2028 and U+2029.
+pub proof fn readers_agree_where_comments_end(squeezer: Squeezer, source: Str) {
+  claim if squeezer.scan(source) returns _ {
+    line_comments_end_clearly(squeezer.declared(), source.bytes)
+  }
+
+  if unread(squeezer.declared(), source.bytes).size == 0 {
+    comment_ends.accepted_text_is_clear(squeezer.declared(), source.bytes)
+  }
 }
 
 pub proof fn the_end_maps_past_the_last_token(squeezer: Squeezer, source: Str) {
