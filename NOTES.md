@@ -1,7 +1,6 @@
 # Notes
 
 ## Open questions
-- **Is a lone carriage return a line break?** The spec doesn't say. Here it is, as in JavaScript, Python and Postgres, so it also ends a line comment. In Go and SQLite it's neither, so there the rest of such a comment becomes code: `SELECT 1 -- old<CR>+ 1` is squeezed to `SELECT 1+1`. The opposite rule would drop code in the first three, so the alternative is a setting in `Syntax`.
 - **Does a line break inside a removed block comment count?** Here it does, as in Go and JavaScript. Under C's preprocessor it wouldn't, so there it would cut a directive in two. The alternative is a setting in `CommentForm`.
 - **What becomes of a character that the syntax doesn't declare?** The text is refused, since nobody can tell whether closing a gap beside that character is safe. That includes a file that starts with a byte order mark, which could be kept or dropped instead.
 - **Should a comment's setting be refused if it can never take effect?** Here it's accepted. A marker in `protected_by` that includes the comment's end, such as `PURE*/`, protects nothing, and a form that `nests` but has no closer is a line comment. Refusing those would catch a slip that silently drops text.
@@ -14,9 +13,11 @@
 5. Squeezing compact text again changes nothing.
 6. A position in the compact text leads me back to the same place in my original.
 7. Nothing that I wrote is dropped but whitespace and unprotected comments.
+8. A line comment in a text that's accepted ends at LF, at CR LF or at the end of the text, and holds no U+0085, U+2028 or U+2029 after its opener.
 
 ## Other rules
 - Whitespace is a space, a tab, a line feed, a carriage return or a form feed. A byte order mark or a no-break space is refused like any other undeclared character.
+- A lone carriage return between tokens is a line break.
 - If any one of several gaps could stay open, the leftmost does, so `. . .` becomes `. ..`.
 - Of several line breaks in a row, only the first matters. It's kept even at the end of the text.
 - A protected comment doesn't change whether the next line break matters. A line break inside one stays there, and isn't a token of its own.

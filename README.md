@@ -53,14 +53,16 @@ At each place the longest match wins, and a string or a comment competes with ju
 
 A token is read in the same way wherever it stands, and no delimiter can contain whitespace. So a syntax can't describe significant indentation, here-documents, JavaScript's regular expressions, or strings nested in an interpolation. **A text that has those may be damaged with no error,** as when `/a + b/` becomes `/a+b/`.
 
-A line ends at LF, at CR LF or at a CR by itself, and nowhere else. So if your reader takes a lone CR as part of a line comment, as SQLite does, the rest of that comment becomes code. If it ends a comment at U+2028, as JavaScript does, the code after that is dropped with the comment.
+A line ends at LF, at CR LF or at a CR by itself, and nowhere else.
+
+Readers disagree on where some line comments end: SQLite reads on past a lone CR, and JavaScript stops at U+2028. So a text is refused with `unclear_comment_end`, at the start of the comment, if a line comment runs up to a CR with no LF straight after it, or holds U+0085, U+2028 or U+2029 after its opener. That goes for protected comments too, and at the very end of the text. Strings and block comments aren't affected.
 
 ## Calls
 
 | Call | What it does |
 |-|-|
 | `Squeezer.new(syntax)` | Prepares a syntax for any number of texts. It fails with `InvalidSyntax` if, for example, an operator or a delimiter is empty, contains whitespace or is ambiguous. NOTES.md has the other rules. |
-| `squeezer.squeeze(source)` | Returns a `Compact`. It fails with a `ScanError`, which has a position, at an undeclared character or an unclosed string or comment. |
+| `squeezer.squeeze(source)` | Returns a `Compact`. It fails with a `ScanError`, which has a position, at an undeclared character, an unclosed string or comment, or a line comment whose end is unclear. |
 | `squeezer.scan(source)` | Returns the tokens, including protected comments and the line breaks that matter. |
 | `compact.text`, `compact.map` | The compact text, and each token's byte offset in both texts. |
 | `compact.original_offset(offset)` | Converts any byte offset in the compact text to one in the original. The end of the text gives `compact.original_end`, where the last token ended. |
@@ -78,7 +80,8 @@ For a given syntax, time and memory grow linearly with the text. Squeezing a mil
 - Squeezing the compact text again succeeds, and gives the same text.
 - Between two tokens there's at most one space, or one line feed after a line comment. Tokens that touched still touch, and the text never gets longer.
 - An offset in any token maps to the same place in that token in the original. A separator, or the end of the text, maps to just after the token before it. For a line break, that's after the whole of a CR LF.
-- Scanning and squeezing refuse a text only where no declared token starts, or at an unclosed string or comment. Both report the first such problem and its offset.
+- In a text that's accepted, each line comment ends at LF, at CR LF or at the end of the text, and holds no U+0085, U+2028 or U+2029 after its opener.
+- Scanning and squeezing refuse a text only where no declared token starts, at an unclosed string or comment, or at a line comment whose end is unclear. Both report the first such problem and its offset.
 - Each call in the table above always ends, and never panics, given enough memory.
 
 **Where the proofs stop.** What a declaration means, such as what makes a number or protects a comment, is defined in src/spec/, and the scanner is proved to follow that definition. A misreading that's in both would get past the proofs. They also trust Stet's Unicode tables, and can't know whether your declaration matches the text's real reader.

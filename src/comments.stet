@@ -3,6 +3,9 @@ import ./errors { InvalidSyntax, check_required, has_no_space }
 import ./position { line_ends }
 import ./spec/forms
 
+// Some readers end a line at these, and others don't.
+const unicode_line_ends: [Str] = ["\u{85}", "\u{2028}", "\u{2029}"]
+
 // One way to write a comment.
 pub data CommentForm {
   open: Text,
@@ -61,6 +64,19 @@ internal fn CommentForm.full_size(self, text: [u8]) -> Size? {
   }
 
   none
+}
+
+// Says whether some reader would end the comment that the text starts with anywhere but at `size`.
+// Squeezing it could then turn the rest of the comment into code, or drop the code that follows it.
+internal fn CommentForm.has_unclear_end(self, text: [u8], size: Size) -> Bool {
+  proved require @open.size <= size <= text.size
+  claim result == forms.has_unclear_end(self, text, size)
+
+  if @close is not none { return false }
+  if text.get(size) == '\r' and text.get(size + 1) != '\n' { return true }
+
+  body = text[@open.size..size]
+  not body.is_ascii() and unicode_line_ends.any(ending => body.contains(ending))
 }
 
 // Takes a whole comment. Its closer is left out of the test, so that "*" doesn't protect /**/.

@@ -22,6 +22,7 @@ pub table ScanProblem | description: Str {
   unknown_character   | "no declared token starts with the character"
   unclosed_string     | "nothing closes the string"
   unclosed_comment    | "nothing closes the comment"
+  unclear_comment_end | "readers disagree on where the comment ends"
 }
 
 // The position is the start of the token or comment that couldn't be read.

@@ -229,6 +229,7 @@ fn read_comment(form: CommentForm, text: [u8]) -> Lexeme fails ScanProblem {
   claim if fails problem { lexemes.read_by(:comment(form), text) == :refused(problem) }
 
   size = form.full_size(text) else fail :unclosed_comment
+  if form.has_unclear_end(text, size) { fail :unclear_comment_end }
   if not form.protects(text[..size]) { return Lexeme { kind: none, size } }
   Lexeme { kind: if form.close is none { :line_comment } else { :block_comment }, size }
 }

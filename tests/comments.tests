@@ -14,7 +14,7 @@ const syntax = Syntax {
 }
 
 test "a comment is removed like whitespace" {
-  comment = each("/* it's */", "/**/", "/*/ */", "// it's\n", "//\r\n", "// c\r", "(* (* c *) d *)")
+  comment = each("/* it's */", "/**/", "/*/ */", "// it's\n", "//\r\n", "(* (* c *) d *)")
   expect squeezed(syntax, "{comment}a{comment}b{comment}+{comment}") == "a b+"
 }
 

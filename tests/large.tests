@@ -1,6 +1,6 @@
 // Texts on which rescanning what's been squeezed so far would take quadratic time.
 import squeeze { CommentForm, LineBreaks, NumberForm, StringForm, Syntax }
-import ./helpers { squeezed }
+import ./helpers { queries, squeezed }
 
 const count = 100_000
 
@@ -35,4 +35,9 @@ test "a long text of numbers, strings, line comments and line breaks" {
   }
 
   expect squeezed(script, "1.5 'a' #! b\r\n# c\r\n".repeat(count)) == "1.5'a'#! b\n".repeat(count)
+}
+
+test "a long text of line comments outside ASCII, and one long comment" {
+  expect squeezed(queries, "a --! é…\r\n".repeat(count) + "--" + "…".repeat(count))
+    == "a--! é…\n".repeat(count).trim_end()
 }

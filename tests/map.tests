@@ -1,4 +1,4 @@
-import squeeze { CommentForm, LineBreaks, Mapping, Position, Squeezer, Syntax }
+import squeeze { CommentForm, LineBreaks, Mapping, Position, ScanError, Squeezer, Syntax }
 
 const syntax = Syntax { operators: ["=", "≠"] }
 
@@ -63,7 +63,11 @@ test "no line or column depends on the original's kind of line ending" {
 
   source = List.filled_by(4, _ => each("a", "=", " ", "\n", "#\n", "(\n)")).join("")
   for ending in ["\r\n", "\r"] {
-    expect original_places(squeezer, source.replace("\n", ending))
-      == original_places(squeezer, source)
+    converted = source.replace("\n", ending)
+    if ending == "\r" and source.contains("#") {
+      expect squeezer.squeeze(converted) fails ScanError { problem: :unclear_comment_end, .. }
+    } else {
+      expect original_places(squeezer, converted) == original_places(squeezer, source)
+    }
   }
 }

@@ -151,15 +151,24 @@ fn after_string(form: StringForm, inside: Str) -> Str? {
 fn first_comment(form: CommentForm, text: Str) -> (Kind?, Int)? {
   inside = text[form.open.size..]
   close = form.close else ""
-  body = if close == "" {
-    inside.cut('\n').0.cut('\r').0
-  } else {
-    try block_body(form, close, inside)
-  }
+  body = if close == "" { try line_body(inside) } else { try block_body(form, close, inside) }
 
   size = form.open.size + body.size + close.size
   if not form.protected_by.any(marker => body.starts_with(marker)) { return (none, size) }
   (if close == "" { :line_comment } else { :block_comment }, size)
+}
+
+// Takes the text after a line comment's opener, and returns the rest of its line. Returns none if
+// some reader would end that line sooner.
+fn line_body(inside: Str) -> Str? {
+  from inside
+
+  body = inside.cut_text("\r\n").0.cut('\n').0
+  if body.char_list().any(character => character is '\r' | '\u{85}' | '\u{2028}' | '\u{2029}') {
+    return none
+  }
+
+  body
 }
 
 // Takes the text after a block comment's opener, and returns the part before its closer.

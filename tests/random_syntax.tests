@@ -36,7 +36,7 @@ pub fn draw_syntax(edit rng: Rng) -> Syntax {
 
 // Most of these texts scan, but not all.
 pub fn draw_source(edit rng: Rng, syntax: Syntax) -> Text {
-  body = pick(edit rng, ["", "e", "e \n", "\\\r\n", " \\'"])
+  body = pick(edit rng, ["", "e", "e \n", "\\\r\n", " \\'", "e\r", "e\u{85}"])
   pieces = characters
     + syntax.operators
     + syntax.strings.map(form => "{form.open}{body}{form.close}")

@@ -85,6 +85,19 @@ test "the rules hold for every short text of comments and line breaks" {
   expect_rules_for_all(syntax, ["/", "*", "*/", "a", " ", "\n"], count: 5)
 }
 
+test "the rules hold for every short text of line comments and the ways to end them" {
+  syntax = Syntax {
+    operators: ["\u{2028}"],
+    comments: [
+      CommentForm { open: "#", protected_by: ["a"] },
+      CommentForm { open: "(", close: "(" },
+    ],
+    line_breaks: LineBreaks { after_words: true },
+  }
+
+  expect_rules_for_all(syntax, ["#", "(", "a", "\r", "\n", "\u{2028}"], count: 5)
+}
+
 test "the rules hold under made-up syntaxes" (seed: u64) {
   var rng = random.new(seed)
   syntax = draw_syntax(edit rng)

@@ -4,7 +4,7 @@ part of scanner
 pub proof fn same_token(scanner: Scanner, a: [u8], b: [u8], shared: Int, kind: Kind, size: Int) {
   require lexemes.read(scanner.syntax, a) == :token(kind, size)
   require agree(a, b, shared, size, scanner.lookahead)
-  require kind != :line_comment or size < shared or size == b.size or is_line_end(b[size])
+  require kind != :line_comment or size + 1 < shared or size == b.size or b[size] == '\n'
   claim lexemes.read(scanner.syntax, b) == :token(kind, size)
 
   rules = rules_of(scanner.syntax)
@@ -51,7 +51,7 @@ proof fn same_reading(rule: Rule, a: [u8], b: [u8], shared: Int, kind: Kind, siz
   require rule.is_valid(), lexemes.read_by(rule, a) == :token(kind, size)
   require lexemes.match_size(rule, b) == lexemes.match_size(rule, a)
   require agree(a, b, shared, size, max(rule.lookahead(), longest_character))
-  require kind != :line_comment or size < shared or size == b.size or is_line_end(b[size])
+  require kind != :line_comment or size + 1 < shared or size == b.size or b[size] == '\n'
   claim lexemes.read_by(rule, b) == :token(kind, size)
 
   if rule is :string(form) {

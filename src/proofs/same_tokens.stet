@@ -76,10 +76,7 @@ proof fn whitespace_ends_a_run(
 ) {
   require are_scanned(scanner.syntax, pieces, false), 0 <= index < pieces.size
   require agree(pieces[index].rest, following, shared, shared, 1)
-  require pieces[index].kind != :line_comment
-    or shared > 0
-    or following.size == 0
-    or is_line_end(following[0])
+  require pieces[index].kind != :line_comment or following.size == 0 or following[0] == '\n'
   decreases index
   claim run_reads_back(scanner.syntax, pieces, index, following)
 
@@ -97,6 +94,13 @@ proof fn whitespace_ends_a_run(
   }
 
   if touches_next(pieces, index - 1) {
+    // Only a line break can touch the end of a line comment.
+    before = pieces[index - 1]
+    if before.kind is :line_comment {
+      line_comment_ends_its_line(scanner.syntax, before.text + before.rest, before.text.size)
+      prove piece.kind is :line_break
+    }
+
     whitespace_ends_a_run(
       scanner,
       pieces,

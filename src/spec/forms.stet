@@ -173,6 +173,26 @@ pub spec fn block_end(form: CommentForm, close: [u8], text: [u8], at: Int, depth
   }
 }
 
+// The text starts with a line comment of this size that runs up to a lone CR, or that holds one of
+// Unicode's line endings after its opener.
+pub spec fn has_unclear_end(form: CommentForm, text: [u8], size: Int) -> Bool {
+  require 0 <= size <= text.size
+
+  form.close is none
+    and (is_lone_cr(text, size)
+      or any at in form.open.size..size { is_unicode_line_end(text[..size], at) })
+}
+
+pub spec fn is_lone_cr(text: [u8], at: Int) -> Bool {
+  text.get(at) == '\r' and text.get(at + 1) != '\n'
+}
+
+spec fn is_unicode_line_end(text: [u8], at: Int) -> Bool {
+  appears_at(text, "\u{85}".bytes, at)
+    or appears_at(text, "\u{2028}".bytes, at)
+    or appears_at(text, "\u{2029}".bytes, at)
+}
+
 // Takes a whole comment.
 pub spec fn is_protected(form: CommentForm, comment: [u8]) -> Bool {
   any marker in form.protected_by {

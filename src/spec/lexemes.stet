@@ -69,6 +69,7 @@ pub spec fn read_by(rule: Rule, text: [u8]) -> Reading {
   match rule {
     :comment(form) => {
       size = forms.comment_size(form, text) else return :refused(:unclosed_comment)
+      if forms.has_unclear_end(form, text, size) { return :refused(:unclear_comment_end) }
       if not forms.is_protected(form, text[..size]) { return :dropped(size) }
       :token(if form.close is none { :line_comment } else { :block_comment }, size)
     }
