@@ -1,6 +1,6 @@
 // A comment's setting either takes effect or is refused.
-import squeeze { CommentForm, Syntax }
-import ./helpers { queries, refusal }
+import squeeze { CommentForm, ScanError, Syntax }
+import ./helpers { queries, refusal, squeezed, texts }
 
 const line = CommentForm { open: "--" }
 const block = CommentForm { open: "/*", close: "*/" }
@@ -15,4 +15,18 @@ test "a marker can't contain its comment's closer" {
 test "a line comment's marker can't contain a line break" {
   marker = each("keep\n", "keep\r")
   expect refusal(with_comment(CommentForm { ..line, protected_by: [marker] })) is not none
+}
+
+test "a marker is accepted just if it protects the comment that starts with it" {
+  close: Text? = each(none, "*", "*/", "**")
+  marker = List.filled_by(each(0..=3), _ => each("a", "*", "/", " ", "\n", "\r")).join("")
+  form = CommentForm { open: "#", close, protected_by: ["!", marker] }
+  comment = "#{marker} b{close else ""}"
+  if refusal(with_comment(form)) is none {
+    expect squeezed(with_comment(form), " {comment}") == comment
+  } else {
+    // Even where all comments are protected, this isn't read as one.
+    keeps_all = with_comment(CommentForm { ..form, protected_by: [""] })
+    expect (texts(keeps_all, comment) catch ScanError(_) { [] }) != [comment]
+  }
 }
