@@ -29,12 +29,30 @@ internal fn CommentForm.check(self) {
   claim if succeeds { @is_valid() }
 
   check_required("comment opener", @open)
-  close = @close else return
+  if @close is some(close) { @check_closer(close) }
+  for marker in @protected_by { @check_marker(marker) }
+}
+
+fn CommentForm.check_closer(self, close: Str) {
+  claim if succeeds { close.size > 0 and has_no_space(close.bytes) }
+
   check_required("comment closer", close)
 
   // Each inner opener would end the comment, and the rest of the comment would be kept as code.
   if @nests and @open.starts_with(close) {
     fail InvalidSyntax { part: "comment closer", value: close, problem: :starts_opener }
+  }
+}
+
+// A marker is looked for in a comment's body, so one that includes the comment's end would let the
+// comment be dropped.
+fn CommentForm.check_marker(self, marker: Str) {
+  if @close is some(close) {
+    if marker.contains(close) {
+      fail InvalidSyntax { part: "comment marker", value: marker, problem: :has_closer }
+    }
+  } else if marker.bytes.find_in(line_ends) is not none {
+    fail InvalidSyntax { part: "comment marker", value: marker, problem: :has_line_break }
   }
 }
 

@@ -9,6 +9,8 @@ pub table SyntaxProblem | description: Str {
   starts_closer         | "also starts its string's closer, so use doubles_close instead"
   starts_opener         | "also starts its opener, so the comment can't nest"
   not_a_token           | "isn't a single word, number, string or operator"
+  has_closer            | "contains its comment's closer"
+  has_line_break        | "contains a line break, which would end its comment"
 }
 
 // `part` says what was being declared, such as "operator", and `value` is what was given for it.

@@ -9,12 +9,31 @@ fn with_comment(form: CommentForm) -> Syntax { Syntax { ..queries, comments: [fo
 
 test "a marker can't contain its comment's closer" {
   form = CommentForm { ..block, nests: each(false, true), protected_by: ["PURE*/"] }
-  expect refusal(with_comment(form)) is not none
+  expect refusal(with_comment(form)) == `the comment marker "PURE*/" contains its comment's closer`
+}
+
+test "a marker can't contain the closer even as part of a nested comment" {
+  form = CommentForm { ..block, nests: true, protected_by: ["/* a */"] }
+  expect refusal(with_comment(form)) == `the comment marker "/* a */" contains its comment's closer`
+}
+
+test "a marker may contain a part of its closer, or another form's closer" {
+  syntax = Syntax {
+    ..queries,
+    comments: [
+      CommentForm { ..line, protected_by: ["*/"] },
+      CommentForm { ..block, nests: each(false, true), protected_by: ["PURE*"] },
+    ],
+  }
+
+  expect squeezed(syntax, "a = /*PURE**/ f ( )") == "a=/*PURE**/f()"
+  expect squeezed(syntax, "a --*/") == "a--*/"
 }
 
 test "a line comment's marker can't contain a line break" {
   marker = each("keep\n", "keep\r")
-  expect refusal(with_comment(CommentForm { ..line, protected_by: [marker] })) is not none
+  expect refusal(with_comment(CommentForm { ..line, protected_by: [marker] }))
+    == "the comment marker \"{marker}\" contains a line break, which would end its comment"
 }
 
 test "a marker is accepted just if it protects the comment that starts with it" {

@@ -2,6 +2,7 @@
 import random
 import squeeze {
   CommentForm, InvalidSyntax, LineBreaks, NumberForm, ScanError, Squeezer, StringForm, Syntax,
+  SyntaxProblem,
 }
 import ./model
 import ./random_syntax { draw_source, draw_syntax }
@@ -98,6 +99,13 @@ test "the rules hold for every short text of line comments and the ways to end t
   expect_rules_for_all(syntax, ["#", "(", "a", "\r", "\n", "\u{2028}"], count: 5)
 }
 
+// Says what's wrong with a made-up comment form, if anything is.
+fn comment_problem(form: CommentForm) -> SyntaxProblem? {
+  close = try form.close
+  if form.nests and form.open.starts_with(close) { return :starts_opener }
+  if form.protected_by.any(marker => marker.contains(close)) { :has_closer } else { none }
+}
+
 test "the rules hold under made-up syntaxes" (seed: u64) {
   var rng = random.new(seed)
   syntax = draw_syntax(edit rng)
@@ -106,10 +114,8 @@ test "the rules hold under made-up syntaxes" (seed: u64) {
     return
   }
 
-  if syntax.comments.any(
-    form => form.nests and form.close is some(close) and form.open.starts_with(close)
-  ) {
-    expect Squeezer.new(syntax) fails InvalidSyntax { problem: :starts_opener, .. }
+  if syntax.comments.filter_map(comment_problem).first() is some(problem) {
+    expect Squeezer.new(syntax) fails InvalidSyntax { problem: found, .. } and found == problem
     return
   }
 
