@@ -49,3 +49,12 @@ test "a marker is accepted just if it protects the comment that starts with it" 
     expect (texts(keeps_all, comment) catch ScanError(_) { [] }) != [comment]
   }
 }
+
+test "a comment can't nest without a closer" {
+  syntax = Syntax {
+    ..queries,
+    comments: queries.comments + [CommentForm { open: "(*", nests: true }],
+  }
+
+  expect refusal(syntax) is not none
+}
