@@ -25,7 +25,7 @@ test "comments nest only if that's declared" { expect squeezed(syntax, "/* /* */
 test "every comment that's accepted as nesting does nest" {
   open = List.filled_by(each(1..=3), _ => each("(", "*")).join("")
   close = List.filled_by(each(1..=3), _ => each("(", "*")).join("")
-  nesting = Syntax { comments: [CommentForm { open, close, nests: true }] }
+  nesting = Syntax { comments: [CommentForm { open, close: each(close, none), nests: true }] }
   if refusal(nesting) is none {
     expect squeezed(nesting, "a {open} b {open} c {close} d {close} e") == "a e"
   }
