@@ -3,7 +3,6 @@
 ## Open questions
 - **Does a line break inside a removed block comment count?** Here it does, as in Go and JavaScript. Under C's preprocessor it wouldn't, so there it would cut a directive in two. The alternative is a setting in `CommentForm`.
 - **What becomes of a character that the syntax doesn't declare?** The text is refused, since nobody can tell whether closing a gap beside that character is safe. That includes a file that starts with a byte order mark, which could be kept or dropped instead.
-- **Should a form that `nests` but has no closer be refused?** Here it's accepted, and is a line comment. Refusing it would catch a slip that silently drops text.
 
 ## Rules that must always hold
 1. My compact text scans to exactly the tokens that I wrote, in the same order.

@@ -29,7 +29,13 @@ internal fn CommentForm.check(self) {
   claim if succeeds { @is_valid() }
 
   check_required("comment opener", @open)
-  if @close is some(close) { @check_closer(close) }
+  if @close is some(close) {
+    @check_closer(close)
+  } else if @nests {
+    // It would be read as a line comment, and take the code after its closer with it.
+    fail InvalidSyntax { part: "comment opener", value: @open, problem: :no_closer }
+  }
+
   for marker in @protected_by { @check_marker(marker) }
 }
 

@@ -11,6 +11,7 @@ pub table SyntaxProblem | description: Str {
   not_a_token           | "isn't a single word, number, string or operator"
   has_closer            | "contains its comment's closer"
   has_line_break        | "contains a line break, which would end its comment"
+  no_closer             | "has no closer, so the comment can't nest"
 }
 
 // `part` says what was being declared, such as "operator", and `value` is what was given for it.

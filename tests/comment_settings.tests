@@ -51,10 +51,10 @@ test "a marker is accepted just if it protects the comment that starts with it" 
 }
 
 test "a comment can't nest without a closer" {
-  syntax = Syntax {
-    ..queries,
-    comments: queries.comments + [CommentForm { open: "(*", nests: true }],
-  }
+  form = CommentForm { open: "(*", nests: true }
+  expect refusal(Syntax { ..queries, comments: queries.comments + [form] })
+    == `the comment opener "(*" has no closer, so the comment can't nest`
 
-  expect refusal(syntax) is not none
+  closed = Syntax { ..queries, comments: queries.comments + [CommentForm { ..form, close: "*)" }] }
+  expect squeezed(closed, "a (* note *) + b") == "a+b"
 }

@@ -69,10 +69,11 @@ fn draw_string(edit rng: Rng, open: Str) -> StringForm {
 }
 
 fn draw_comment(edit rng: Rng, open: Str) -> CommentForm {
+  close: Text? = if rng.chance(0.5) { draw_literal(edit rng) } else { none }
   CommentForm {
     open,
-    close: if rng.chance(0.5) { draw_literal(edit rng) } else { none },
-    nests: rng.chance(0.5),
+    close,
+    nests: close is not none and rng.chance(0.5),
     protected_by: List.filled_by(rng.below(2), _ => pick(edit rng, ["", "e"])),
   }
 }
