@@ -1,8 +1,7 @@
 # Notes
 
 ## Open questions
-- **Does a line break inside a removed block comment count?** Here it does, as in Go and JavaScript. Under C's preprocessor it wouldn't, so there it would cut a directive in two. The alternative is a setting in `CommentForm`.
-- **What becomes of a character that the syntax doesn't declare?** The text is refused, since nobody can tell whether closing a gap beside that character is safe. That includes a file that starts with a byte order mark, which could be kept or dropped instead.
+- **Should a marker be refused if a longer opener hides it?** Here it's accepted. If `#` is protected by `!`, and `#!` opens a second form with no marker, the longer opener wins and `#! keep` is dropped. Refusing the marker would catch that slip.
 
 ## Rules that must always hold
 1. My compact text scans to exactly the tokens that I wrote, in the same order.
@@ -15,8 +14,9 @@
 8. A line comment in a text that's accepted ends at LF, at CR LF or at the end of the text, and holds no U+0085, U+2028 or U+2029 after its opener.
 
 ## Other rules
-- Whitespace is a space, a tab, a line feed, a carriage return or a form feed. A byte order mark or a no-break space is refused like any other undeclared character.
-- A lone carriage return between tokens is a line break.
+- Whitespace is a space, a tab, a line feed, a carriage return or a form feed.
+- A character that the syntax doesn't declare is refused, and that includes a byte order mark and a no-break space.
+- A lone carriage return between tokens is a line break. So is a line break inside a removed block comment.
 - If any one of several gaps could stay open, the leftmost does, so `. . .` becomes `. ..`.
 - Of several line breaks in a row, only the first matters. It's kept even at the end of the text.
 - A protected comment doesn't change whether the next line break matters. A line break inside one stays there, and isn't a token of its own.
@@ -24,4 +24,5 @@
 - An escaped line break stays in its string, even if the string isn't multiline.
 - A separator maps to the start of the gap that it replaced, and the end of the compact text to the end of the last token.
 - A syntax is refused if an opener is declared twice or is also an operator, if a string's closer starts with its escape, if a nesting comment's opener starts with its closer, or if an entry of `after` or `not_after` isn't one token or is in both lists.
+- A line comment's marker may hold U+0085, U+2028 or U+2029, though any text that uses it is refused.
 - A number's digits, group separators and exponent marks are ASCII. No character may have two of those roles, or be the form's point as well.

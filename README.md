@@ -53,15 +53,17 @@ At each place the longest match wins, and a string or a comment competes with ju
 
 A token is read in the same way wherever it stands, and no delimiter can contain whitespace. So a syntax can't describe significant indentation, here-documents, JavaScript's regular expressions, or strings nested in an interpolation. **A text that has those may be damaged with no error,** as when `/a + b/` becomes `/a+b/`.
 
-A line ends at LF, at CR LF or at a CR by itself, and nowhere else.
+A line ends at LF, at CR LF or at a CR by itself, and nowhere else. So a lone CR between tokens is a line break, and so is a line break inside a block comment that's removed. There's no setting for either, though Go takes a lone CR for a space, and C's directives carry on past such a comment.
 
 Readers disagree on where some line comments end: SQLite reads on past a lone CR, and JavaScript stops at U+2028. So a text is refused with `unclear_comment_end`, at the start of the comment, if a line comment runs up to a CR with no LF straight after it, or holds U+0085, U+2028 or U+2029 after its opener. That goes for protected comments too, and at the very end of the text. Strings and block comments aren't affected.
+
+Outside strings and comments, a character that the syntax doesn't declare is refused, and that includes a byte order mark. To keep the mark, declare `"\u{feff}"` as an operator.
 
 ## Calls
 
 | Call | What it does |
 |-|-|
-| `Squeezer.new(syntax)` | Prepares a syntax for any number of texts. It fails with `InvalidSyntax` if, for example, an operator or a delimiter is empty, contains whitespace or is ambiguous. NOTES.md has the other rules. |
+| `Squeezer.new(syntax)` | Prepares a syntax for any number of texts. It fails with `InvalidSyntax` if, for example, an operator or a delimiter is empty, contains whitespace or is ambiguous, or if a comment's marker or `nests` breaks a rule in the table above. NOTES.md has the other rules. |
 | `squeezer.squeeze(source)` | Returns a `Compact`. It fails with a `ScanError`, which has a position, at an undeclared character, an unclosed string or comment, or a line comment whose end is unclear. |
 | `squeezer.scan(source)` | Returns the tokens, including protected comments and the line breaks that matter. |
 | `compact.text`, `compact.map` | The compact text, and each token's byte offset in both texts. |

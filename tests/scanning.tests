@@ -1,7 +1,7 @@
 import squeeze {
   CommentForm, NumberForm, Position, ScanError, StringForm, Syntax, WordForm, letters,
 }
-import ./helpers { kinds, refusal, scan_error, squeezed, texts }
+import ./helpers { kinds, queries, refusal, scan_error, squeezed, texts }
 
 test "the longest operator wins, whatever the order of the list" {
   syntax = Syntax { operators: ["<<", "<", "<<=", "="] }
@@ -83,6 +83,15 @@ test "an undeclared character is refused, with its position" {
   }
 
   panic("the text was accepted")
+}
+
+test "a byte order mark is refused, unless it's declared as an operator" {
+  source = "\u{feff} SELECT 1"
+  position = Position { offset: 0, line: 1, column: 1 }
+  expect scan_error(queries, source) == ScanError { problem: :unknown_character, position }
+
+  marked = Syntax { ..queries, operators: queries.operators + ["\u{feff}"] }
+  expect squeezed(marked, source) == "\u{feff}SELECT 1"
 }
 
 test "an operator can't be empty, and nothing declared can hold whitespace" {
