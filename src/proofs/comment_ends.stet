@@ -49,6 +49,4 @@ proof fn lexeme_is_clear(syntax: Syntax, text: [u8], size: Int) {
   require is_utf8(text), every rule in rules_of(syntax) { rule.is_valid() }
   require lexemes.read(syntax, text) is :token(_, end) | :dropped(end) and end == size
   claim is_clear(syntax, text, size)
-
-  unfold lexemes.read(syntax, text)
 }

@@ -16,8 +16,6 @@ pub proof fn only_filler_is_dropped(
   require leave_only_filler(tokens, syntax.comments, source, at)
   claim leave_only_filler(tokens, syntax.comments, source, at + size)
 
-  unfold lexemes.read(syntax, source[at..])
-
   gap_grows(tokens, syntax.comments, source, at, at + size)
 }
 

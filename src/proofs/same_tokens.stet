@@ -98,7 +98,6 @@ proof fn whitespace_ends_a_run(
     before = pieces[index - 1]
     if before.kind is :line_comment {
       line_comment_ends_its_line(scanner.syntax, before.text + before.rest, before.text.size)
-      prove piece.kind is :line_break
     }
 
     whitespace_ends_a_run(
