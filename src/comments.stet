@@ -11,10 +11,12 @@ pub data CommentForm {
   open: Text,
   // With no closer, the comment runs to the end of its line.
   close: Text? = none,
-  // Whether each opener inside a block comment needs a closer of its own.
+  // Whether each opener inside a block comment needs a closer of its own. A line comment can't
+  // nest.
   nests: Bool = false,
   // A comment is kept if the text between its delimiters starts with one of these, such as "!" or
-  // " @license". The empty text protects them all.
+  // " @license". The empty text protects them all. None may contain the whole closer, or in a line
+  // comment LF or CR.
   protected_by: List<Text> = [],
 }
 

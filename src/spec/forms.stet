@@ -183,7 +183,7 @@ pub spec fn has_unclear_end(form: CommentForm, text: [u8], size: Int) -> Bool {
       or any at in form.open.size..size { is_unicode_line_end(text[..size], at) })
 }
 
-pub spec fn is_lone_cr(text: [u8], at: Int) -> Bool {
+spec fn is_lone_cr(text: [u8], at: Int) -> Bool {
   text.get(at) == '\r' and text.get(at + 1) != '\n'
 }
 
