@@ -1,17 +1,19 @@
 # Notes
 
 ## Open questions
-- **Should a marker be refused if a longer opener hides it?** Here it's accepted. If `#` is protected by `!`, and `#!` opens a second form with no marker, the longer opener wins and `#! keep` is dropped. Refusing the marker would catch that slip.
+- **Where a pattern is unclear and would lose, may an operator win?** Here it may, as if the form weren't declared. That only shows if an operator is longer still than what beats the pattern. With `//` comments and an operator `///`, `} /// a` has that operator, though it would have a comment if the pattern were allowed. Refusing such a text would avoid the guess.
 
 ## Rules that must always hold
 1. My compact text scans to exactly the tokens that I wrote, in the same order.
-2. My strings and protected comments come through byte for byte.
+2. My strings, patterns and protected comments come through byte for byte.
 3. No space is left that I could remove without changing the tokens.
 4. A line break that matters is never lost, and none is made up.
 5. Squeezing compact text again changes nothing.
 6. A position in the compact text leads me back to the same place in my original.
 7. Nothing that I wrote is dropped but whitespace and unprotected comments.
 8. A line comment in a text that's accepted ends at LF, at CR LF or at the end of the text, and holds no U+0085, U+2028 or U+2029 after its opener.
+9. Squeezing never makes a pattern out of other tokens, or other tokens out of a pattern.
+10. For a given syntax, time grows linearly with the text.
 
 ## Other rules
 - Whitespace is a space, a tab, a line feed, a carriage return or a form feed.
@@ -23,6 +25,12 @@
 - A protected line comment keeps its trailing spaces. At the end of the text, no line feed follows it unless that line break matters.
 - An escaped line break stays in its string, even if the string isn't multiline.
 - A separator maps to the start of the gap that it replaced, and the end of the compact text to the end of the last token.
-- A syntax is refused if an opener is declared twice or is also an operator, if a string's closer starts with its escape, if a nesting comment's opener starts with its closer, or if an entry of `after` or `not_after` isn't one token or is in both lists.
+- A syntax is refused if an opener is declared twice, if a string's or a comment's opener is also an operator, if a string's closer starts with its escape, if a nesting comment's opener starts with its closer, or if an entry of `after` or `not_after` isn't one token or is in both lists.
+- A marker is refused if its comment's opener, followed by the marker, starts with a longer comment opener. That's so even if the longer form would protect the comment too.
+- A pattern form is refused if its opener or closer is empty, if a delimiter, its escape or a class character holds whitespace, if its closer starts with its escape or with the character that begins a class, if its escape is a class character, or if an entry of its lists isn't one token or is in two of them.
+- An entry of any list is checked as if no pattern were declared, and never stands for a pattern. So listing the operator `||` says nothing about the empty pattern `||`.
+- A pattern's opener beats a word or a number of the same length. Of two patterns' openers, the longer wins.
+- One character may both begin and end a class. A class may be empty, so `[]` is a whole one.
+- A pattern's flags are the characters that may continue a word.
 - A line comment's marker may hold U+0085, U+2028 or U+2029, though any text that uses it is refused.
 - A number's digits, group separators and exponent marks are ASCII. No character may have two of those roles, or be the form's point as well.
