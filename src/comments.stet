@@ -16,7 +16,7 @@ pub data CommentForm {
   nests: Bool = false,
   // A comment is kept if the text between its delimiters starts with one of these, such as "!" or
   // " @license". The empty text protects them all. None may contain the whole closer, or in a line
-  // comment LF or CR.
+  // comment LF or CR, and none may make the comment start with a longer comment opener.
   protected_by: List<Text> = [],
 }
 
@@ -61,6 +61,16 @@ fn CommentForm.check_marker(self, marker: Str) {
     }
   } else if marker.bytes.find_in(line_ends) is not none {
     fail InvalidSyntax { part: "comment marker", value: marker, problem: :has_line_break }
+  }
+}
+
+// The longer opener would win, and so the marker would protect nothing.
+internal fn CommentForm.check_markers_against(self, declared: [CommentForm]) {
+  for marker in @protected_by {
+    start = @open + marker
+    if declared.any(other => other.open.size > @open.size and start.starts_with(other.open)) {
+      fail InvalidSyntax { part: "comment marker", value: marker, problem: :hidden }
+    }
   }
 }
 

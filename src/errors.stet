@@ -12,6 +12,7 @@ pub table SyntaxProblem | description: Str {
   has_closer            | "contains its comment's closer"
   has_line_break        | "contains a line break, which would end its comment"
   no_closer             | "has no closer, so the comment can't nest"
+  hidden                | "makes its comment start with a longer comment opener"
 }
 
 // `part` says what was being declared, such as "operator", and `value` is what was given for it.

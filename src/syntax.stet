@@ -37,6 +37,7 @@ internal fn Syntax.check(self) {
   for form in @comments { form.check() }
   @check_openers()
   @line_breaks.check()
+  for form in @comments { form.check_markers_against(@comments) }
 }
 
 // If the same text had two meanings, one of them would be silently ignored.

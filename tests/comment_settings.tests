@@ -50,6 +50,19 @@ test "a marker is accepted just if it protects the comment that starts with it" 
   }
 }
 
+test "a marker can't be hidden by a longer comment opener" {
+  marked = CommentForm { open: "#", protected_by: ["keep", "!a"] }
+  longer = CommentForm { open: each("#!", "#!a"), protected_by: each([], [""]) }
+  expect refusal(Syntax { comments: each([marked, longer], [longer, marked]) })
+    == `the comment marker "!a" makes its comment start with a longer comment opener`
+}
+
+test "a marker is accepted beside an opener that's shorter, or that it doesn't complete" {
+  other = CommentForm { open: each("#", "##?", "##!ab", "!a") }
+  syntax = Syntax { comments: [CommentForm { open: "##", protected_by: ["!a"] }, other] }
+  expect squeezed(syntax, "x ##!a b") == "x##!a b"
+}
+
 test "a comment can't nest without a closer" {
   form = CommentForm { open: "(*", nests: true }
   expect refusal(Syntax { ..queries, comments: queries.comments + [form] })

@@ -14,7 +14,13 @@ pub fn draw_syntax(edit rng: Rng) -> Syntax {
   var operators = literals.keys()
 
   strings = List.filled_by(rng.below(3), _ => draw_string(edit rng, operators.remove(0)))
-  comments = List.filled_by(rng.below(3), _ => draw_comment(edit rng, operators.remove(0)))
+  var comments = List.filled_by(rng.below(3), _ => draw_comment(edit rng, operators.remove(0)))
+
+  // This opener hides the first comment's marker, if that's "e".
+  if comments.size == 1 and rng.chance(0.3) and not literals.has("{comments[0].open}e") {
+    comments.push(draw_comment(edit rng, "{comments[0].open}e"))
+  }
+
   line_breaks = LineBreaks {
     after_words: rng.chance(0.5),
     after_numbers: rng.chance(0.5),

@@ -106,6 +106,16 @@ fn comment_problem(form: CommentForm) -> SyntaxProblem? {
   if form.protected_by.any(marker => marker.contains(close)) { :has_closer } else { none }
 }
 
+fn has_hidden_marker(comments: [CommentForm]) -> Bool {
+  comments.any(
+    form => comments.any(
+      other => other.open.strip_prefix(form.open) is some(extra)
+        and extra != ""
+        and form.protected_by.any(marker => marker.starts_with(extra))
+    )
+  )
+}
+
 test "the rules hold under made-up syntaxes" (seed: u64) {
   var rng = random.new(seed)
   syntax = draw_syntax(edit rng)
@@ -116,6 +126,11 @@ test "the rules hold under made-up syntaxes" (seed: u64) {
 
   if syntax.comments.filter_map(comment_problem).first() is some(problem) {
     expect Squeezer.new(syntax) fails InvalidSyntax { problem: found, .. } and found == problem
+    return
+  }
+
+  if has_hidden_marker(syntax.comments) {
+    expect Squeezer.new(syntax) fails InvalidSyntax { problem: :hidden, .. }
     return
   }
 
