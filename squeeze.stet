@@ -11,6 +11,7 @@ import ./src/errors
 import ./src/gaps
 import ./src/line_breaks
 import ./src/numbers
+import ./src/patterns
 import ./src/position
 import ./src/proofs/comment_ends { line_comments_end_clearly }
 import ./src/proofs/layout
@@ -35,6 +36,7 @@ pub type NumberForm = numbers.NumberForm
 pub type Fraction = numbers.Fraction
 pub type StringForm = strings.StringForm
 pub type CommentForm = comments.CommentForm
+pub type PatternForm = patterns.PatternForm
 pub type LineBreaks = line_breaks.LineBreaks
 
 // The ASCII letters and digits, for building lists of characters.

@@ -13,6 +13,7 @@ pub table SyntaxProblem | description: Str {
   has_line_break        | "contains a line break, which would end its comment"
   no_closer             | "has no closer, so the comment can't nest"
   hidden                | "makes its comment start with a longer comment opener"
+  starts_pattern_closer | "also starts its pattern's closer"
 }
 
 // `part` says what was being declared, such as "operator", and `value` is what was given for it.

@@ -67,11 +67,13 @@ pub fn Scanner.new(syntax: Syntax) -> Scanner {
     line_breaks: syntax.line_breaks,
   }
 
-  // An entry that no token can equal is a slip, which could cost the caller a line break.
-  for value in syntax.line_breaks.after + syntax.line_breaks.not_after {
-    if not scanner.is_code_token(value) {
-      fail InvalidSyntax { part: "token before a line break", value, problem: :not_a_token }
-    }
+  breaks = syntax.line_breaks
+  scanner.check_entries("token before a line break", breaks.after + breaks.not_after)
+  for form in syntax.patterns {
+    scanner.check_entries(
+      "token before a pattern",
+      form.after + form.not_after + form.unclear_after,
+    )
   }
 
   scanner
@@ -102,6 +104,14 @@ fn index_by_first_byte(rules: [Rule]) -> List<List<Rule>> {
 
 spec fn starting_with(rules: [Rule], byte: u8) -> List<Rule> {
   rules.filter(rule => rule.may_start_with(byte))
+}
+
+// An entry that no token can equal is a slip, which could cost the caller a line break or a
+// pattern.
+fn Scanner.check_entries(self, part: Str, entries: [Text]) {
+  if entries.first_where(entry => not @is_code_token(entry)) is some(value) {
+    fail InvalidSyntax { part, value, problem: :not_a_token }
+  }
 }
 
 fn Scanner.is_code_token(self, text: Str) -> Bool {

@@ -3,6 +3,7 @@ import ./comments { CommentForm }
 import ./errors { InvalidSyntax, check_required, has_no_space }
 import ./line_breaks { LineBreaks }
 import ./numbers { NumberForm }
+import ./patterns { PatternForm }
 import ./strings { StringForm }
 import ./words { WordForm }
 
@@ -16,6 +17,7 @@ pub data Syntax {
   strings: List<StringForm> = [],
   comments: List<CommentForm> = [],
   line_breaks: LineBreaks = LineBreaks {},
+  patterns: List<PatternForm> = [],
 }
 
 internal spec fn Syntax.is_valid(self) -> Bool {
@@ -24,6 +26,7 @@ internal spec fn Syntax.is_valid(self) -> Bool {
     and @numbers.all(form => form.is_valid())
     and @strings.all(form => form.is_valid())
     and @comments.all(form => form.is_valid())
+    and @patterns.all(form => form.is_valid())
     and @line_breaks.is_valid()
 }
 
@@ -35,15 +38,22 @@ internal fn Syntax.check(self) {
   for form in @numbers { form.check() }
   for form in @strings { form.check() }
   for form in @comments { form.check() }
+  for form in @patterns { form.check() }
   @check_openers()
   @line_breaks.check()
   for form in @comments { form.check_markers_against(@comments) }
 }
 
-// If the same text had two meanings, one of them would be silently ignored.
+// If the same text had two meanings, one of them would be silently ignored. Only a pattern's opener
+// may also be an operator, since the token before tells those apart.
 fn Syntax.check_openers(self) {
-  var declared = Set.of(@operators)
-  for opener in @strings.map(form => form.open) + @comments.map(form => form.open) {
+  openers = @strings.map(form => form.open) + @comments.map(form => form.open)
+  check_new(openers, Set.of(@operators))
+  check_new(@patterns.map(form => form.open), Set.of(openers))
+}
+
+fn check_new(openers: [Text], take declared: Set<Text>) {
+  for opener in openers {
     if declared.has(opener) {
       fail InvalidSyntax { part: "opener", value: opener, problem: :ambiguous }
     }

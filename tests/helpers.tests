@@ -1,4 +1,6 @@
-import squeeze { CommentForm, Kind, NumberForm, ScanError, Squeezer, StringForm, Syntax }
+import squeeze {
+  CommentForm, Kind, NumberForm, PatternForm, ScanError, Squeezer, StringForm, Syntax,
+}
 
 // A small query language, in which no line break matters.
 pub const queries = Syntax {
@@ -10,6 +12,31 @@ pub const queries = Syntax {
     CommentForm { open: "/*", close: "*/" },
   ],
 }
+
+pub const slashes = PatternForm {
+  open: "/",
+  close: "/",
+  escape: '\\',
+  class: ('[', ']'),
+  takes_flags: true,
+  after: ["return"],
+  not_after: [")"],
+  unclear_after: ["}"],
+}
+
+// A small script language with patterns, in which no line break matters.
+pub const scripts = Syntax {
+  operators: ["(", ")", "\{", "}", ",", ".", ";", "=", "+", "*", "/", "/="],
+  numbers: [NumberForm {}],
+  strings: [StringForm { open: "'", close: "'" }],
+  comments: [
+    CommentForm { open: "//" },
+    CommentForm { open: "/*", close: "*/", protected_by: ["!"] },
+  ],
+  patterns: [slashes],
+}
+
+pub fn with_pattern(form: PatternForm) -> Syntax { Syntax { ..scripts, patterns: [form] } }
 
 pub fn squeezed(syntax: Syntax, source: Str) -> Text { Squeezer.new(syntax).squeeze(source).text }
 

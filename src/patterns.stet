@@ -1,0 +1,55 @@
+// Patterns, such as regular expressions. Their opener may also be an operator, so the token before
+// decides whether one opens.
+import ./errors { InvalidSyntax, check_characters, check_required, has_no_space }
+
+// One way to write a pattern. It has to be closed on the line where it opens.
+pub data PatternForm {
+  open: Text,
+  close: Text,
+  // A character that makes the next one ordinary, in a class too.
+  escape: Char? = none,
+  // The characters that begin and end a class, in which the closer is ordinary. Classes don't nest.
+  class: (Char, Char)? = none,
+  // Whether word characters right after the closer belong to the pattern, as in /a/gi.
+  takes_flags: Bool = false,
+  // A pattern may open at the start of the text or after an operator, and not after a word, a
+  // number, a string or a pattern. These lists of particular tokens override that.
+  after: List<Text> = [],
+  not_after: List<Text> = [],
+  // After these, a text is refused if the pattern would win.
+  unclear_after: List<Text> = [],
+}
+
+// What it takes for a space to break up a delimiter.
+internal spec fn PatternForm.is_valid(self) -> Bool {
+  @open.size > 0 and @close.size > 0 and has_no_space(@open.bytes) and has_no_space(@close.bytes)
+}
+
+internal fn PatternForm.check(self) {
+  claim if succeeds { @is_valid() }
+
+  check_required("pattern opener", @open)
+  check_required("pattern closer", @close)
+  if @escape is some(escape) { @check_special("escape", "{escape}") }
+  if @class is some((begin, end)) {
+    @check_special("class character", "{begin}")
+    check_characters("class character", "{end}")
+    if @escape is some(escape) and (escape == begin or escape == end) {
+      fail InvalidSyntax { part: "escape", value: "{escape}", problem: :ambiguous }
+    }
+  }
+
+  listed_twice = @after.first_where(text => @not_after.has(text) or @unclear_after.has(text))
+    else @not_after.first_where(text => @unclear_after.has(text))
+  if listed_twice is some(value) {
+    fail InvalidSyntax { part: "token before a pattern", value, problem: :ambiguous }
+  }
+}
+
+// Checks a character that has a meaning of its own wherever the closer could stand.
+fn PatternForm.check_special(self, part: Str, value: Str) {
+  check_characters(part, value)
+  if @close.starts_with(value) {
+    fail InvalidSyntax { part, value, problem: :starts_pattern_closer }
+  }
+}
