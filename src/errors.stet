@@ -28,6 +28,8 @@ pub table ScanProblem | description: Str {
   unclosed_string     | "nothing closes the string"
   unclosed_comment    | "nothing closes the comment"
   unclear_comment_end | "readers disagree on where the comment ends"
+  unclosed_pattern    | "nothing on its line closes the pattern"
+  unclear_pattern     | "it's unclear whether a pattern opens"
 }
 
 // The position is the start of the token or comment that couldn't be read.

@@ -1,12 +1,13 @@
 // Decides which of the gaps between tokens have to stay open.
 //
 // Looking at two neighbors isn't enough: where "..." is an operator, either gap in ". . ." can be
-// closed, but not both. How a token is read depends only on the text from there on, though. So the
-// gaps are decided from last to first, each by trying the real scanner on the text that will really
-// follow. Later decisions can't change that text, so they never make a closed gap unsafe or an open
-// one needless.
+// closed, but not both. How a token is read depends only on the text from there on, though, and on
+// the tokens before it, which no gap changes. So the gaps are decided from last to first, each by
+// trying the real scanner on the text that will really follow. Later decisions can't change that
+// text, so they never make a closed gap unsafe or an open one needless.
 part proofs/search
 
+import ./context { Context }
 import ./scanner { Lexeme, Scanner, same_token }
 import ./spec/lexemes
 import ./spec/scanning { Piece, are_pieces, pieces_of }
@@ -37,13 +38,19 @@ pub fn find_needed(scanner: Scanner, tokens: [Token], source: ProofOnly<List<u8>
   // front. Keeping only as much as the scanner needs makes the whole search linear.
   var following = List<u8>(), trial = List<u8>()
 
-  var end = tokens.size
+  var end = tokens.size, context = Context.following(tokens)
   for start in reverse 0..tokens.size {
     invariant start <= end <= tokens.size and not touches_next(pieces, end - 1)
     invariant every i in start - 1..end - 1 { touches_next(pieces, i) }
     invariant following == visible(scanner, compact_from(scanner.syntax, pieces, end))
     invariant every i, needed in is_needed {
       needed == (i >= end and is_separated(scanner.syntax, pieces, i))
+    }
+
+    // A comment has the same context on both sides. Looking back from each of a long row of them
+    // would take quadratic time.
+    if tokens[start].kind is not :line_comment | :block_comment {
+      context = Context.following(tokens[..start])
     }
 
     if start > 0 and tokens[start - 1].end() == tokens[start].start { continue }
@@ -62,7 +69,7 @@ pub fn find_needed(scanner: Scanner, tokens: [Token], source: ProofOnly<List<u8>
     gap = trial.size
     trial.extend(following)
 
-    if end < tokens.size and not starts_with_tokens(scanner, trial, run) {
+    if end < tokens.size and not starts_with_tokens(scanner, trial, run, context) {
       is_needed[end - 1] = true
       trial.insert(gap, separator_after(tokens[end - 1].kind))
     }
@@ -75,13 +82,13 @@ pub fn find_needed(scanner: Scanner, tokens: [Token], source: ProofOnly<List<u8>
   is_needed
 }
 
-fn starts_with_tokens(scanner: Scanner, text: [u8], run: [Token]) -> Bool {
+fn starts_with_tokens(scanner: Scanner, text: [u8], run: [Token], before: Context) -> Bool {
   proved require every token in run { token.text.size > 0 }
   proved require run.sum(token => token.text.size) <= text.size
   claim never panics
   claim result == starts_with_run(scanner.syntax, text, run)
 
-  var at = 0
+  var at = 0, context = before
   for done, token in run {
     invariant starts_with_run(scanner.syntax, text, run)
       == starts_with_run(scanner.syntax, text[min(at, text.size)..], run[done..])
@@ -90,20 +97,22 @@ fn starts_with_tokens(scanner: Scanner, text: [u8], run: [Token]) -> Bool {
       panic("the text has all the tokens of the run, and none is empty")
     }
 
-    if not starts_with_token(scanner, text[at..], token) { return false }
+    if not starts_with_token(scanner, text[at..], token, context) { return false }
+    context = context.after(token)
     at += token.text.size
   }
 
   true
 }
 
-fn starts_with_token(scanner: Scanner, text: [u8], token: Token) -> Bool {
+fn starts_with_token(scanner: Scanner, text: [u8], token: Token, context: Context) -> Bool {
   require text.size > 0
 
   // It's what comes before a line break that makes it a token, so nothing after it can change that.
   if token.kind is :line_break { return true }
 
-  // This fails if closing the gap has opened a string or a comment that runs past the text's end.
-  lexeme = scanner.read(text) catch _ { return false }
+  // This fails if closing the gap has opened a string, a comment or a pattern that isn't closed, or
+  // has made it unclear whether a pattern opens.
+  lexeme = scanner.read(text, context) catch _ { return false }
   lexeme == Lexeme { kind: token.kind, size: token.text.size }
 }

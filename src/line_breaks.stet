@@ -7,6 +7,7 @@ import ./token { Token }
 pub data LineBreaks {
   after_words: Bool = false,
   after_numbers: Bool = false,
+  // This covers patterns too.
   after_strings: Bool = false,
   after_operators: Bool = false,
   // Particular tokens, such as ")" or "return". These two lists override the settings above.
@@ -35,6 +36,8 @@ internal fn LineBreaks.matters_after(self, token: Token, mattered_before: Bool) 
   by_kind = match token.kind {
     :line_comment | :block_comment => return mattered_before
     :line_break => return false
+    // The lists can't name a pattern, though one may be spelled like an operator that they do name.
+    :pattern => return @after_strings
     :word => @after_words
     :number => @after_numbers
     :string => @after_strings

@@ -1,6 +1,9 @@
 // Patterns, such as regular expressions. Their opener may also be an operator, so the token before
 // decides whether one opens.
+import ./context { Context }
 import ./errors { InvalidSyntax, check_characters, check_required, has_no_space }
+import ./position { line_ends }
+import ./words { WordForm }
 
 // One way to write a pattern. It has to be closed on the line where it opens.
 pub data PatternForm {
@@ -18,7 +21,12 @@ pub data PatternForm {
   not_after: List<Text> = [],
   // After these, a text is refused if the pattern would win.
   unclear_after: List<Text> = [],
+  // Whether it may open after any line break that matters, whatever the lists say.
+  opens_after_line_break: Bool = false,
 }
+
+// Whether a pattern may open at some place.
+pub type Permission = allowed | forbidden | unclear
 
 // What it takes for a space to break up a delimiter.
 internal spec fn PatternForm.is_valid(self) -> Bool {
@@ -52,4 +60,51 @@ fn PatternForm.check_special(self, part: Str, value: Str) {
   if @close.starts_with(value) {
     fail InvalidSyntax { part, value, problem: :starts_pattern_closer }
   }
+}
+
+internal fn PatternForm.permission(self, context: Context) -> Permission {
+  if @opens_after_line_break and context.is_after_break { return :allowed }
+  kind = context.kind else return :allowed
+
+  // The lists can't name a pattern, though one may be spelled like an operator that they do name.
+  if kind is :pattern { return :forbidden }
+
+  if @after.has(context.text) { return :allowed }
+  if @not_after.has(context.text) { return :forbidden }
+  if @unclear_after.has(context.text) { return :unclear }
+  if kind is :operator { :allowed } else { :forbidden }
+}
+
+// Returns the size of the pattern whose opener the text starts with, including any flags, or none
+// if it isn't closed on its line.
+internal fn PatternForm.full_size(self, text: [u8], word_form: WordForm) -> Size? {
+  var at = @open.size, is_in_class = false, is_escaped = false
+  while at < text.size and not line_ends.has(text[at]) {
+    if not is_escaped and not is_in_class and text[at..].starts_with(@close) {
+      end = at + @close.size
+      return if @takes_flags { word_form.skip_rest(text, end) } else { end }
+    }
+
+    // A byte at a time will do, since nothing can match from the middle of a character.
+    if is_escaped {
+      is_escaped = false
+      at += 1
+    } else if text.decode_char(at) is some((character, size)) and character == @escape {
+      is_escaped = true
+      at += size
+    } else {
+      if @class is some((begin, end))
+          and has_character(text, at, if is_in_class { end } else { begin }) {
+        is_in_class = not is_in_class
+      }
+
+      at += 1
+    }
+  }
+
+  none
+}
+
+fn has_character(text: [u8], at: Size, character: Char) -> Bool {
+  text.decode_char(at) is some((found, _)) and found == character
 }

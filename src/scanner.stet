@@ -2,9 +2,11 @@
 part proofs/first_byte, proofs/lookahead
 
 import ./comments { CommentForm }
+import ./context { Context }
 import ./errors { InvalidSyntax, ScanError, ScanProblem, has_no_space }
 import ./line_breaks { LineBreaks }
 import ./numbers { NumberForm }
+import ./patterns { PatternForm }
 import ./position { Position, line_ends }
 import ./proofs/boundaries
 import ./proofs/filler
@@ -20,7 +22,8 @@ import ./words { WordForm }
 
 const longest_character = 4  // In bytes of UTF-8.
 
-// One thing that a syntax declares. A number needs the form of words to read its suffix.
+// One thing that a syntax declares, and that's matched in the same way wherever it stands. A number
+// needs the form of words to read its suffix.
 pub type Rule =
   | comment(CommentForm)
   | string(StringForm)
@@ -36,6 +39,9 @@ pub type Scanner {
   // If the text after a token changes how that token is read, this many bytes of it already do.
   pub readonly lookahead: Size,
   line_breaks: LineBreaks,
+  patterns: List<PatternForm>,
+  // For a pattern's flags.
+  words: WordForm,
 } where rules_by_first_byte.size == 256
   claim @line_breaks == @syntax.line_breaks and @line_breaks.is_valid()
   claim @lookahead >= longest_character
@@ -60,11 +66,14 @@ pub fn Scanner.new(syntax: Syntax) -> Scanner {
   syntax.check()
 
   rules = list_rules(syntax)
+  reaches = rules.map(rule => rule.lookahead()) + syntax.patterns.map(form => form.open.size)
   scanner = Scanner {
     syntax: proof_only(syntax),
     rules_by_first_byte: index_by_first_byte(rules),
-    lookahead: rules.map(rule => rule.lookahead()).max() else panic("there's always a word rule"),
+    lookahead: reaches.max() else panic("there's always a word rule"),
     line_breaks: syntax.line_breaks,
+    patterns: syntax.patterns,
+    words: syntax.words,
   }
 
   breaks = syntax.line_breaks
@@ -114,9 +123,10 @@ fn Scanner.check_entries(self, part: Str, entries: [Text]) {
   }
 }
 
+// Patterns are left out, so "/" is a token if it's an operator.
 fn Scanner.is_code_token(self, text: Str) -> Bool {
   if text.is_empty() { return false }
-  lexeme = @read(text) catch _ { return false }
+  lexeme = @read_longest(text, with_operators: true) catch _ { return false }
   lexeme.size == text.size and lexeme.kind is some(:word | :number | :string | :operator)
 }
 
@@ -143,7 +153,7 @@ pub fn Scanner.scan(self, source: Str) -> List<Token> fails ScanError {
       and lexemes.read(@syntax, refused) == :refused(error.problem)
   }
 
-  var tokens = List<Token>(), at = 0, break_matters = false
+  var tokens = List<Token>(), at = 0, break_matters = false, context = Context {}
   spec var found: List<Piece> = []
   while at < source.size {
     invariant source.is_boundary(at) and tokens.size <= at
@@ -156,7 +166,7 @@ pub fn Scanner.scan(self, source: Str) -> List<Token> fails ScanError {
     invariant have_the_line_breaks(tokens, @syntax.line_breaks, source.bytes, at)
     invariant refused == unread(@syntax, source.bytes[at..])
 
-    lexeme = @read(source.bytes[at..]) catch problem {
+    lexeme = @read(source.bytes[at..], context) catch problem {
       position = Position.of(source, at) else panic("a lexeme starts between characters")
       fail ScanError { problem, position }
     }
@@ -171,6 +181,7 @@ pub fn Scanner.scan(self, source: Str) -> List<Token> fails ScanError {
     if lexeme.kind is some(kind) {
       token = Token { kind, text, start: at }
       break_matters = @line_breaks.matters_after(token, break_matters)
+      context = context.after(token)
       tokens.push(token)
       spec found += [
         Piece {
@@ -186,6 +197,7 @@ pub fn Scanner.scan(self, source: Str) -> List<Token> fails ScanError {
       tokens.push(Token { kind: :line_break, text: "\n", start: at + offset, is_cr_lf })
       spec found += [scanning.first_line_break(source.bytes[at + offset..])]
       break_matters = false
+      context.is_after_break = true
     }
 
     at += text.size
@@ -194,42 +206,75 @@ pub fn Scanner.scan(self, source: Str) -> List<Token> fails ScanError {
   tokens
 }
 
-// Reads the lexeme at the start of the text. What came before the text makes no difference.
-pub fn Scanner.read(self, text: [u8]) -> Lexeme fails ScanProblem {
+// Reads the lexeme at the start of the text. Of what came before, only the context makes a
+// difference.
+pub fn Scanner.read(self, text: [u8], context: Context) -> Lexeme fails ScanProblem {
   require text.size > 0
   claim if succeeds { 0 < result.size <= text.size }
   claim if succeeds { lexemes.read(@syntax, text) == result.reading() }
   claim if fails problem { lexemes.read(@syntax, text) == :refused(problem) }
 
-  proof unfold lexemes.read(@syntax, text)
-
   if text[0].is_space() {
     return Lexeme { kind: none, size: text.size - text.trim_start().size }
   }
 
-  rules = @rules_by_first_byte[text[0]]
-  var best = 0, best_size = 0
-  for index, rule in rules {
-    invariant best_size == lexemes.best_size(best_rule(rules[..index], text), text)
-    invariant best_size == 0 or best_rule(rules[..index], text) == rules.get(best)
+  form = @longest_opener(text, context) else return @read_longest(text, with_operators: true)
 
-    size = rule.match_size(text)
-    if size > best_size {
+  // The opener wins unless something other than an operator is longer.
+  if @longest_match(text, with_operators: false).size <= form.open.size {
+    if form.permission(context) is :unclear { fail :unclear_pattern }
+    return Lexeme { kind: :pattern, size: form.full_size(text, @words) else fail :unclosed_pattern }
+  }
+
+  may_open =
+    @patterns.any(each => text.starts_with(each.open) and each.permission(context) is :allowed)
+  @read_longest(text, with_operators: not may_open)
+}
+
+// Of the pattern forms that aren't forbidden here, finds the one with the longest opener that the
+// text starts with.
+fn Scanner.longest_opener(self, text: [u8], context: Context) -> read PatternForm? {
+  var best = 0, best_size = 0
+  for index, form in @patterns {
+    size = literal_size(text, form.open)
+    if size > best_size and form.permission(context) is not :forbidden {
       best = index
       best_size = size
     }
   }
 
-  proof index_keeps_the_best_rule(rules_of(@syntax), text)
+  if best_size == 0 { none } else { @patterns[best] }
+}
 
-  if best_size == 0 { fail :unknown_character }
+// The size of the longest match, or 0 if there's none, and its rule's place among those for the
+// text's first byte.
+data Match { index: Size, size: Size }
 
-  match rules[best] {
+fn Scanner.longest_match(self, text: [u8], with_operators: Bool) -> Match {
+  require text.size > 0
+
+  var best = Match { index: 0, size: 0 }
+  for index, rule in @rules_by_first_byte[text[0]] {
+    size = if rule is :operator(_) and not with_operators { 0 } else { rule.match_size(text) }
+    if size > best.size { best = Match { index, size } }
+  }
+
+  best
+}
+
+// Reads a lexeme that's neither whitespace nor a pattern.
+fn Scanner.read_longest(self, text: [u8], with_operators: Bool) -> Lexeme fails ScanProblem {
+  require text.size > 0
+
+  best = @longest_match(text, with_operators)
+  if best.size == 0 { fail :unknown_character }
+
+  match @rules_by_first_byte[text[0]][best.index] {
     :comment(form) => read_comment(form, text)
     :string(form) => Lexeme { kind: :string, size: form.full_size(text) else fail :unclosed_string }
-    :operator(_) => Lexeme { kind: :operator, size: best_size }
-    :number(_, _) => Lexeme { kind: :number, size: best_size }
-    :word(_) => Lexeme { kind: :word, size: best_size }
+    :operator(_) => Lexeme { kind: :operator, size: best.size }
+    :number(_, _) => Lexeme { kind: :number, size: best.size }
+    :word(_) => Lexeme { kind: :word, size: best.size }
   }
 }
 

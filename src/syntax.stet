@@ -7,8 +7,9 @@ import ./patterns { PatternForm }
 import ./strings { StringForm }
 import ./words { WordForm }
 
-// At each place in a text, the longest match wins, and a string or a comment competes with just its
-// opener. In a tie, an opener or an operator beats a number, which beats a word.
+// At each place in a text, the longest match wins, and a string, a comment or a pattern competes
+// with just its opener. In a tie, an opener or an operator beats a number, which beats a word.
+// Where a pattern may open and its opener comes next, no operator competes.
 pub data Syntax {
   // All the fixed tokens, including punctuation such as "(" and ",".
   operators: List<Text> = [],

@@ -2,7 +2,15 @@
 
 // Only a protected comment is a token, and only a line break that matters. A line break's text is
 // always "\n", and it starts at the first byte of the line ending that it stands for.
-pub type Kind = word | number | string | operator | line_comment | block_comment | line_break
+pub type Kind =
+  | word
+  | number
+  | string
+  | operator
+  | line_comment
+  | block_comment
+  | line_break
+  | pattern
 
 // `start` is the token's byte offset in the text that was scanned.
 pub data Token {
