@@ -49,7 +49,7 @@ pub fn find_needed(scanner: Scanner, tokens: [Token], source: ProofOnly<List<u8>
 
     // A comment has the same context on both sides. Looking back from each of a long row of them
     // would take quadratic time.
-    if tokens[start].kind is not :line_comment | :block_comment {
+    if scanner.has_patterns() and tokens[start].kind is not :line_comment | :block_comment {
       context = Context.following(tokens[..start])
     }
 

@@ -1,6 +1,7 @@
 // Splits text into tokens, by taking the longest match at each place.
 part proofs/first_byte, proofs/lookahead
 
+import hint
 import ./comments { CommentForm }
 import ./context { Context }
 import ./errors { InvalidSyntax, ScanError, ScanProblem, has_no_space }
@@ -218,6 +219,21 @@ pub fn Scanner.read(self, text: [u8], context: Context) -> Lexeme fails ScanProb
     return Lexeme { kind: none, size: text.size - text.trim_start().size }
   }
 
+  if @has_patterns() {
+    @read_in_context(text, context)
+  } else {
+    @read_longest(text, with_operators: true)
+  }
+}
+
+// Without patterns, the context makes no difference.
+pub fn Scanner.has_patterns(self) -> Bool { not @patterns.is_empty() }
+
+fn Scanner.read_in_context(self, text: [u8], context: Context) -> Lexeme fails ScanProblem {
+  require text.size > 0
+
+  hint.no_inline()  // Inside `read`, this would slow down a syntax that has no patterns.
+
   form = @longest_opener(text, context) else return @read_longest(text, with_operators: true)
 
   // The opener wins unless something other than an operator is longer.
@@ -250,7 +266,7 @@ fn Scanner.longest_opener(self, text: [u8], context: Context) -> read PatternFor
 // text's first byte.
 data Match { index: Size, size: Size }
 
-fn Scanner.longest_match(self, text: [u8], with_operators: Bool) -> Match {
+inline fn Scanner.longest_match(self, text: [u8], with_operators: Bool) -> Match {
   require text.size > 0
 
   var best = Match { index: 0, size: 0 }
@@ -263,7 +279,7 @@ fn Scanner.longest_match(self, text: [u8], with_operators: Bool) -> Match {
 }
 
 // Reads a lexeme that's neither whitespace nor a pattern.
-fn Scanner.read_longest(self, text: [u8], with_operators: Bool) -> Lexeme fails ScanProblem {
+inline fn Scanner.read_longest(self, text: [u8], with_operators: Bool) -> Lexeme fails ScanProblem {
   require text.size > 0
 
   best = @longest_match(text, with_operators)
@@ -311,7 +327,7 @@ fn Rule.may_start_with(self, byte: u8) -> Bool {
 
 // Returns how many bytes at the start of the text the rule matches, or 0 if it doesn't match. For a
 // string or a comment, that's only the opener.
-fn Rule.match_size(self, text: [u8]) -> Size {
+inline fn Rule.match_size(self, text: [u8]) -> Size {
   claim result <= text.size
   claim result == lexemes.match_size(self, text)
 
