@@ -1,6 +1,8 @@
 // A slow, plain scanner that shares no code with the package. Where the package reads forward, this
 // asks of every prefix of the text whether it's a whole token, and takes the longest that is.
-import squeeze { CommentForm, Kind, LineBreaks, NumberForm, StringForm, Syntax, WordForm }
+import squeeze {
+  CommentForm, Kind, LineBreaks, NumberForm, PatternForm, StringForm, Syntax, WordForm,
+}
 
 // The letters and marks outside ASCII that the model's callers use. It takes any other for a
 // symbol.
@@ -12,7 +14,7 @@ pub data ModelToken { kind: Kind, text: Text }
 pub fn scan(syntax: Syntax, source: Str) -> List<ModelToken>? {
   var tokens = List<ModelToken>(), rest = source
   while not rest.is_empty() {
-    (kind, size) = try first_piece(syntax, rest)
+    (kind, size) = try first_piece(syntax, tokens, rest)
     text = rest[..size]
     if kind is some(known) {
       tokens.push(ModelToken { kind: known, text })
@@ -31,6 +33,7 @@ fn has_line_break(text: Str) -> Bool { text.contains("\n") or text.contains("\r"
 fn line_break_matters(rules: LineBreaks, before: [ModelToken]) -> Bool {
   last =
     before.last_where(token => token.kind is not :line_comment | :block_comment) else return false
+  if last.kind == :pattern { return rules.after_strings }
   if rules.not_after.has(last.text) { return false }
 
   rules.after.has(last.text)
@@ -50,29 +53,77 @@ fn cuts(text: Str) -> List<(Str, Str)> {
   found
 }
 
-fn first_piece(syntax: Syntax, text: Str) -> (Kind?, Int)? {
+type Opening = may | may_not | unclear
+
+fn opening(form: PatternForm, before: [ModelToken]) -> Opening {
+  visible = before.filter(token => token.kind is not :line_comment | :block_comment)
+  if form.opens_after_line_break and visible.last()?.kind == :line_break { return :may }
+
+  last = visible.last_where(token => token.kind != :line_break) else return :may
+  for (list, answer) in [
+    (form.unclear_after, Opening.unclear),
+    (form.not_after, Opening.may_not),
+    (form.after, Opening.may),
+  ] {
+    if last.kind != :pattern and list.has(last.text) { return answer }
+  }
+
+  if last.kind == :operator { :may } else { :may_not }
+}
+
+fn first_piece(syntax: Syntax, before: [ModelToken], text: Str) -> (Kind?, Int)? {
   if " \t\n\r\u{c}".contains(text.first_chars(1)) { return (none, 1) }
 
-  for (head, _) in reverse cuts(text) {
+  next = syntax.patterns.filter(form => text.starts_with(form.open))
+  allowed = next.filter(form => opening(form, before) == :may)
+  for form in next.filter(form => opening(form, before) == :unclear) {
+    if longest_piece(syntax, allowed + [form], text).opener == form.open { return none }
+  }
+
+  longest_piece(syntax, allowed, text).piece
+}
+
+// There's no piece if what won isn't closed, or if nothing matches. If a pattern won, its opener is
+// given too.
+data Contest { piece: (Kind?, Int)?, opener: Text? = none }
+
+// Takes the patterns that may open, and whose opener comes next.
+fn longest_piece(syntax: Syntax, patterns: [PatternForm], text: Str) -> Contest {
+  for (head, rest) in reverse cuts(text) {
+    for form in patterns {
+      if form.open == head {
+        after = after_pattern(form, syntax.words, rest)
+        return Contest {
+          piece: after.map(left => (some(Kind.pattern), text.size - left.size)),
+          opener: head,
+        }
+      }
+    }
+
     for form in syntax.comments {
-      if form.open == head { return first_comment(form, text) }
+      if form.open == head { return Contest { piece: first_comment(form, text) } }
     }
 
     for form in syntax.strings {
       if form.open == head {
-        return (:string, text.size - (try after_string(form, text[head.size..])).size)
+        return Contest {
+          piece: after_string(form, rest).map(left => (some(Kind.string), text.size - left.size)),
+        }
       }
     }
 
-    if syntax.operators.has(head) { return (:operator, head.size) }
-    if syntax.numbers.any(form => is_number(form, syntax.words, head)) {
-      return (:number, head.size)
+    if patterns.is_empty() and syntax.operators.has(head) {
+      return Contest { piece: (:operator, head.size) }
     }
 
-    if is_word(syntax.words, head) { return (:word, head.size) }
+    if syntax.numbers.any(form => is_number(form, syntax.words, head)) {
+      return Contest { piece: (:number, head.size) }
+    }
+
+    if is_word(syntax.words, head) { return Contest { piece: (:word, head.size) } }
   }
 
-  none
+  Contest { piece: none }
 }
 
 fn is_made_of(text: Str, characters: Str) -> Bool {
@@ -146,6 +197,41 @@ fn after_string(form: StringForm, inside: Str) -> Str? {
   }
 
   none
+}
+
+// Takes the text after a pattern's opener, and returns the text after its closer and flags.
+fn after_pattern(form: PatternForm, words: WordForm, inside: Str) -> Str? {
+  from inside
+
+  var rest = inside
+  while not rest.starts_with(form.close) {
+    if form.class is some((begin, end)) and rest.strip_prefix("{begin}") is some(members) {
+      rest = members
+      while not rest.starts_with("{end}") { rest = try after_item(form, rest) }
+      rest = rest["{end}".size..]
+    } else {
+      rest = try after_item(form, rest)
+    }
+  }
+
+  if has_line_break(inside[..inside.size - rest.size]) { return none }
+  rest = rest[form.close.size..]
+  while form.takes_flags
+      and rest != ""
+      and is_made_of_listed(words, rest.first_chars(1), words.rest) {
+    rest = rest[rest.first_chars(1).size..]
+  }
+
+  rest
+}
+
+// Drops a character, or an escape and the character after it.
+fn after_item(form: PatternForm, text: Str) -> Str? {
+  from text
+
+  if text == "" { return none }
+  is_escaped = form.escape is some(escape) and text.starts_with("{escape}")
+  text[text.first_chars(if is_escaped { 2 } else { 1 }).size..]
 }
 
 fn first_comment(form: CommentForm, text: Str) -> (Kind?, Int)? {

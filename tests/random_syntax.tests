@@ -1,6 +1,8 @@
 // Makes up syntaxes and texts from so few characters that their tokens collide all the time.
 import random { Rng }
-import squeeze { CommentForm, Fraction, LineBreaks, NumberForm, StringForm, Syntax, WordForm }
+import squeeze {
+  CommentForm, Fraction, LineBreaks, NumberForm, PatternForm, StringForm, Syntax, WordForm,
+}
 
 // In UTF-8, é and × start with the same byte. The last of these is a spacing mark.
 const characters: List<Text> = [".", "+", "-", "/", "'", "e", "1", "é", "×", "\u{93f}"]
@@ -16,9 +18,10 @@ pub fn draw_syntax(edit rng: Rng) -> Syntax {
   strings = List.filled_by(rng.below(3), _ => draw_string(edit rng, operators.remove(0)))
   var comments = List.filled_by(rng.below(3), _ => draw_comment(edit rng, operators.remove(0)))
 
-  // This opener hides the first comment's marker, if that's "e".
-  if comments.size == 1 and rng.chance(0.3) and not literals.has("{comments[0].open}e") {
-    comments.push(draw_comment(edit rng, "{comments[0].open}e"))
+  // This opener hides a marker.
+  if comments.first_where(form => form.protected_by.has("e")) is some(marked) and rng.chance(0.4) {
+    open = "{marked.open}e"
+    if not literals.has(open) { comments.push(draw_comment(edit rng, open)) }
   }
 
   line_breaks = LineBreaks {
@@ -40,6 +43,55 @@ pub fn draw_syntax(edit rng: Rng) -> Syntax {
   Syntax { operators, words, numbers, strings, comments, line_breaks }
 }
 
+// Returns the syntax with up to three pattern forms, whose openers are often operators.
+pub fn add_patterns(edit rng: Rng, syntax: Syntax) -> Syntax {
+  var taken = Set.of(syntax.strings.map(form => form.open) + syntax.comments.map(form => form.open))
+  var patterns = List<PatternForm>()
+  for _ in 0..rng.between(1, 3) {
+    open = if rng.chance(0.7) {
+      pick(edit rng, syntax.operators + characters)
+    } else {
+      draw_literal(edit rng)
+    }
+
+    if taken.has(open) { continue }
+    taken.add(open)
+    patterns.push(draw_pattern(edit rng, open, syntax.operators))
+  }
+
+  Syntax { ..syntax, patterns }
+}
+
+fn draw_pattern(edit rng: Rng, open: Str, operators: [Text]) -> PatternForm {
+  // Each operator is in one of the three lists, or in none.
+  var lists = List.filled(5, List<Text>())
+  for operator in operators { lists[rng.below(5)].push(operator) }
+
+  classes: [(Char, Char)?] = [none, ('[', ']'), ('«', '×'), ('|', '|')]
+  escapes: [Char?] = [none, '\\', '¬']
+  PatternForm {
+    open,
+    close: if rng.chance(0.5) { open } else { draw_literal(edit rng) },
+    escape: escapes[rng.below(escapes.size)],
+    class: classes[rng.below(classes.size)],
+    takes_flags: rng.chance(0.5),
+    after: lists[0],
+    not_after: lists[1],
+    unclear_after: if rng.chance(0.5) { lists[2] } else { [] },
+    opens_after_line_break: rng.chance(0.5),
+  }
+}
+
+fn draw_pattern_text(edit rng: Rng, form: PatternForm) -> Text {
+  var parts: List<Text> = ["e", " ", "  ", "é"]
+  if form.escape is some(escape) {
+    parts += ["{escape}{form.close}", "{escape}{escape}", "{escape} "]
+  }
+
+  if form.class is some((begin, end)) { parts += ["{begin}{form.close} {end}", "{end}"] }
+  form.open + List.filled_by(rng.below(3), _ => pick(edit rng, parts)).join("") + form.close
+}
+
 // Most of these texts scan, but not all.
 pub fn draw_source(edit rng: Rng, syntax: Syntax) -> Text {
   body = pick(edit rng, ["", "e", "e \n", "\\\r\n", " \\'", "e\r", "e\u{85}"])
@@ -47,6 +99,7 @@ pub fn draw_source(edit rng: Rng, syntax: Syntax) -> Text {
     + syntax.operators
     + syntax.strings.map(form => "{form.open}{body}{form.close}")
     + syntax.comments.map(form => "{form.open}{body}{form.close else "\n"}")
+    + syntax.patterns.flat_map(form => List.filled_by(3, _ => draw_pattern_text(edit rng, form)))
 
   var source = ""
   for _ in 0..rng.below(9) { source += pick(edit rng, pieces) + pick(edit rng, gaps) }

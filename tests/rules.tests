@@ -1,11 +1,11 @@
 // Checks the rules in NOTES.md, with the model as the judge of what a text's tokens are.
 import random
 import squeeze {
-  CommentForm, InvalidSyntax, LineBreaks, NumberForm, ScanError, Squeezer, StringForm, Syntax,
-  SyntaxProblem,
+  CommentForm, InvalidSyntax, LineBreaks, NumberForm, PatternForm, ScanError, Squeezer, StringForm,
+  Syntax, SyntaxProblem,
 }
 import ./model
-import ./random_syntax { draw_source, draw_syntax }
+import ./random_syntax { add_patterns, draw_source, draw_syntax }
 
 fn expect_rules(syntax: Syntax, squeezer: Squeezer, source: Str) {
   tokens = model.scan(syntax, source) else {
@@ -16,7 +16,8 @@ fn expect_rules(syntax: Syntax, squeezer: Squeezer, source: Str) {
   scanned = squeezer.scan(source)
   expect scanned.map(token => model.ModelToken { kind: token.kind, text: token.text }) == tokens
 
-  // The tokens are the same. They include strings, protected comments and line breaks that matter.
+  // The tokens are the same. They include strings, patterns, protected comments and line breaks
+  // that matter.
   compact = squeezer.squeeze(source)
   text = compact.text
   expect model.scan(syntax, text) == tokens
@@ -99,6 +100,34 @@ test "the rules hold for every short text of line comments and the ways to end t
   expect_rules_for_all(syntax, ["#", "(", "a", "\r", "\n", "\u{2028}"], count: 5)
 }
 
+test "the rules hold for every short text of a pattern's parts" {
+  form = PatternForm { open: "/", close: "/", escape: '\\', class: ('[', ']'), takes_flags: true }
+  syntax = Syntax { operators: ["/", "[", "]", "\\"], patterns: [form] }
+  expect_rules_for_all(syntax, ["/", "[", "]", "\\", "a", " ", "\n"], count: 5)
+}
+
+test "the rules hold for every short text of slashes and what may come before them" {
+  form = PatternForm {
+    open: "/",
+    close: "/",
+    not_after: ["/"],
+    unclear_after: ["}"],
+    opens_after_line_break: each(false, true),
+  }
+
+  syntax = Syntax {
+    operators: ["/", "/}", "}", "///"],
+    comments: [
+      CommentForm { open: "//", protected_by: ["a"] },
+      CommentForm { open: "(", close: ")", protected_by: [""] },
+    ],
+    line_breaks: LineBreaks { after_words: true, after_strings: true },
+    patterns: [form],
+  }
+
+  expect_rules_for_all(syntax, ["/", "}", "a", "()", " ", "\n"], count: 5)
+}
+
 // Says what's wrong with a made-up comment form, if anything is.
 fn comment_problem(form: CommentForm) -> SyntaxProblem? {
   close = try form.close
@@ -137,5 +166,11 @@ test "the rules hold under made-up syntaxes" (seed: u64) {
   squeezer = Squeezer.new(syntax)
   for _ in 0..20 {
     expect_rules(syntax, squeezer, draw_source(edit rng, syntax))
+  }
+
+  patterned = add_patterns(edit rng, syntax)
+  pattern_squeezer = Squeezer.new(patterned)
+  for _ in 0..20 {
+    expect_rules(patterned, pattern_squeezer, draw_source(edit rng, patterned))
   }
 }
