@@ -1,6 +1,6 @@
 // Texts on which rescanning what's been squeezed so far would take quadratic time.
-import squeeze { CommentForm, LineBreaks, NumberForm, StringForm, Syntax }
-import ./helpers { queries, squeezed }
+import squeeze { CommentForm, LineBreaks, NumberForm, PatternForm, StringForm, Syntax }
+import ./helpers { queries, scripts, slashes, squeezed, with_pattern }
 
 const count = 100_000
 
@@ -40,4 +40,25 @@ test "a long text of numbers, strings, line comments and line breaks" {
 test "a long text of line comments outside ASCII, and one long comment" {
   expect squeezed(queries, "a --! é…\r\n".repeat(count) + "--" + "…".repeat(count))
     == "a--! é…\n".repeat(count).trim_end()
+}
+
+test "a long text of patterns, and one long pattern" {
+  long = "/{`[/ ]\/ `.repeat(count)}/{"g".repeat(count)}"
+  expect squeezed(scripts, "/ a / / ".repeat(count) + long) == "/ a // ".repeat(count) + long
+}
+
+test "a long text that keeps nearly opening a pattern that nothing would close" {
+  hashes = with_pattern(PatternForm { open: "++", close: "#" })
+  expect squeezed(hashes, "+ ".repeat(count)) == "+ ".repeat(count).trim_end()
+}
+
+test "long rows of protected comments between a pattern and the token before it" {
+  by_lines = Syntax {
+    ..with_pattern(PatternForm { ..slashes, opens_after_line_break: true }),
+    line_breaks: LineBreaks { after_words: true },
+  }
+
+  spaced = "/*!*/ ".repeat(count)
+  closed = "/*!*/".repeat(count)
+  expect squeezed(by_lines, "a {spaced}\n{spaced}/ b /") == "a{closed}\n{closed}/ b /"
 }
