@@ -21,6 +21,7 @@ import ./src/proofs/scanned
 import ./src/proofs/second_squeeze
 import ./src/scanner { Scanner }
 import ./src/spec/between { have_the_line_breaks, leave_only_filler }
+import ./src/spec/contexts { no_past }
 import ./src/spec/lexemes
 import ./src/spec/scanning { are_pieces, pieces_of, unread }
 import ./src/spec/squeezing { compact_from }
@@ -71,11 +72,11 @@ pub fn Squeezer.new(declared: Syntax) -> Squeezer fails InvalidSyntax {
 
 // Returns the text with every needless gap closed. It fails exactly when `scan` does.
 pub fn Squeezer.squeeze(self, source: Str) -> Compact fails ScanError {
-  spec pieces = pieces_of(@declared(), source.bytes, false)
+  spec pieces = pieces_of(@declared(), source.bytes, no_past())
 
   claim never panics
   claim terminates
-  claim fails == (unread(@declared(), source.bytes).size > 0)
+  claim fails == (unread(@declared(), source.bytes, no_past()).text.size > 0)
   claim if @scan(source) returns _ { succeeds }
   claim if fails error { @scan(source) fails scan_error and error == scan_error }
   claim if succeeds { result.holds(@scan(source)) }
@@ -95,7 +96,7 @@ pub fn Squeezer.squeeze(self, source: Str) -> Compact fails ScanError {
 // Returns the tokens of a text, which are what squeezing preserves.
 pub fn Squeezer.scan(self, source: Str) -> List<Token> fails ScanError {
   from source
-  spec refused = unread(@declared(), source.bytes)
+  spec refused = unread(@declared(), source.bytes, no_past())
 
   claim never panics
   claim terminates
@@ -113,36 +114,36 @@ pub fn Squeezer.scan(self, source: Str) -> List<Token> fails ScanError {
 
   // The tokens are those that the declaration defines, and so is any refusal.
   claim if succeeds {
-    are_pieces(result, pieces_of(@declared(), source.bytes, false), source.size)
+    are_pieces(result, pieces_of(@declared(), source.bytes, no_past()), source.size)
   }
 
-  claim fails == (refused.size > 0)
+  claim fails == (refused.text.size > 0)
   claim if fails error {
-    error.position.offset == source.size - refused.size
+    error.position.offset == source.size - refused.text.size
       and Position.of(source, error.position.offset) == error.position
-      and lexemes.read(@declared(), refused) == :refused(error.problem)
+      and lexemes.read(@declared(), refused.text, refused.past) == :refused(error.problem)
   }
 
   @scanner.scan(source)
 }
 
-// The compact text scans, and to the same tokens. Those include strings, protected comments and the
-// line breaks that matter.
+// The compact text scans, and to the same tokens. Those include strings, patterns, protected
+// comments and the line breaks that matter.
 pub proof fn squeezing_keeps_the_tokens(squeezer: Squeezer, source: Str) {
   claim if squeezer.squeeze(source) returns squeezed {
     token.are_same(squeezer.scan(source), squeezer.scan(squeezed.text))
   }
 
-  pieces = pieces_of(squeezer.declared(), source.bytes, false)
-  scanned.pieces_are_scanned(squeezer.declared(), source.bytes, false)
+  pieces = pieces_of(squeezer.declared(), source.bytes, no_past())
+  scanned.pieces_are_scanned(squeezer.declared(), source.bytes, no_past())
   same_tokens.compact_text_scans_back(squeezer.scanner, pieces, 0)
 }
 
 pub proof fn squeezing_twice_changes_nothing(squeezer: Squeezer, source: Str) {
   claim if squeezer.squeeze(source) returns once { squeezer.squeeze(once.text).text == once.text }
 
-  pieces = pieces_of(squeezer.declared(), source.bytes, false)
-  scanned.pieces_are_scanned(squeezer.declared(), source.bytes, false)
+  pieces = pieces_of(squeezer.declared(), source.bytes, no_past())
+  scanned.pieces_are_scanned(squeezer.declared(), source.bytes, no_past())
   same_tokens.compact_text_scans_back(squeezer.scanner, pieces, 0)
   second_squeeze.text_is_settled(squeezer.declared(), pieces, 0)
 }
@@ -151,11 +152,11 @@ pub proof fn squeezing_twice_changes_nothing(squeezer: Squeezer, source: Str) {
 // After its opener, it holds none of U+0085, U+2028 and U+2029.
 pub proof fn readers_agree_where_comments_end(squeezer: Squeezer, source: Str) {
   claim if squeezer.scan(source) returns _ {
-    line_comments_end_clearly(squeezer.declared(), source.bytes)
+    line_comments_end_clearly(squeezer.declared(), source.bytes, no_past())
   }
 
-  if unread(squeezer.declared(), source.bytes).size == 0 {
-    comment_ends.accepted_text_is_clear(squeezer.declared(), source.bytes)
+  if unread(squeezer.declared(), source.bytes, no_past()).text.size == 0 {
+    comment_ends.accepted_text_is_clear(squeezer.declared(), source.bytes, no_past())
   }
 }
 
@@ -180,8 +181,8 @@ pub proof fn every_remaining_space_is_needed(
     not token.are_same(tokens, squeezer.scan(source))
   }
 
-  pieces = pieces_of(squeezer.declared(), source.bytes, false)
-  scanned.pieces_are_scanned(squeezer.declared(), source.bytes, false)
+  pieces = pieces_of(squeezer.declared(), source.bytes, no_past())
+  scanned.pieces_are_scanned(squeezer.declared(), source.bytes, no_past())
   if compact_from(squeezer.declared(), pieces, 0).get(at) is some(byte) and byte.is_space() {
     needed_spaces.no_space_can_go(squeezer.scanner, pieces, at)
   }

@@ -1,4 +1,5 @@
 // What the text before a place has to do with how that place is read.
+import ./spec/contexts { Past, past_of }
 import ./token { Kind, Token }
 
 pub data Context {
@@ -10,10 +11,23 @@ pub data Context {
   is_after_break: Bool = false,
 }
 
+pub spec fn Context.past(self) -> Past {
+  Past { kind: @kind, text: @text.bytes, is_after_break: @is_after_break }
+}
+
 // Returns the context at the end of these tokens, by looking back over their last comments.
 pub fn Context.following(tokens: [Token]) -> Context {
+  claim result.past() == past_of(tokens)
+
   var is_after_break = false
-  for token in reverse tokens {
+  for index, token in reverse tokens {
+    invariant past_of(tokens)
+      == if is_after_break {
+        Past { ..past_of(tokens[..index]), is_after_break }
+      } else {
+        past_of(tokens[..index])
+      }
+
     if token.kind is :line_break {
       is_after_break = true
     } else if token.kind is not :line_comment | :block_comment {
@@ -26,6 +40,8 @@ pub fn Context.following(tokens: [Token]) -> Context {
 
 // Returns the context one token later.
 pub fn Context.after(self, token: Token) -> Context {
+  claim result.past() == @past().after(token.kind, token.text.bytes)
+
   match token.kind {
     :line_comment | :block_comment => self
     :line_break => Context { ..self, is_after_break: true }

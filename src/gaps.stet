@@ -8,7 +8,9 @@
 part proofs/search
 
 import ./context { Context }
+import ./proofs/scanned { follow_each_other }
 import ./scanner { Lexeme, Scanner, same_token }
+import ./spec/contexts { Past, no_past, past_of }
 import ./spec/lexemes
 import ./spec/scanning { Piece, are_pieces, pieces_of }
 import ./spec/squeezing {
@@ -20,7 +22,7 @@ import ./token { Token, separator_after }
 // Says for each token whether a separator has to follow it. Tokens that touch in the source form a
 // run, which is never split.
 pub fn find_needed(scanner: Scanner, tokens: [Token], source: ProofOnly<List<u8>>) -> List<Bool> {
-  spec pieces = pieces_of(scanner.syntax, source, false)
+  spec pieces = pieces_of(scanner.syntax, source, no_past())
   proved require are_pieces(tokens, pieces, source.size)
   proved require every token in tokens { token.text.size > 0 }
   claim never panics
@@ -31,6 +33,8 @@ pub fn find_needed(scanner: Scanner, tokens: [Token], source: ProofOnly<List<u8>
       i + 1 < tokens.size and tokens[i].end() != tokens[i + 1].start
     }
   }
+
+  proof scanned.pieces_follow_each_other(scanner.syntax, source, no_past())
 
   var is_needed = List.filled(tokens.size, false)
 
@@ -43,6 +47,7 @@ pub fn find_needed(scanner: Scanner, tokens: [Token], source: ProofOnly<List<u8>
     invariant start <= end <= tokens.size and not touches_next(pieces, end - 1)
     invariant every i in start - 1..end - 1 { touches_next(pieces, i) }
     invariant following == visible(scanner, compact_from(scanner.syntax, pieces, end))
+    invariant if scanner.has_patterns() { context.past() == past_of(tokens[..start]) }
     invariant every i, needed in is_needed {
       needed == (i >= end and is_separated(scanner.syntax, pieces, i))
     }
@@ -55,7 +60,7 @@ pub fn find_needed(scanner: Scanner, tokens: [Token], source: ProofOnly<List<u8>
 
     if start > 0 and tokens[start - 1].end() == tokens[start].start { continue }
 
-    proof pass_is_right(scanner, tokens, pieces, source.size, start, end, following)
+    proof pass_is_right(scanner, tokens, pieces, source.size, start, end, following, context.past())
 
     run = tokens[start..end]
     trial.clear()
@@ -86,12 +91,12 @@ fn starts_with_tokens(scanner: Scanner, text: [u8], run: [Token], before: Contex
   proved require every token in run { token.text.size > 0 }
   proved require run.sum(token => token.text.size) <= text.size
   claim never panics
-  claim result == starts_with_run(scanner.syntax, text, run)
+  claim result == starts_with_run(scanner.syntax, text, run, before.past())
 
   var at = 0, context = before
   for done, token in run {
-    invariant starts_with_run(scanner.syntax, text, run)
-      == starts_with_run(scanner.syntax, text[min(at, text.size)..], run[done..])
+    invariant starts_with_run(scanner.syntax, text, run, before.past())
+      == starts_with_run(scanner.syntax, text[min(at, text.size)..], run[done..], context.past())
 
     if at >= text.size {
       panic("the text has all the tokens of the run, and none is empty")

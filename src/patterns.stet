@@ -3,6 +3,8 @@
 import ./context { Context }
 import ./errors { InvalidSyntax, check_characters, check_required, has_no_space }
 import ./position { line_ends }
+import ./spec/contexts
+import ./spec/forms
 import ./words { WordForm }
 
 // One way to write a pattern. It has to be closed on the line where it opens.
@@ -63,6 +65,8 @@ fn PatternForm.check_special(self, part: Str, value: Str) {
 }
 
 internal fn PatternForm.permission(self, context: Context) -> Permission {
+  claim result == contexts.permission(self, context.past())
+
   if @opens_after_line_break and context.is_after_break { return :allowed }
   kind = context.kind else return :allowed
 
@@ -78,26 +82,29 @@ internal fn PatternForm.permission(self, context: Context) -> Permission {
 // Returns the size of the pattern whose opener the text starts with, including any flags, or none
 // if it isn't closed on its line.
 internal fn PatternForm.full_size(self, text: [u8], word_form: WordForm) -> Size? {
-  var at = @open.size, is_in_class = false, is_escaped = false
+  proved require @is_valid()
+  claim result == forms.pattern_size(self, word_form, text)
+
+  var at = @open.size, is_in_class = false
   while at < text.size and not line_ends.has(text[at]) {
-    if not is_escaped and not is_in_class and text[at..].starts_with(@close) {
-      end = at + @close.size
-      return if @takes_flags { word_form.skip_rest(text, end) } else { end }
+    invariant forms.closer_end(self, text, at, is_in_class)
+      == forms.closer_end(self, text, @open.size, false)
+
+    if not is_in_class and text[at..].starts_with(@close) {
+      at += @close.size
+      return if @takes_flags { word_form.skip_rest(text, at) } else { at }
     }
 
-    // A byte at a time will do, since nothing can match from the middle of a character.
-    if is_escaped {
-      is_escaped = false
-      at += 1
-    } else if text.decode_char(at) is some((character, size)) and character == @escape {
-      is_escaped = true
-      at += size
-    } else {
-      if @class is some((begin, end))
-          and has_character(text, at, if is_in_class { end } else { begin }) {
-        is_in_class = not is_in_class
-      }
+    if @escape is some(escape) and has_character(text, at, escape) {
+      at += escape.utf8_size()
+      if text.get(at) is some('\n' | '\r') { return none }
 
+      // One byte of a longer character is enough to skip, since nothing can match the rest.
+      at += 1
+    } else if @bracket(is_in_class) is some(bracket) and has_character(text, at, bracket) {
+      at += bracket.utf8_size()
+      is_in_class = not is_in_class
+    } else {
       at += 1
     }
   }
@@ -105,6 +112,13 @@ internal fn PatternForm.full_size(self, text: [u8], word_form: WordForm) -> Size
   none
 }
 
+// Returns the character that would end the class, or begin one.
+fn PatternForm.bracket(self, is_in_class: Bool) -> Char? {
+  @class.map(((begin, end)) => if is_in_class { end } else { begin })
+}
+
 fn has_character(text: [u8], at: Size, character: Char) -> Bool {
+  claim result == forms.is_character(character, text, at)
+
   text.decode_char(at) is some((found, _)) and found == character
 }

@@ -13,8 +13,9 @@ import ./proofs/boundaries
 import ./proofs/filler
 import ./proofs/form_ends { agree }
 import ./spec/between { break_matters_after, have_the_line_breaks, leave_only_filler }
+import ./spec/contexts { Past, no_past }
 import ./spec/forms { is_line_end }
-import ./spec/lexemes { best_rule, rules_of }
+import ./spec/lexemes { best_rule, rules_of, score }
 import ./spec/scanning { Piece, are_pieces, pieces_of, unread }
 import ./strings { StringForm }
 import ./syntax { Syntax }
@@ -45,6 +46,8 @@ pub type Scanner {
   words: WordForm,
 } where rules_by_first_byte.size == 256
   claim @line_breaks == @syntax.line_breaks and @line_breaks.is_valid()
+  claim @patterns == @syntax.patterns and @words == @syntax.words and @words.is_valid()
+  claim every form in @patterns { form.is_valid() and form.open.size <= @lookahead }
   claim @lookahead >= longest_character
   claim every rule in rules_of(@syntax) { rule.is_valid() and rule.lookahead() <= @lookahead }
   claim every rules in @rules_by_first_byte {
@@ -133,8 +136,8 @@ fn Scanner.is_code_token(self, text: Str) -> Bool {
 
 pub fn Scanner.scan(self, source: Str) -> List<Token> fails ScanError {
   from source
-  spec pieces = pieces_of(@syntax, source.bytes, false)
-  spec refused = unread(@syntax, source.bytes)
+  spec pieces = pieces_of(@syntax, source.bytes, no_past())
+  spec refused = unread(@syntax, source.bytes, no_past())
   claim never panics
   claim terminates
   claim if succeeds { are_from(result, source.bytes) }
@@ -147,11 +150,11 @@ pub fn Scanner.scan(self, source: Str) -> List<Token> fails ScanError {
     have_the_line_breaks(result, @syntax.line_breaks, source.bytes, source.size)
   }
 
-  claim fails == (refused.size > 0)
+  claim fails == (refused.text.size > 0)
   claim if fails error {
-    error.position.offset == source.size - refused.size
+    error.position.offset == source.size - refused.text.size
       and Position.of(source, error.position.offset) == error.position
-      and lexemes.read(@syntax, refused) == :refused(error.problem)
+      and lexemes.read(@syntax, refused.text, refused.past) == :refused(error.problem)
   }
 
   var tokens = List<Token>(), at = 0, break_matters = false, context = Context {}
@@ -161,21 +164,24 @@ pub fn Scanner.scan(self, source: Str) -> List<Token> fails ScanError {
     invariant are_from(tokens, source.bytes)
     invariant if tokens.last() is some(last) { last.end() <= at }
     invariant are_pieces(tokens, found, source.size)
-    invariant pieces == found + pieces_of(@syntax, source.bytes[at..], break_matters)
+    invariant pieces == found + pieces_of(@syntax, source.bytes[at..], context.past())
     invariant leave_only_filler(tokens, @syntax.comments, source.bytes, at)
     invariant break_matters == break_matters_after(tokens, @syntax.line_breaks)
+    invariant break_matters == scanning.break_matters(@syntax.line_breaks, context.past())
     invariant have_the_line_breaks(tokens, @syntax.line_breaks, source.bytes, at)
-    invariant refused == unread(@syntax, source.bytes[at..])
+    invariant refused == unread(@syntax, source.bytes[at..], context.past())
+
+    spec past = context.past()
 
     lexeme = @read(source.bytes[at..], context) catch problem {
       position = Position.of(source, at) else panic("a lexeme starts between characters")
       fail ScanError { problem, position }
     }
 
-    proof boundaries.lexeme_is_whole(@syntax, source.bytes[at..], lexeme.size)
+    proof boundaries.lexeme_is_whole(@syntax, source.bytes[at..], past, lexeme.size)
     proof if lexeme.kind is none {
-      filler.only_filler_is_dropped(@syntax, tokens, source.bytes, at, lexeme.size)
-      boundaries.line_ending_is_whole(@syntax, source.bytes[at..], lexeme.size)
+      filler.only_filler_is_dropped(@syntax, tokens, source.bytes, at, past, lexeme.size)
+      boundaries.line_ending_is_whole(@syntax, source.bytes[at..], past, lexeme.size)
     }
 
     text = source.slice(at, at + lexeme.size) else panic("a lexeme is made of whole characters")
@@ -190,13 +196,13 @@ pub fn Scanner.scan(self, source: Str) -> List<Token> fails ScanError {
           text: text.bytes,
           size: text.size,
           rest: source.bytes[at + text.size..],
-          break_matters,
+          past,
         },
       ]
     } else if break_matters and text.bytes.find_in(line_ends) is some(offset) {
       is_cr_lf = source.bytes[at + offset..].starts_with("\r\n")
       tokens.push(Token { kind: :line_break, text: "\n", start: at + offset, is_cr_lf })
-      spec found += [scanning.first_line_break(source.bytes[at + offset..])]
+      spec found += [scanning.first_line_break(source.bytes[at + offset..], past)]
       break_matters = false
       context.is_after_break = true
     }
@@ -212,8 +218,15 @@ pub fn Scanner.scan(self, source: Str) -> List<Token> fails ScanError {
 pub fn Scanner.read(self, text: [u8], context: Context) -> Lexeme fails ScanProblem {
   require text.size > 0
   claim if succeeds { 0 < result.size <= text.size }
-  claim if succeeds { lexemes.read(@syntax, text) == result.reading() }
-  claim if fails problem { lexemes.read(@syntax, text) == :refused(problem) }
+  claim if succeeds {
+    lexemes.read(@syntax, text, context.past()) == result.reading()
+  }
+
+  claim if fails problem {
+    lexemes.read(@syntax, text, context.past()) == :refused(problem)
+  }
+
+  proof unfold lexemes.read(@syntax, text, context.past())
 
   if text[0].is_space() {
     return Lexeme { kind: none, size: text.size - text.trim_start().size }
@@ -231,7 +244,16 @@ pub fn Scanner.has_patterns(self) -> Bool { not @patterns.is_empty() }
 
 fn Scanner.read_in_context(self, text: [u8], context: Context) -> Lexeme fails ScanProblem {
   require text.size > 0
+  proved require not text[0].is_space()
+  claim if succeeds {
+    lexemes.read(@syntax, text, context.past()) == result.reading()
+  }
 
+  claim if fails problem {
+    lexemes.read(@syntax, text, context.past()) == :refused(problem)
+  }
+
+  proof unfold lexemes.read(@syntax, text, context.past())
   hint.no_inline()  // Inside `read`, this would slow down a syntax that has no patterns.
 
   form = @longest_opener(text, context) else return @read_longest(text, with_operators: true)
@@ -250,8 +272,15 @@ fn Scanner.read_in_context(self, text: [u8], context: Context) -> Lexeme fails S
 // Of the pattern forms that aren't forbidden here, finds the one with the longest opener that the
 // text starts with.
 fn Scanner.longest_opener(self, text: [u8], context: Context) -> read PatternForm? {
+  claim result == lexemes.longest_opener(@patterns, text, context.past())
+
   var best = 0, best_size = 0
   for index, form in @patterns {
+    invariant best_size
+      == (lexemes.longest_opener(@patterns[..index], text, context.past())?.open.size else 0)
+    invariant best_size == 0
+      or lexemes.longest_opener(@patterns[..index], text, context.past()) == @patterns.get(best)
+
     size = literal_size(text, form.open)
     if size > best_size and form.permission(context) is not :forbidden {
       best = index
@@ -267,20 +296,33 @@ fn Scanner.longest_opener(self, text: [u8], context: Context) -> read PatternFor
 data Match { index: Size, size: Size }
 
 inline fn Scanner.longest_match(self, text: [u8], with_operators: Bool) -> Match {
+  spec winner = best_rule(rules_of(@syntax), text, with_operators)
   require text.size > 0
+  claim result.size == lexemes.best_size(winner, text)
+  claim result.size == 0 or winner == @rules_by_first_byte[text[0]].get(result.index)
 
+  rules = @rules_by_first_byte[text[0]]
   var best = Match { index: 0, size: 0 }
-  for index, rule in @rules_by_first_byte[text[0]] {
+  for index, rule in rules {
+    invariant best.size == lexemes.best_size(best_rule(rules[..index], text, with_operators), text)
+    invariant best.size == 0
+      or best_rule(rules[..index], text, with_operators) == rules.get(best.index)
+
     size = if rule is :operator(_) and not with_operators { 0 } else { rule.match_size(text) }
     if size > best.size { best = Match { index, size } }
   }
+
+  proof index_keeps_the_best_rule(rules_of(@syntax), text, with_operators)
 
   best
 }
 
 // Reads a lexeme that's neither whitespace nor a pattern.
 inline fn Scanner.read_longest(self, text: [u8], with_operators: Bool) -> Lexeme fails ScanProblem {
+  spec reading = lexemes.read_by_best(best_rule(rules_of(@syntax), text, with_operators), text)
   require text.size > 0
+  claim if succeeds { reading == result.reading() }
+  claim if fails problem { reading == :refused(problem) }
 
   best = @longest_match(text, with_operators)
   if best.size == 0 { fail :unknown_character }

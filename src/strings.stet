@@ -42,7 +42,7 @@ internal fn StringForm.full_size(self, text: [u8]) -> Size? {
   while at < text.size {
     invariant forms.string_end(self, text, at) == forms.string_end(self, text, @open.size)
 
-    prove forms.is_escape(self, text, at)
+    prove forms.is_character(@escape, text, at)
       == (text.decode_char(at) is some((found, _)) and found == @escape)
 
     if text[at..].starts_with(@close) {

@@ -1,17 +1,26 @@
 // The scanner reads bytes, but no lexeme ends inside a character or a CR LF.
 import ../numbers { NumberForm }
 import ../scanner { Rule }
-import ../spec/forms { exponent_end, mantissa_end, number_size, word_character_size, word_end }
-import ../spec/lexemes { best_rule, rules_of }
+import ../spec/contexts { Past }
+import ../spec/forms {
+  closer_end, exponent_end, mantissa_end, number_size, word_character_size, word_end,
+}
+import ../spec/lexemes { rules_of, winning_pattern, winning_rule }
 import ../syntax { Syntax }
 import ../words { WordForm }
 
-pub proof fn lexeme_is_whole(syntax: Syntax, text: [u8], size: Int) {
+pub proof fn lexeme_is_whole(syntax: Syntax, text: [u8], past: Past, size: Int) {
   require is_utf8(text), every rule in rules_of(syntax) { rule.is_valid() }
-  require lexemes.read(syntax, text) is :token(_, end) | :dropped(end) and end == size
+  require lexemes.read(syntax, text, past) is :token(_, end) | :dropped(end) and end == size
   claim text.is_boundary(size)
 
-  if not text[0].is_space() and best_rule(rules_of(syntax), text) is some(rule) {
+  if text[0].is_space() { return }
+  if winning_pattern(syntax, text, past) is some(form) {
+    if closer_end(form, text, form.open.size, false) is some(end) {
+      utf8_match(text, form.close.bytes, end - form.close.size)
+      word_is_whole(syntax.words, text, end)
+    }
+  } else if winning_rule(syntax, text, past) is some(rule) {
     match_is_whole(rule, text, size)
   }
 }
@@ -48,8 +57,8 @@ proof fn word_is_whole(form: WordForm, text: [u8], at: Int) {
   if size > 0 { word_is_whole(form, text, at + size) }
 }
 
-pub proof fn line_ending_is_whole(syntax: Syntax, text: [u8], size: Int) {
+pub proof fn line_ending_is_whole(syntax: Syntax, text: [u8], past: Past, size: Int) {
   require every rule in rules_of(syntax) { rule.is_valid() }
-  require lexemes.read(syntax, text) == :dropped(size)
+  require lexemes.read(syntax, text, past) == :dropped(size)
   claim not (text[size - 1] == '\r' and text.get(size) == '\n')
 }

@@ -1,6 +1,7 @@
 // Whatever the scanner passes over is whitespace or an unprotected comment.
 import ../comments { CommentForm }
 import ../spec/between { is_filler, leave_only_filler, removable_size }
+import ../spec/contexts { Past }
 import ../spec/lexemes
 import ../syntax { Syntax }
 import ../token { Token }
@@ -10,9 +11,10 @@ pub proof fn only_filler_is_dropped(
   tokens: [Token],
   source: [u8],
   at: Int,
+  past: Past,
   size: Int,
 ) {
-  require 0 <= at < source.size, lexemes.read(syntax, source[at..]) == :dropped(size)
+  require 0 <= at < source.size, lexemes.read(syntax, source[at..], past) == :dropped(size)
   require leave_only_filler(tokens, syntax.comments, source, at)
   claim leave_only_filler(tokens, syntax.comments, source, at + size)
 

@@ -4,9 +4,11 @@
 import ../comments { CommentForm }
 import ../errors { has_no_space }
 import ../numbers { NumberForm }
+import ../patterns { PatternForm }
 import ../spec/forms {
-  block_end, decimal_digits, digits_end, exponent_end, is_escape, is_listed, mantissa_end,
-  number_size, string_end, word_character_size, word_end, word_size,
+  closer_end, bracket, pattern_size, block_end, decimal_digits, digits_end, exponent_end,
+  is_character, is_listed, mantissa_end, number_size, string_end, word_character_size, word_end,
+  word_size,
 }
 import ../strings { StringForm }
 import ../words { WordForm }
@@ -108,12 +110,61 @@ pub proof fn same_string_end(form: StringForm, a: [u8], b: [u8], shared: Int, at
     return
   }
 
-  if is_escape(form, a, at) {
+  if is_character(form.escape, a, at) {
     escaped = at + utf8_width(a[at])
     is_pair = a.get(escaped) == '\r' and a.get(escaped + 1) == '\n'
     same_string_end(form, a, b, shared, if is_pair { escaped + 2 } else { escaped + 1 })
   } else {
     same_string_end(form, a, b, shared, at + 1)
+  }
+}
+
+pub proof fn same_pattern(form: PatternForm, words: WordForm, a: [u8], b: [u8], shared: Int) {
+  require words.is_valid()
+  require pattern_size(form, words, a) is some(size) and agree(a, b, shared, size, 4)
+  claim pattern_size(form, words, b) == pattern_size(form, words, a)
+
+  same_closer_end(form, a, b, shared, form.open.size, false)
+  if form.takes_flags and closer_end(form, a, form.open.size, false) is some(end) {
+    same_word_end(words, a, b, shared, end)
+  }
+}
+
+proof fn same_closer_end(
+  form: PatternForm,
+  a: [u8],
+  b: [u8],
+  shared: Int,
+  at: Int,
+  is_in_class: Bool,
+) {
+  require closer_end(form, a, at, is_in_class) is some(end) and agree(a, b, shared, end, 4)
+  decreases shared - at
+  claim closer_end(form, b, at, is_in_class) == closer_end(form, a, at, is_in_class)
+
+  prove appears_at(b, form.close.bytes, at) == appears_at(a, form.close.bytes, at)
+
+  if not is_in_class and appears_at(a, form.close.bytes, at) { return }
+
+  same_character(form.escape, a, b, shared, at)
+  if is_character(form.escape, a, at) {
+    same_closer_end(form, a, b, shared, at + utf8_width(a[at]) + 1, is_in_class)
+    return
+  }
+
+  same_character(bracket(form, is_in_class), a, b, shared, at)
+  if is_character(bracket(form, is_in_class), a, at) {
+    same_closer_end(form, a, b, shared, at + utf8_width(a[at]), not is_in_class)
+  } else {
+    same_closer_end(form, a, b, shared, at + 1, is_in_class)
+  }
+}
+
+proof fn same_character(wanted: Char?, a: [u8], b: [u8], shared: Int, at: Int) {
+  require at >= 0, agree(a, b, shared, at + 1, 4)
+  claim if is_character(wanted, b, at) { is_character(wanted, a, at) }
+  claim if is_character(wanted, a, at) and at + utf8_width(a[at]) <= shared {
+    is_character(wanted, b, at)
   }
 }
 

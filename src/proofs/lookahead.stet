@@ -1,35 +1,123 @@
 // A token is read the same whatever comes after the scanner's lookahead, or after whitespace.
 part of scanner
 
-pub proof fn same_token(scanner: Scanner, a: [u8], b: [u8], shared: Int, kind: Kind, size: Int) {
-  require lexemes.read(scanner.syntax, a) == :token(kind, size)
+pub proof fn same_token(
+  scanner: Scanner,
+  a: [u8],
+  b: [u8],
+  past: Past,
+  shared: Int,
+  kind: Kind,
+  size: Int,
+) {
+  spec syntax = scanner.syntax
+
+  require lexemes.read(syntax, a, past) == :token(kind, size)
   require agree(a, b, shared, size, scanner.lookahead)
   require kind != :line_comment or size + 1 < shared or size == b.size or b[size] == '\n'
-  claim lexemes.read(scanner.syntax, b) == :token(kind, size)
 
-  rules = rules_of(scanner.syntax)
-  token_is_read_by_best_rule(scanner.syntax, a)
-  if best_rule(rules, a) is some(best) {
-    prove every rule in rules { lexemes.match_size(rule, b) == lexemes.match_size(rule, a) } by {
-      same_match(rule, a, b, shared)
-    }
+  claim lexemes.read(syntax, b, past) == :token(kind, size)
 
-    same_best_rule(rules, a, b)
+  token_is_read_by_winner(syntax, a, past)
+  token_is_read_by_winner(syntax, b, past)
+  token_covers_its_rivals(syntax, a, past, kind, size)
+  same_openers(scanner, a, b, past, shared, size)
+  same_contest(scanner, a, b, shared, size, false)
+
+  if lexemes.winning_pattern(syntax, a, past) is some(form) {
+    form_ends.same_pattern(form, syntax.words, a, b, shared)
+  } else if lexemes.winning_rule(syntax, a, past) is some(best) {
+    same_contest(
+      scanner,
+      a,
+      b,
+      shared,
+      size,
+      not lexemes.pattern_may_open(syntax.patterns, a, past),
+    )
     same_reading(best, a, b, shared, kind, size)
   }
 }
 
-pub proof fn line_comment_ends_its_line(syntax: Syntax, text: [u8], size: Int) {
-  require lexemes.read(syntax, text) == :token(:line_comment, size)
+pub proof fn line_comment_ends_its_line(syntax: Syntax, text: [u8], past: Past, size: Int) {
+  require lexemes.read(syntax, text, past) == :token(:line_comment, size)
   claim size == text.size or is_line_end(text[size])
 }
 
-proof fn token_is_read_by_best_rule(syntax: Syntax, text: [u8]) {
+proof fn token_is_read_by_winner(syntax: Syntax, text: [u8], past: Past) {
   require text.size > 0, not text[0].is_space()
-  claim lexemes.read(syntax, text) == match best_rule(rules_of(syntax), text) {
-    some(best) => lexemes.read_by(best, text)
-    none => :refused(:unknown_character)
+  claim lexemes.read(syntax, text, past) == match lexemes.winning_pattern(syntax, text, past) {
+    some(form) => lexemes.read_pattern(form, syntax.words, text, past)
+    none => lexemes.read_by_best(lexemes.winning_rule(syntax, text, past), text)
   }
+}
+
+// Whatever had a say in how a token was read ends within it. An operator may be longer, but only if
+// it didn't compete.
+proof fn token_covers_its_rivals(syntax: Syntax, text: [u8], past: Past, kind: Kind, size: Int) {
+  require lexemes.read(syntax, text, past) == :token(kind, size)
+  claim (lexemes.longest_opener(syntax.patterns, text, past)?.open.size else 0) <= size
+  claim lexemes.best_size(best_rule(rules_of(syntax), text, false), text) <= size
+  claim if lexemes.winning_pattern(syntax, text, past) is none {
+    lexemes.best_size(lexemes.winning_rule(syntax, text, past), text) <= size
+  }
+
+  token_is_read_by_winner(syntax, text, past)
+}
+
+proof fn same_openers(scanner: Scanner, a: [u8], b: [u8], past: Past, shared: Int, size: Int) {
+  spec patterns = scanner.syntax.patterns
+
+  require agree(a, b, shared, size, scanner.lookahead)
+  require (lexemes.longest_opener(patterns, a, past)?.open.size else 0) <= size
+
+  claim lexemes.longest_opener(patterns, b, past) == lexemes.longest_opener(patterns, a, past)
+  claim lexemes.pattern_may_open(patterns, b, past) == lexemes.pattern_may_open(patterns, a, past)
+
+  prove every form in patterns {
+    lexemes.opener_size(form, b, past) == lexemes.opener_size(form, a, past)
+  } by {
+    form_ends.same_literal(form.open.bytes, a, b, shared, 0)
+  }
+
+  same_longest_opener(patterns, a, b, past)
+}
+
+proof fn same_longest_opener(patterns: [PatternForm], a: [u8], b: [u8], past: Past) {
+  require every form in patterns {
+    lexemes.opener_size(form, b, past) == lexemes.opener_size(form, a, past)
+  }
+
+  claim lexemes.longest_opener(patterns, b, past) == lexemes.longest_opener(patterns, a, past)
+
+  if patterns.size > 0 {
+    same_longest_opener(patterns[..patterns.size - 1], a, b, past)
+  }
+}
+
+proof fn same_contest(
+  scanner: Scanner,
+  a: [u8],
+  b: [u8],
+  shared: Int,
+  size: Int,
+  with_operators: Bool,
+) {
+  spec rules = rules_of(scanner.syntax)
+  spec best = best_rule(rules, a, with_operators)
+
+  require agree(a, b, shared, size, scanner.lookahead), lexemes.best_size(best, a) <= size
+
+  claim best_rule(rules, b, with_operators) == best
+  claim lexemes.best_size(best, b) == lexemes.best_size(best, a)
+
+  prove every rule in rules {
+    score(rule, b, with_operators) == score(rule, a, with_operators)
+  } by {
+    if with_operators or rule is not :operator(_) { same_match(rule, a, b, shared) }
+  }
+
+  same_best_rule(rules, a, b, with_operators)
 }
 
 proof fn same_match(rule: Rule, a: [u8], b: [u8], shared: Int) {
@@ -40,11 +128,16 @@ proof fn same_match(rule: Rule, a: [u8], b: [u8], shared: Int) {
   if rule is :word(form) { form_ends.same_word(form, a, b, shared) }
 }
 
-proof fn same_best_rule(rules: [Rule], a: [u8], b: [u8]) {
-  require every rule in rules { lexemes.match_size(rule, b) == lexemes.match_size(rule, a) }
-  claim best_rule(rules, b) == best_rule(rules, a)
+proof fn same_best_rule(rules: [Rule], a: [u8], b: [u8], with_operators: Bool) {
+  require every rule in rules {
+    score(rule, b, with_operators) == score(rule, a, with_operators)
+  }
 
-  if rules.size > 0 { same_best_rule(rules[..rules.size - 1], a, b) }
+  claim best_rule(rules, b, with_operators) == best_rule(rules, a, with_operators)
+
+  if rules.size > 0 {
+    same_best_rule(rules[..rules.size - 1], a, b, with_operators)
+  }
 }
 
 proof fn same_reading(rule: Rule, a: [u8], b: [u8], shared: Int, kind: Kind, size: Int) {

@@ -4,14 +4,14 @@
 // still have the same tokens in other places, if it opened a comment that was then dropped. But the
 // tokens need all of the text's ink, meaning its bytes that aren't whitespace, so none is dropped.
 import ../scanner { Scanner }
-import ../spec/forms { line_end }
+import ../spec/contexts { Past, no_past }
 import ../spec/lexemes
-import ../spec/scanning { Piece, matters_after, pieces_of }
+import ../spec/scanning { Piece, past_after_lexeme, pieces_of }
 import ../spec/squeezing { compact_from, is_separated, run_reads_back, touches_next }
 import ../syntax { Syntax }
 import ../token { separator_after }
 import ./same_tokens { separator_is_no_token, starts_with_space }
-import ./scanned { are_scanned, matters_before }
+import ./scanned { are_scanned, past_before }
 
 pub spec fn are_alike(left: [Piece], right: [Piece]) -> Bool {
   left.size == right.size
@@ -21,9 +21,9 @@ pub spec fn are_alike(left: [Piece], right: [Piece]) -> Bool {
 pub proof fn no_space_can_go(scanner: Scanner, pieces: [Piece], at: Int) {
   spec text = compact_from(scanner.syntax, pieces, 0)
 
-  require are_scanned(scanner.syntax, pieces, false), 0 <= at < text.size, text[at].is_space()
+  require are_scanned(scanner.syntax, pieces, no_past()), 0 <= at < text.size, text[at].is_space()
 
-  claim not are_alike(pieces_of(scanner.syntax, text.without(at), false), pieces)
+  claim not are_alike(pieces_of(scanner.syntax, text.without(at), no_past()), pieces)
 
   none_can_go_from(scanner, pieces, 0, at)
   text_has_just_the_tokens_ink(scanner.syntax, pieces, 0)
@@ -33,7 +33,7 @@ pub proof fn no_space_can_go(scanner: Scanner, pieces: [Piece], at: Int) {
 spec fn could_stand_in(syntax: Syntax, pieces: [Piece], index: Int, text: [u8]) -> Bool {
   require 0 <= index <= pieces.size
 
-  are_alike(pieces_of(syntax, text, matters_before(pieces, index)), pieces[index..])
+  are_alike(pieces_of(syntax, text, past_before(pieces, index)), pieces[index..])
     and ink(text) == total_ink(pieces[index..])
     and (not touches_next(pieces, index - 1) or run_reads_back(syntax, pieces, index - 1, text))
 }
@@ -42,7 +42,7 @@ proof fn none_can_go_from(scanner: Scanner, pieces: [Piece], index: Int, at: Int
   spec syntax = scanner.syntax
   spec text = compact_from(syntax, pieces, index)
 
-  require are_scanned(syntax, pieces, false), 0 <= index < pieces.size
+  require are_scanned(syntax, pieces, no_past()), 0 <= index < pieces.size
   require 0 <= at < text.size, text[at].is_space()
   decreases (pieces.size - index, text.size - at)
 
@@ -88,23 +88,23 @@ proof fn none_can_go_from(scanner: Scanner, pieces: [Piece], index: Int, at: Int
 proof fn token_is_in_place(syntax: Syntax, pieces: [Piece], index: Int, text: [u8]) {
   spec size = pieces[index].text.size
 
-  require are_scanned(syntax, pieces, false), 0 <= index < pieces.size
+  require are_scanned(syntax, pieces, no_past()), 0 <= index < pieces.size
   require could_stand_in(syntax, pieces, index, text), not starts_with_space(text)
 
   claim pieces[index].kind != :line_break and text.starts_with(pieces[index].text)
   claim run_reads_back(syntax, pieces, index, text[size..])
   claim could_stand_in(syntax, pieces, index + 1, text[size..])
 
-  found = pieces_of(syntax, text, matters_before(pieces, index))
+  found = pieces_of(syntax, text, past_before(pieces, index))
   alike_have_the_same_ink(found, pieces[index..])
-  scanning_adds_no_ink(syntax, text, matters_before(pieces, index))
+  scanning_adds_no_ink(syntax, text, past_before(pieces, index))
 
   // There's no ink to spare for a comment in front of the token.
-  prove lexemes.read(syntax, text) == :token(pieces[index].kind, size)
+  prove lexemes.read(syntax, text, pieces[index].past) == :token(pieces[index].kind, size)
 }
 
 proof fn line_break_is_in_place(syntax: Syntax, pieces: [Piece], index: Int, rest: [u8]) {
-  require are_scanned(syntax, pieces, false), pieces.get(index)?.kind == :line_break
+  require are_scanned(syntax, pieces, no_past()), pieces.get(index)?.kind == :line_break
   require could_stand_in(syntax, pieces, index, ['\n'] + rest), not starts_with_space(rest)
   claim could_stand_in(syntax, pieces, index + 1, rest)
 }
@@ -113,25 +113,21 @@ spec fn ink(text: [u8]) -> Int { text.count(byte => not byte.is_space()) }
 
 spec fn total_ink(pieces: [Piece]) -> Int { pieces.sum(piece => ink(piece.text)) }
 
-proof fn scanning_adds_no_ink(syntax: Syntax, text: [u8], break_matters: Bool) {
-  spec kept = total_ink(pieces_of(syntax, text, break_matters))
+proof fn scanning_adds_no_ink(syntax: Syntax, text: [u8], past: Past) {
+  spec kept = total_ink(pieces_of(syntax, text, past))
 
   decreases text.size
 
   claim kept <= ink(text)
-  claim if lexemes.read(syntax, text) is :dropped(_) and not starts_with_space(text) {
+  claim if lexemes.read(syntax, text, past) is :dropped(_) and not starts_with_space(text) {
     kept < ink(text)
   }
 
-  if lexemes.read(syntax, text) is :token(kind, size) {
-    scanning_adds_no_ink(
-      syntax,
-      text[size..],
-      matters_after(syntax.line_breaks, kind, text[..size], break_matters),
-    )
-  } else if lexemes.read(syntax, text) is :dropped(size) {
+  if lexemes.read(syntax, text, past) is :token(kind, size) {
+    scanning_adds_no_ink(syntax, text[size..], past.after(kind, text[..size]))
+  } else if lexemes.read(syntax, text, past) is :dropped(size) {
     prove starts_with_space(text) or ink(text[..size]) > 0
-    scanning_adds_no_ink(syntax, text[size..], break_matters and line_end(text, 0) >= size)
+    scanning_adds_no_ink(syntax, text[size..], past_after_lexeme(syntax, text, past))
   }
 }
 

@@ -1,12 +1,13 @@
 // The compact text scans to the same tokens as the original.
 import ../scanner { Scanner, line_comment_ends_its_line, same_token }
+import ../spec/contexts { Past, no_past }
 import ../spec/forms { is_line_end }
-import ../spec/scanning { Piece, first_line_break, pieces_of, unread }
+import ../spec/scanning { Piece, break_matters, first_line_break, pieces_of, unread }
 import ../spec/squeezing { compact_after, compact_from, is_separated, run_reads_back, touches_next }
 import ../syntax { Syntax }
 import ../token { separator_after }
 import ./form_ends { agree }
-import ./scanned { are_scanned, matters_before }
+import ./scanned { are_scanned, past_before }
 
 // The same tokens, as they stand in the compact text.
 pub spec fn moved(syntax: Syntax, pieces: [Piece]) -> List<Piece> {
@@ -28,11 +29,11 @@ pub proof fn compact_text_scans_back(scanner: Scanner, pieces: [Piece], index: I
   spec syntax = scanner.syntax
   spec text = compact_from(syntax, pieces, index)
 
-  require are_scanned(syntax, pieces, false), 0 <= index <= pieces.size
+  require are_scanned(syntax, pieces, no_past()), 0 <= index <= pieces.size
   decreases pieces.size - index
 
-  claim unread(syntax, text).size == 0
-  claim pieces_of(syntax, text, matters_before(pieces, index)) == moved(syntax, pieces)[index..]
+  claim unread(syntax, text, past_before(pieces, index)).text.size == 0
+  claim pieces_of(syntax, text, past_before(pieces, index)) == moved(syntax, pieces)[index..]
 
   if index == pieces.size { return }
   piece = pieces[index]
@@ -43,10 +44,10 @@ pub proof fn compact_text_scans_back(scanner: Scanner, pieces: [Piece], index: I
   token_reads_back(scanner, pieces, index)
   separator_is_no_token(scanner, pieces, index, rest)
   prove text[..piece.text.size] == piece.text and text[piece.text.size..] == following
-  if piece.kind is :line_break { one_space(syntax, '\n', rest, true) }
+  if piece.kind is :line_break { one_space(syntax, '\n', rest, piece.past) }
 
-  prove pieces_of(syntax, text, matters_before(pieces, index))
-    == [moved(syntax, pieces)[index]] + pieces_of(syntax, rest, piece.break_matters)
+  prove pieces_of(syntax, text, past_before(pieces, index))
+    == [moved(syntax, pieces)[index]] + pieces_of(syntax, rest, piece.past_after())
 }
 
 // A token reads as itself where it stands in the compact text. If the gap after its run is closed,
@@ -54,7 +55,7 @@ pub proof fn compact_text_scans_back(scanner: Scanner, pieces: [Piece], index: I
 proof fn token_reads_back(scanner: Scanner, pieces: [Piece], index: Int) {
   spec following = compact_after(scanner.syntax, pieces, index)
 
-  require are_scanned(scanner.syntax, pieces, false), 0 <= index < pieces.size
+  require are_scanned(scanner.syntax, pieces, no_past()), 0 <= index < pieces.size
   decreases pieces.size - index
 
   claim run_reads_back(scanner.syntax, pieces, index, following)
@@ -74,7 +75,7 @@ proof fn whitespace_ends_a_run(
   following: [u8],
   shared: Int,
 ) {
-  require are_scanned(scanner.syntax, pieces, false), 0 <= index < pieces.size
+  require are_scanned(scanner.syntax, pieces, no_past()), 0 <= index < pieces.size
   require agree(pieces[index].rest, following, shared, shared, 1)
   require pieces[index].kind != :line_comment or following.size == 0 or following[0] == '\n'
   decreases index
@@ -87,6 +88,7 @@ proof fn whitespace_ends_a_run(
       scanner,
       piece.text + piece.rest,
       piece.text + following,
+      piece.past,
       size + shared,
       piece.kind,
       size,
@@ -97,7 +99,12 @@ proof fn whitespace_ends_a_run(
     // Only a line break can touch the end of a line comment.
     before = pieces[index - 1]
     if before.kind is :line_comment {
-      line_comment_ends_its_line(scanner.syntax, before.text + before.rest, before.text.size)
+      line_comment_ends_its_line(
+        scanner.syntax,
+        before.text + before.rest,
+        before.past,
+        before.text.size,
+      )
     }
 
     whitespace_ends_a_run(
@@ -116,16 +123,15 @@ pub proof fn separator_is_no_token(scanner: Scanner, pieces: [Piece], index: Int
   spec piece = pieces[index]
   spec text = [u8(separator_after(piece.kind))] + rest
 
-  require are_scanned(syntax, pieces, false), 0 <= index < pieces.size
+  require are_scanned(syntax, pieces, no_past()), 0 <= index < pieces.size
 
   claim if is_separated(syntax, pieces, index) {
     piece.kind != :line_break and pieces[index + 1].kind != :line_break
   }
 
   claim if is_separated(syntax, pieces, index) and not starts_with_space(rest) {
-    unread(syntax, text) == unread(syntax, rest)
-      and pieces_of(syntax, text, piece.break_matters)
-        == pieces_of(syntax, rest, piece.break_matters)
+    unread(syntax, text, piece.past_after()) == unread(syntax, rest, piece.past_after())
+      and pieces_of(syntax, text, piece.past_after()) == pieces_of(syntax, rest, piece.past_after())
   }
 
   if not is_separated(syntax, pieces, index) { return }
@@ -139,22 +145,26 @@ pub proof fn separator_is_no_token(scanner: Scanner, pieces: [Piece], index: Int
   }
 
   if piece.kind is :line_comment {
-    line_comment_ends_its_line(syntax, piece.text + piece.rest, piece.text.size)
+    line_comment_ends_its_line(syntax, piece.text + piece.rest, piece.past, piece.text.size)
 
     // If the end of its line mattered, the next token would be a line break.
-    prove not piece.break_matters
+    prove not break_matters(syntax.line_breaks, piece.past_after())
   }
 }
 
 pub spec fn starts_with_space(text: [u8]) -> Bool { text.size > 0 and text[0].is_space() }
 
-proof fn one_space(syntax: Syntax, space: u8, rest: [u8], break_matters: Bool) {
+proof fn one_space(syntax: Syntax, space: u8, rest: [u8], past: Past) {
+  spec is_break = break_matters(syntax.line_breaks, past) and is_line_end(space)
+  spec later = if is_break { past.after(:line_break, ['\n']) } else { past }
+
   require space.is_space(), not starts_with_space(rest)
-  claim unread(syntax, [space] + rest) == unread(syntax, rest)
-  claim pieces_of(syntax, [space] + rest, break_matters)
-    == if break_matters and is_line_end(space) {
-      [first_line_break([space] + rest)] + pieces_of(syntax, rest, false)
+
+  claim unread(syntax, [space] + rest, past) == unread(syntax, rest, later)
+  claim pieces_of(syntax, [space] + rest, past)
+    == if is_break {
+      [first_line_break([space] + rest, past)] + pieces_of(syntax, rest, later)
     } else {
-      pieces_of(syntax, rest, break_matters)
+      pieces_of(syntax, rest, later)
     }
 }

@@ -19,12 +19,18 @@ spec fn all_touch(pieces: [Piece], start: Int, end: Int) -> Bool {
   0 <= start < end <= pieces.size and every i in start..end - 1 { touches_next(pieces, i) }
 }
 
-spec fn starts_with_run(syntax: Syntax, text: [u8], run: [Token]) -> Bool {
+spec fn starts_with_run(syntax: Syntax, text: [u8], run: [Token], past: Past) -> Bool {
   decreases run.size
 
   first = run.first() else return true
-  (first.kind is :line_break or lexemes.read(syntax, text) == :token(first.kind, first.text.size))
-    and starts_with_run(syntax, text[min(first.text.size, text.size)..], run[1..])
+  (first.kind is :line_break
+      or lexemes.read(syntax, text, past) == :token(first.kind, first.text.size))
+    and starts_with_run(
+      syntax,
+      text[min(first.text.size, text.size)..],
+      run[1..],
+      past.after(first.kind, first.text.bytes),
+    )
 }
 
 proof fn run_is_tried_in_order(
@@ -35,18 +41,45 @@ proof fn run_is_tried_in_order(
   start: Int,
   end: Int,
   following: [u8],
+  past: Past,
 ) {
   spec text = joined(pieces, start, end) + following
 
   require are_pieces(tokens, pieces, source_size), all_touch(pieces, start, end)
+  require follow_each_other(pieces, no_past()),
+    syntax.patterns.size == 0 or past == pieces[start].past
   decreases end - start
 
   claim run_reads_back(syntax, pieces, end - 1, following)
-    == (starts_with_run(syntax, text, tokens[start..end])
+    == (starts_with_run(syntax, text, tokens[start..end], past)
       and (not touches_next(pieces, start - 1) or run_reads_back(syntax, pieces, start - 1, text)))
 
+  piece = pieces[start]
+  if syntax.patterns.size == 0 { only_patterns_look_back(syntax, text, past, piece.past) }
   if start + 1 < end {
-    run_is_tried_in_order(syntax, tokens, pieces, source_size, start + 1, end, following)
+    later = past.after(piece.kind, piece.text)
+    run_is_tried_in_order(syntax, tokens, pieces, source_size, start + 1, end, following, later)
+  }
+}
+
+proof fn only_patterns_look_back(syntax: Syntax, text: [u8], one: Past, other: Past) {
+  require syntax.patterns.size == 0
+  claim lexemes.read(syntax, text, one) == lexemes.read(syntax, text, other)
+}
+
+proof fn past_is_that_of_the_tokens(
+  tokens: [Token],
+  pieces: [Piece],
+  source_size: Int,
+  index: Int,
+) {
+  require are_pieces(tokens, pieces, source_size), follow_each_other(pieces, no_past())
+  require 0 <= index < pieces.size
+  decreases index
+  claim pieces[index].past == past_of(tokens[..index])
+
+  if index > 0 {
+    past_is_that_of_the_tokens(tokens, pieces, source_size, index - 1)
   }
 }
 
@@ -67,11 +100,27 @@ proof fn only_visible_text_matters(
   piece = pieces[index]
   shared = piece.text.size + scanner.lookahead
   if piece.kind is not :line_break and reads_back(scanner.syntax, piece, a) {
-    same_token(scanner, piece.text + a, piece.text + b, shared, piece.kind, piece.text.size)
+    same_token(
+      scanner,
+      piece.text + a,
+      piece.text + b,
+      piece.past,
+      shared,
+      piece.kind,
+      piece.text.size,
+    )
   }
 
   if piece.kind is not :line_break and reads_back(scanner.syntax, piece, b) {
-    same_token(scanner, piece.text + b, piece.text + a, shared, piece.kind, piece.text.size)
+    same_token(
+      scanner,
+      piece.text + b,
+      piece.text + a,
+      piece.past,
+      shared,
+      piece.kind,
+      piece.text.size,
+    )
   }
 
   if index > 0 {
@@ -97,16 +146,20 @@ proof fn pass_is_right(
   start: Int,
   end: Int,
   following: [u8],
+  past: Past,
 ) {
   spec syntax = scanner.syntax
   spec run = joined(pieces, start, end)
 
   require are_pieces(tokens, pieces, source_size), all_touch(pieces, start, end)
   require not touches_next(pieces, start - 1), not touches_next(pieces, end - 1)
+  require follow_each_other(pieces, no_past()),
+    syntax.patterns.size == 0 or past == past_of(tokens[..start])
   require following == visible(scanner, compact_from(syntax, pieces, end))
 
   claim is_separated(syntax, pieces, end - 1)
-    == (end < tokens.size and not starts_with_run(syntax, run + following, tokens[start..end]))
+    == (end < tokens.size
+      and not starts_with_run(syntax, run + following, tokens[start..end], past))
   claim visible(scanner, compact_from(syntax, pieces, start))
     == if is_separated(syntax, pieces, end - 1) {
       visible(scanner, run + [separator_after(tokens[end - 1].kind)] + following)
@@ -115,7 +168,8 @@ proof fn pass_is_right(
     }
 
   rest = compact_from(syntax, pieces, end)
-  run_is_tried_in_order(syntax, tokens, pieces, source_size, start, end, following)
+  past_is_that_of_the_tokens(tokens, pieces, source_size, start)
+  run_is_tried_in_order(syntax, tokens, pieces, source_size, start, end, following, past)
   only_visible_text_matters(scanner, pieces, end - 1, following, rest)
   run_is_written_whole(syntax, pieces, start, end)
 }

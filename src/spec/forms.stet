@@ -3,6 +3,7 @@
 import unicode
 import ../comments { CommentForm }
 import ../numbers { NumberForm }
+import ../patterns { PatternForm }
 import ../strings { StringForm }
 import ../words { WordForm }
 
@@ -121,7 +122,7 @@ pub spec fn string_end(form: StringForm, text: [u8], at: Int) -> Int? {
     if is_doubled { string_end(form, text, at + 2 * close.size) } else { at + close.size }
   } else if is_line_end(text[at]) and not form.is_multiline {
     none
-  } else if is_escape(form, text, at) {
+  } else if is_character(form.escape, text, at) {
     escaped = at + utf8_width(text[at])
     is_pair = text.get(escaped) == '\r' and text.get(escaped + 1) == '\n'
     string_end(form, text, if is_pair { escaped + 2 } else { escaped + 1 })
@@ -130,11 +131,49 @@ pub spec fn string_end(form: StringForm, text: [u8], at: Int) -> Int? {
   }
 }
 
-pub spec fn is_escape(form: StringForm, text: [u8], at: Int) -> Bool {
+pub spec fn is_character(wanted: Char?, text: [u8], at: Int) -> Bool {
   0 <= at < text.size
     and utf8_whole(text, at)
-    and form.escape is some(escape)
-    and utf8_point(text, at) == Int(escape)
+    and wanted is some(character)
+    and utf8_point(text, at) == Int(character)
+}
+
+// The size of the pattern whose opener the text starts with, or none if it isn't closed.
+pub spec fn pattern_size(form: PatternForm, words: WordForm, text: [u8]) -> Int? {
+  claim if result is some(size) { form.open.size < size <= text.size }
+
+  end = try closer_end(form, text, form.open.size, false)
+  if form.takes_flags { word_end(words, text, end) } else { end }
+}
+
+// Where a pattern's closer ends, given an offset inside the pattern.
+pub spec fn closer_end(form: PatternForm, text: [u8], at: Int, is_in_class: Bool) -> Int? {
+  decreases max(text.size - at, 0)
+  claim if result is some(end) { at < end <= text.size and at + form.close.size <= end }
+  claim if result is some(end) { appears_at(text, form.close.bytes, end - form.close.size) }
+
+  if not is_on_line(text, at) or form.close.size == 0 { return none }
+
+  if not is_in_class and appears_at(text, form.close.bytes, at) {
+    at + form.close.size
+  } else if is_character(form.escape, text, at) {
+    escaped = at + utf8_width(text[at])
+    if is_on_line(text, escaped) { closer_end(form, text, escaped + 1, is_in_class) } else { none }
+  } else if is_character(bracket(form, is_in_class), text, at) {
+    closer_end(form, text, at + utf8_width(text[at]), not is_in_class)
+  } else {
+    closer_end(form, text, at + 1, is_in_class)
+  }
+}
+
+// The character that would end the class, or begin one.
+pub spec fn bracket(form: PatternForm, is_in_class: Bool) -> Char? {
+  (begin, end) = try form.class
+  if is_in_class { end } else { begin }
+}
+
+spec fn is_on_line(text: [u8], at: Int) -> Bool {
+  0 <= at < text.size and not is_line_end(text[at])
 }
 
 // The size of the comment whose opener the text starts with, or none if it isn't closed.

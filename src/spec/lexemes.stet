@@ -1,14 +1,17 @@
 // Defines what a text starts with, by trying every rule that a syntax declares.
 import ../errors { ScanProblem }
+import ../patterns { PatternForm }
 import ../scanner { Rule }
 import ../syntax { Syntax }
 import ../token { Kind }
+import ../words { WordForm }
+import ./contexts { Past, permission }
 import ./forms
 
 // A token and its size, the size of some whitespace or of an unprotected comment, or a refusal.
 pub spec type Reading = token(Kind, Int) | dropped(Int) | refused(ScanProblem)
 
-pub spec fn read(syntax: Syntax, text: [u8]) -> Reading {
+pub spec fn read(syntax: Syntax, text: [u8], past: Past) -> Reading {
   opaque
 
   claim if result is :token(kind, size) {
@@ -18,8 +21,49 @@ pub spec fn read(syntax: Syntax, text: [u8]) -> Reading {
   claim if result is :dropped(size) { 0 < size <= text.size }
 
   if space_end(text, 0) > 0 { return :dropped(space_end(text, 0)) }
-  rule = best_rule(rules_of(syntax), text) else return :refused(:unknown_character)
-  read_by(rule, text)
+  if winning_pattern(syntax, text, past) is some(form) {
+    return read_pattern(form, syntax.words, text, past)
+  }
+
+  read_by_best(winning_rule(syntax, text, past), text)
+}
+
+// The pattern form that wins, or that would if it were allowed where it's unclear.
+pub spec fn winning_pattern(syntax: Syntax, text: [u8], past: Past) -> PatternForm? {
+  form = try longest_opener(syntax.patterns, text, past)
+  rival = best_rule(rules_of(syntax), text, false)
+  if best_size(rival, text) <= form.open.size { form } else { none }
+}
+
+// The rule that wins if no pattern does.
+pub spec fn winning_rule(syntax: Syntax, text: [u8], past: Past) -> Rule? {
+  best_rule(rules_of(syntax), text, not pattern_may_open(syntax.patterns, text, past))
+}
+
+pub spec fn pattern_may_open(patterns: [PatternForm], text: [u8], past: Past) -> Bool {
+  any form in patterns {
+    opener_size(form, text, past) > 0 and permission(form, past) == :allowed
+  }
+}
+
+pub spec fn longest_opener(patterns: [PatternForm], text: [u8], past: Past) -> PatternForm? {
+  claim if result is some(best) { patterns.has(best) and opener_size(best, text, past) > 0 }
+  claim every form in patterns { opener_size(form, text, past) <= (result?.open.size else 0) }
+
+  last = patterns.last() else return none
+  earlier = longest_opener(patterns[..patterns.size - 1], text, past)
+  if opener_size(last, text, past) > (earlier?.open.size else 0) { last } else { earlier }
+}
+
+// Where a pattern may not open, its form plays no part.
+pub spec fn opener_size(form: PatternForm, text: [u8], past: Past) -> Int {
+  if permission(form, past) == :forbidden { 0 } else { literal_size(form.open.bytes, text) }
+}
+
+pub spec fn read_pattern(form: PatternForm, words: WordForm, text: [u8], past: Past) -> Reading {
+  if permission(form, past) == :unclear { return :refused(:unclear_pattern) }
+  size = forms.pattern_size(form, words, text) else return :refused(:unclosed_pattern)
+  :token(:pattern, size)
 }
 
 // The rules, in the order that settles ties.
@@ -33,14 +77,19 @@ pub spec fn rules_of(syntax: Syntax) -> List<Rule> {
     + [Rule.word(syntax.words)]
 }
 
-// The first of the rules that have the longest match, or none if no rule matches.
-pub spec fn best_rule(rules: [Rule], text: [u8]) -> Rule? {
-  claim if result is some(best) { rules.has(best) and match_size(best, text) > 0 }
-  claim every rule in rules { match_size(rule, text) <= best_size(result, text) }
+// The first of the competing rules that have the longest match, or none if none of them matches.
+pub spec fn best_rule(rules: [Rule], text: [u8], with_operators: Bool) -> Rule? {
+  claim if result is some(best) { rules.has(best) and score(best, text, with_operators) > 0 }
+  claim every rule in rules { score(rule, text, with_operators) <= best_size(result, text) }
 
   last = rules.last() else return none
-  earlier = best_rule(rules[..rules.size - 1], text)
-  if match_size(last, text) > best_size(earlier, text) { last } else { earlier }
+  earlier = best_rule(rules[..rules.size - 1], text, with_operators)
+  if score(last, text, with_operators) > best_size(earlier, text) { last } else { earlier }
+}
+
+// The size of a rule's match, or 0 if it doesn't compete.
+pub spec fn score(rule: Rule, text: [u8], with_operators: Bool) -> Int {
+  if with_operators or rule is not :operator(_) { match_size(rule, text) } else { 0 }
 }
 
 pub spec fn best_size(best: Rule?, text: [u8]) -> Int {
@@ -62,6 +111,10 @@ pub spec fn match_size(rule: Rule, text: [u8]) -> Int {
 
 pub spec fn literal_size(literal: [u8], text: [u8]) -> Int {
   if appears_at(text, literal, 0) { literal.size } else { 0 }
+}
+
+pub spec fn read_by_best(best: Rule?, text: [u8]) -> Reading {
+  if best is some(rule) { read_by(rule, text) } else { :refused(:unknown_character) }
 }
 
 // What a text starts with, given the rule that won.

@@ -53,7 +53,8 @@ pub spec fn run_reads_back(syntax: Syntax, pieces: [Piece], index: Int, followin
 
 pub spec fn reads_back(syntax: Syntax, piece: Piece, following: [u8]) -> Bool {
   piece.kind is :line_break
-    or lexemes.read(syntax, piece.text + following) == :token(piece.kind, piece.text.size)
+    or lexemes.read(syntax, piece.text + following, piece.past)
+      == :token(piece.kind, piece.text.size)
 }
 
 pub spec fn touches_next(pieces: [Piece], index: Int) -> Bool {
