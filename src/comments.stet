@@ -65,11 +65,13 @@ fn CommentForm.check_marker(self, marker: Str) {
 }
 
 // The longer opener would win, and so the marker would protect nothing.
-internal fn CommentForm.check_markers_against(self, declared: [CommentForm]) {
-  for marker in @protected_by {
-    start = @open + marker
-    if declared.any(other => other.open.size > @open.size and start.starts_with(other.open)) {
-      fail InvalidSyntax { part: "comment marker", value: marker, problem: :hidden }
+internal fn check_hidden_markers(declared: [CommentForm]) {
+  for form in declared {
+    for marker in form.protected_by {
+      start = form.open + marker
+      if declared.any(other => other.open.size > form.open.size and start.starts_with(other.open)) {
+        fail InvalidSyntax { part: "comment marker", value: marker, problem: :hidden }
+      }
     }
   }
 }

@@ -9,7 +9,7 @@ part proofs/search
 
 import ./context { Context }
 import ./proofs/scanned { follow_each_other }
-import ./scanner { Lexeme, Scanner, same_token }
+import ./scanner { Lexeme, Scanner, only_patterns_look_back, same_token }
 import ./spec/contexts { Past, no_past, past_of }
 import ./spec/lexemes
 import ./spec/scanning { Piece, are_pieces, pieces_of }
@@ -94,16 +94,20 @@ fn starts_with_tokens(scanner: Scanner, text: [u8], run: [Token], before: Contex
   claim result == starts_with_run(scanner.syntax, text, run, before.past())
 
   var at = 0, context = before
+  spec var past = before.past()
   for done, token in run {
     invariant starts_with_run(scanner.syntax, text, run, before.past())
-      == starts_with_run(scanner.syntax, text[min(at, text.size)..], run[done..], context.past())
+      == starts_with_run(scanner.syntax, text[min(at, text.size)..], run[done..], past)
+    invariant if scanner.has_patterns() { context.past() == past }
 
     if at >= text.size {
       panic("the text has all the tokens of the run, and none is empty")
     }
 
+    proof only_patterns_look_back(scanner.syntax, text[at..], context.past(), past)
     if not starts_with_token(scanner, text[at..], token, context) { return false }
-    context = context.after(token)
+    if scanner.has_patterns() { context = context.after(token) }
+    spec past = past.after(token.kind, token.text.bytes)
     at += token.text.size
   }
 

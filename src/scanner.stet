@@ -159,19 +159,21 @@ pub fn Scanner.scan(self, source: Str) -> List<Token> fails ScanError {
 
   var tokens = List<Token>(), at = 0, break_matters = false, context = Context {}
   spec var found: List<Piece> = []
+  spec var past = no_past()
   while at < source.size {
     invariant source.is_boundary(at) and tokens.size <= at
     invariant are_from(tokens, source.bytes)
     invariant if tokens.last() is some(last) { last.end() <= at }
     invariant are_pieces(tokens, found, source.size)
-    invariant pieces == found + pieces_of(@syntax, source.bytes[at..], context.past())
+    invariant pieces == found + pieces_of(@syntax, source.bytes[at..], past)
     invariant leave_only_filler(tokens, @syntax.comments, source.bytes, at)
     invariant break_matters == break_matters_after(tokens, @syntax.line_breaks)
-    invariant break_matters == scanning.break_matters(@syntax.line_breaks, context.past())
+    invariant break_matters == scanning.break_matters(@syntax.line_breaks, past)
     invariant have_the_line_breaks(tokens, @syntax.line_breaks, source.bytes, at)
-    invariant refused == unread(@syntax, source.bytes[at..], context.past())
+    invariant refused == unread(@syntax, source.bytes[at..], past)
+    invariant if @has_patterns() { context.past() == past }
 
-    spec past = context.past()
+    proof only_patterns_look_back(@syntax, source.bytes[at..], context.past(), past)
 
     lexeme = @read(source.bytes[at..], context) catch problem {
       position = Position.of(source, at) else panic("a lexeme starts between characters")
@@ -188,7 +190,7 @@ pub fn Scanner.scan(self, source: Str) -> List<Token> fails ScanError {
     if lexeme.kind is some(kind) {
       token = Token { kind, text, start: at }
       break_matters = @line_breaks.matters_after(token, break_matters)
-      context = context.after(token)
+      if @has_patterns() { context = context.after(token) }
       tokens.push(token)
       spec found += [
         Piece {
@@ -207,6 +209,7 @@ pub fn Scanner.scan(self, source: Str) -> List<Token> fails ScanError {
       context.is_after_break = true
     }
 
+    spec past = scanning.past_after_lexeme(@syntax, source.bytes[at..], past)
     at += text.size
   }
 

@@ -21,18 +21,28 @@ pub data Syntax {
   patterns: List<PatternForm> = [],
 }
 
-internal spec fn Syntax.is_valid(self) -> Bool {
+internal spec fn Syntax.is_valid(self) -> Bool { @has_valid_forms() and @line_breaks.is_valid() }
+
+spec fn Syntax.has_valid_forms(self) -> Bool {
   @operators.all(operator => has_no_space(operator.bytes))
     and @words.is_valid()
     and @numbers.all(form => form.is_valid())
     and @strings.all(form => form.is_valid())
     and @comments.all(form => form.is_valid())
     and @patterns.all(form => form.is_valid())
-    and @line_breaks.is_valid()
 }
 
 internal fn Syntax.check(self) {
   claim if succeeds { @is_valid() }
+
+  @check_forms()
+  @check_openers()
+  @line_breaks.check()
+  comments.check_hidden_markers(@comments)
+}
+
+fn Syntax.check_forms(self) {
+  claim if succeeds { @has_valid_forms() }
 
   for operator in @operators { check_required("operator", operator) }
   @words.check()
@@ -40,9 +50,6 @@ internal fn Syntax.check(self) {
   for form in @strings { form.check() }
   for form in @comments { form.check() }
   for form in @patterns { form.check() }
-  @check_openers()
-  @line_breaks.check()
-  for form in @comments { form.check_markers_against(@comments) }
 }
 
 // If the same text had two meanings, one of them would be silently ignored. Only a pattern's opener

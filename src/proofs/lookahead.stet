@@ -44,6 +44,11 @@ pub proof fn line_comment_ends_its_line(syntax: Syntax, text: [u8], past: Past, 
   claim size == text.size or is_line_end(text[size])
 }
 
+pub proof fn only_patterns_look_back(syntax: Syntax, text: [u8], one: Past, other: Past) {
+  require syntax.patterns.size == 0 or one == other
+  claim lexemes.read(syntax, text, one) == lexemes.read(syntax, text, other)
+}
+
 proof fn token_is_read_by_winner(syntax: Syntax, text: [u8], past: Past) {
   require text.size > 0, not text[0].is_space()
   claim lexemes.read(syntax, text, past) == match lexemes.winning_pattern(syntax, text, past) {

@@ -55,16 +55,11 @@ proof fn run_is_tried_in_order(
       and (not touches_next(pieces, start - 1) or run_reads_back(syntax, pieces, start - 1, text)))
 
   piece = pieces[start]
-  if syntax.patterns.size == 0 { only_patterns_look_back(syntax, text, past, piece.past) }
+  only_patterns_look_back(syntax, text, past, piece.past)
   if start + 1 < end {
     later = past.after(piece.kind, piece.text)
     run_is_tried_in_order(syntax, tokens, pieces, source_size, start + 1, end, following, later)
   }
-}
-
-proof fn only_patterns_look_back(syntax: Syntax, text: [u8], one: Past, other: Past) {
-  require syntax.patterns.size == 0
-  claim lexemes.read(syntax, text, one) == lexemes.read(syntax, text, other)
 }
 
 proof fn past_is_that_of_the_tokens(
