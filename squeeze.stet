@@ -16,6 +16,7 @@ import ./src/position
 import ./src/proofs/comment_ends { line_comments_end_clearly }
 import ./src/proofs/layout
 import ./src/proofs/needed_spaces
+import ./src/proofs/pattern_places
 import ./src/proofs/same_tokens
 import ./src/proofs/scanned
 import ./src/proofs/second_squeeze
@@ -23,6 +24,7 @@ import ./src/scanner { Scanner }
 import ./src/spec/between { have_the_line_breaks, leave_only_filler }
 import ./src/spec/contexts { no_past }
 import ./src/spec/lexemes
+import ./src/spec/places { are_in_place }
 import ./src/spec/scanning { are_pieces, pieces_of, unread }
 import ./src/spec/squeezing { compact_from }
 import ./src/strings
@@ -112,6 +114,10 @@ pub fn Squeezer.scan(self, source: Str) -> List<Token> fails ScanError {
     have_the_line_breaks(result, @declared().line_breaks, source.bytes, source.size)
   }
 
+  // Where a pattern may open and its opener comes next, it's never taken for operators. No pattern
+  // is found anywhere else, and none takes in the end of its line.
+  claim if succeeds { are_in_place(result, @declared().patterns, source.bytes) }
+
   // The tokens are those that the declaration defines, and so is any refusal.
   claim if succeeds {
     are_pieces(result, pieces_of(@declared(), source.bytes, no_past()), source.size)
@@ -124,7 +130,9 @@ pub fn Squeezer.scan(self, source: Str) -> List<Token> fails ScanError {
       and lexemes.read(@declared(), refused.text, refused.past) == :refused(error.problem)
   }
 
-  @scanner.scan(source)
+  tokens = @scanner.scan(source)
+  proof pattern_places.tokens_are_in_place(@scanner, tokens, source.bytes)
+  tokens
 }
 
 // The compact text scans, and to the same tokens. Those include strings, patterns, protected

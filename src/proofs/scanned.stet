@@ -1,10 +1,11 @@
 // What the other proofs need to know of a text's tokens, stated for each token and its neighbor.
-import ../spec/contexts { Past, no_past }
+import ../spec/contexts { Past, no_past, past_of }
 import ../spec/forms { is_line_end, line_end }
 import ../spec/lexemes
-import ../spec/scanning { Piece, break_matters, past_after_lexeme, pieces_of }
+import ../spec/scanning { Piece, are_pieces, break_matters, past_after_lexeme, pieces_of }
 import ../spec/squeezing { reads_back }
 import ../syntax { Syntax }
+import ../token { Token }
 import ./boundaries
 
 pub spec fn are_scanned(syntax: Syntax, pieces: [Piece], past: Past) -> Bool {
@@ -71,5 +72,21 @@ pub proof fn pieces_are_scanned(syntax: Syntax, text: [u8], past: Past) {
     } else {
       pieces_are_scanned(syntax, text[size..], past)
     }
+  }
+}
+
+pub proof fn past_is_that_of_the_tokens(
+  tokens: [Token],
+  pieces: [Piece],
+  source_size: Int,
+  index: Int,
+) {
+  require are_pieces(tokens, pieces, source_size), follow_each_other(pieces, no_past())
+  require 0 <= index < pieces.size
+  decreases index
+  claim pieces[index].past == past_of(tokens[..index])
+
+  if index > 0 {
+    past_is_that_of_the_tokens(tokens, pieces, source_size, index - 1)
   }
 }

@@ -62,22 +62,6 @@ proof fn run_is_tried_in_order(
   }
 }
 
-proof fn past_is_that_of_the_tokens(
-  tokens: [Token],
-  pieces: [Piece],
-  source_size: Int,
-  index: Int,
-) {
-  require are_pieces(tokens, pieces, source_size), follow_each_other(pieces, no_past())
-  require 0 <= index < pieces.size
-  decreases index
-  claim pieces[index].past == past_of(tokens[..index])
-
-  if index > 0 {
-    past_is_that_of_the_tokens(tokens, pieces, source_size, index - 1)
-  }
-}
-
 proof fn only_visible_text_matters(
   scanner: Scanner,
   pieces: [Piece],
@@ -163,7 +147,7 @@ proof fn pass_is_right(
     }
 
   rest = compact_from(syntax, pieces, end)
-  past_is_that_of_the_tokens(tokens, pieces, source_size, start)
+  scanned.past_is_that_of_the_tokens(tokens, pieces, source_size, start)
   run_is_tried_in_order(syntax, tokens, pieces, source_size, start, end, following, past)
   only_visible_text_matters(scanner, pieces, end - 1, following, rest)
   run_is_written_whole(syntax, pieces, start, end)
