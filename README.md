@@ -5,18 +5,30 @@ A Stet package that removes whitespace and comments from queries, expressions an
 Add it to your program with `stet add PATH/TO/squeeze text/squeeze`, and then:
 
 ```stet
-import text/squeeze { CommentForm, LineBreaks, NumberForm, Position, Squeezer, StringForm, Syntax }
+import text/squeeze { CommentForm, LineBreaks, NumberForm, PatternForm, Position, Squeezer, StringForm, Syntax }
 
 fn main() {
   squeezer = Squeezer.new(Syntax {
-    operators: ["=", "+", "++", "/", "*", "(", ")"],
+    operators: ["=", "+", "++", "/", "*", ",", "(", ")", "\{", "}"],
     numbers: [NumberForm { fraction: :inner_point }],
     strings: [StringForm { open: "'", close: "'", escape: '\\' }],
     comments: [CommentForm { open: "/*", close: "*/", protected_by: ["!"] }],
     line_breaks: LineBreaks { after_words: true, after_numbers: true, after_strings: true, after: [")"] },
+    patterns: [
+      PatternForm {
+        open: "/",
+        close: "/",
+        escape: '\\',
+        class: ('[', ']'),
+        takes_flags: true,
+        after: ["return"],
+        not_after: [")"],
+        unclear_after: ["}"],
+      },
+    ],
   })
 
-  source = "let x = 1.5 +\n  ++ y  /* why? */\n\nsay ( 'a  b' )"
+  source = "let x = 1.5 +\n  ++ y  /* why? */\n\nsay ( 'a  b' , / c /g , x / 2 )"
   compact = squeezer.squeeze(source)
   Console.print(compact.text)
 
@@ -30,7 +42,7 @@ That prints:
 
 ```text
 let x=1.5+ ++y
-say('a  b')
+say('a  b',/ c /g,x/2)
 byte 19 was at line 4, column 7
 ```
 
@@ -45,37 +57,56 @@ demo/main.stet declares a part of standard SQL and a small script language. Buil
 | `numbers` | Each `NumberForm`: its `prefix`, `digits`, `group_separators`, `fraction` and `exponent_marks`. A number takes the word characters after it, as in `10px`, so `1 from` keeps its space. With `takes_suffix: false`, `2 x` becomes `2x`. |
 | `strings` | Each `StringForm`: its `open`, `close` and `escape`, whether it `doubles_close` as in `'it''s'`, and whether it `is_multiline`. |
 | `comments` | Each `CommentForm`: its `open`, its `close` unless it runs to the end of the line, and whether it `nests`, which needs a `close`. A comment is kept if its body starts with a marker in `protected_by`. A marker can't contain its form's whole closer, and a line comment's can't contain LF or CR. Nor may the opener and a marker together start with a longer comment opener, which would win. |
-| `line_breaks` | After which tokens a line break matters: `after_words`, `after_numbers`, `after_strings` and `after_operators`, with the lists `after` and `not_after` for particular tokens. |
+| `line_breaks` | After which tokens a line break matters: `after_words`, `after_numbers`, `after_strings` and `after_operators`, with the lists `after` and `not_after` for particular tokens. `after_strings` covers patterns too. |
+| `patterns` | Each `PatternForm`, such as a regular expression: its `open`, `close` and `escape`, the two characters that begin and end a `class`, whether it `takes_flags`, and where it may open. See [Patterns](#patterns). |
 
-At each place the longest match wins, and a string or a comment competes with just its opener. In a tie, an opener or an operator beats a number, which beats a word. Case always matters.
+At each place the longest match wins, and a string, a comment or a pattern competes with just its opener. In a tie, an opener or an operator beats a number, which beats a word. Case always matters.
 
 **Declare every token that the text's real reader knows, even if you never write it.** If `--` isn't declared, nothing keeps `a - -b` from becoming `a--b`. The same goes for string prefixes such as `x'`.
 
-A token is read in the same way wherever it stands, and no delimiter can contain whitespace. So a syntax can't describe significant indentation, here-documents, JavaScript's regular expressions, or strings nested in an interpolation. **A text that has those may be damaged with no error,** as when `/a + b/` becomes `/a+b/`.
+Only a pattern's opener is read differently from place to place, and no delimiter can contain whitespace. So a syntax can't describe significant indentation, here-documents, or strings nested in an interpolation. **A text that has those may be damaged with no error.** So may one whose patterns aren't declared, as when `/a + b/` becomes `/a+b/`.
 
 A line ends at LF, at CR LF or at a CR by itself, and nowhere else. So a lone CR between tokens is a line break, and so is a line break inside a block comment that's removed. There's no setting for either, though Go takes a lone CR for a space, and C's directives carry on past such a comment.
 
-Readers disagree on where some line comments end: SQLite reads on past a lone CR, and JavaScript stops at U+2028. So a text is refused with `unclear_comment_end`, at the start of the comment, if a line comment runs up to a CR with no LF straight after it, or holds U+0085, U+2028 or U+2029 after its opener. That goes for protected comments too, and at the very end of the text. Strings and block comments aren't affected.
+Readers disagree on where some line comments end: SQLite reads on past a lone CR, and JavaScript stops at U+2028. So a text is refused with `unclear_comment_end`, at the start of the comment, if a line comment runs up to a CR with no LF straight after it, or holds U+0085, U+2028 or U+2029 after its opener. That goes for protected comments too, and at the very end of the text. Strings, patterns and block comments aren't affected.
 
-Outside strings and comments, a character that the syntax doesn't declare is refused, and that includes a byte order mark. To keep the mark, declare `"\u{feff}"` as an operator.
+Outside strings, patterns and comments, a character that the syntax doesn't declare is refused, and that includes a byte order mark. To keep the mark, declare `"\u{feff}"` as an operator.
+
+## Patterns
+
+A pattern, with its delimiters and flags, is one token of the kind `pattern`. The example above declares one between slashes. Its escape makes the next character ordinary, in a class too. In a class the closer is ordinary, and classes don't nest. Its flags are the word characters straight after the closer. If LF or CR, even an escaped one, or the end of the text comes before the closer, the text is refused with `unclosed_pattern`, at the opener.
+
+A pattern's opener may also be an operator, so the token before decides, passing over line breaks and all comments. A pattern may open where there's no such token, or after an operator. It may not after a word, a number, a string or a pattern. These fields override that:
+
+| Field of `PatternForm` | What it declares |
+|-|-|
+| `after` | Tokens that it may open after, such as `return`. |
+| `not_after` | Tokens that it may not open after, such as `)`. |
+| `unclear_after` | Tokens after which it's unclear, such as `}`. If the pattern would win there, the text is refused with `unclear_pattern`, at the opener. |
+| `opens_after_line_break` | Whether it may open after any line break that matters, whatever the lists say. This is for notations with a statement on each line, and is off by default. |
+
+Where a pattern may open and its opener comes next, no operator competes, not even a longer one such as `/=`. Anything else that's longer than the opener still wins, so `//` opens a comment. Where it may not open, the form plays no part.
+
+**One token can't always settle it.** If patterns may not open after `)`, then `if (a) /b c/` is read as division. So the pattern in `if (a) /b + c/` loses its spaces, with no error. To have such a text refused, list `)` in `unclear_after`, though that refuses `(a) / 2` as well.
 
 ## Calls
 
 | Call | What it does |
 |-|-|
 | `Squeezer.new(syntax)` | Prepares a syntax for any number of texts. It fails with `InvalidSyntax` if, for example, an operator or a delimiter is empty, contains whitespace or is ambiguous, or if a comment's marker or `nests` breaks a rule in the table above. NOTES.md has the other rules. |
-| `squeezer.squeeze(source)` | Returns a `Compact`. It fails with a `ScanError`, which has a position, at an undeclared character, an unclosed string or comment, or a line comment whose end is unclear. |
+| `squeezer.squeeze(source)` | Returns a `Compact`. It fails with a `ScanError`, which has a position, at an undeclared character, an unclosed string, comment or pattern, a line comment whose end is unclear, or where it's unclear whether a pattern opens. |
 | `squeezer.scan(source)` | Returns the tokens, including protected comments and the line breaks that matter. |
 | `compact.text`, `compact.map` | The compact text, and each token's byte offset in both texts. |
 | `compact.original_offset(offset)` | Converts any byte offset in the compact text to one in the original. The end of the text gives `compact.original_end`, where the last token ended. |
 | `Position.of(text, offset)` | Finds an offset's line and column. |
 
-For a given syntax, time and memory grow linearly with the text. Squeezing a million copies of the example above, or 49 MB, took about a second, and about 55 bytes for each token.
+For a given syntax, time and memory grow linearly with the text. Squeezing a million copies of the example above, or 66 MB, took about two seconds, and about 55 bytes for each token.
 
 ## How far you can rely on it
 
 **Proved,** for every syntax that `Squeezer.new` accepts and every text:
-- The compact text scans to exactly the same tokens as the original. Strings and protected comments come through byte for byte.
+- The compact text scans to exactly the same tokens as the original. Strings, patterns and protected comments come through byte for byte, and squeezing never makes a pattern out of other tokens, or other tokens out of a pattern.
+- Where a pattern may open and its opener comes next, no operator is read. No pattern is read anywhere else, and none holds LF or CR.
 - Nothing is dropped but whitespace and whole, unprotected comments.
 - No line break that matters is lost, and none is made up. Each is written as one line feed. One inside a string or a protected comment just stays as it was.
 - If you remove any one space, line break or other byte of whitespace from the compact text, it has different tokens or doesn't scan.
@@ -83,10 +114,10 @@ For a given syntax, time and memory grow linearly with the text. Squeezing a mil
 - Between two tokens there's at most one space, or one line feed after a line comment. Tokens that touched still touch, and the text never gets longer.
 - An offset in any token maps to the same place in that token in the original. A separator, or the end of the text, maps to just after the token before it. For a line break, that's after the whole of a CR LF.
 - In a text that's accepted, each line comment ends at LF, at CR LF or at the end of the text, and holds no U+0085, U+2028 or U+2029 after its opener.
-- Scanning and squeezing refuse a text only where no declared token starts, at an unclosed string or comment, or at a line comment whose end is unclear. Both report the first such problem and its offset.
+- Scanning and squeezing refuse a text only where no declared token starts, at an unclosed string, comment or pattern, at a line comment whose end is unclear, or where a pattern would win and it's unclear whether it may open. Both report the first such problem and its offset.
 - Each call in the table above always ends, and never panics, given enough memory.
 
-**Where the proofs stop.** What a declaration means, such as what makes a number or protects a comment, is defined in src/spec/, and the scanner is proved to follow that definition. A misreading that's in both would get past the proofs. They also trust Stet's Unicode tables, and can't know whether your declaration matches the text's real reader.
+**Where the proofs stop.** What a declaration means, such as what makes a number, protects a comment or lets a pattern open, is defined in src/spec/, and the scanner is proved to follow that definition. A misreading that's in both would get past the proofs. They also trust Stet's Unicode tables, and can't know whether your declaration matches the text's real reader.
 
 **Only tested:**
 - That definition is the one that this page describes. The package is compared with a separate, plain scanner, on all short texts over a few troublesome alphabets and on random texts under random syntaxes. Unicode's kinds of word character are tested by examples.
