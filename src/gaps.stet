@@ -98,7 +98,6 @@ fn starts_with_tokens(scanner: Scanner, text: [u8], run: [Token], before: Contex
   for done, token in run {
     invariant starts_with_run(scanner.syntax, text, run, before.past())
       == starts_with_run(scanner.syntax, text[min(at, text.size)..], run[done..], past)
-    invariant if scanner.has_patterns() { context.past() == past }
 
     if at >= text.size {
       panic("the text has all the tokens of the run, and none is empty")

@@ -229,8 +229,6 @@ pub fn Scanner.read(self, text: [u8], context: Context) -> Lexeme fails ScanProb
     lexemes.read(@syntax, text, context.past()) == :refused(problem)
   }
 
-  proof unfold lexemes.read(@syntax, text, context.past())
-
   if text[0].is_space() {
     return Lexeme { kind: none, size: text.size - text.trim_start().size }
   }

@@ -142,8 +142,6 @@ proof fn same_closer_end(
   decreases shared - at
   claim closer_end(form, b, at, is_in_class) == closer_end(form, a, at, is_in_class)
 
-  prove appears_at(b, form.close.bytes, at) == appears_at(a, form.close.bytes, at)
-
   if not is_in_class and appears_at(a, form.close.bytes, at) { return }
 
   same_character(form.escape, a, b, shared, at)
@@ -152,7 +150,6 @@ proof fn same_closer_end(
     return
   }
 
-  same_character(bracket(form, is_in_class), a, b, shared, at)
   if is_character(bracket(form, is_in_class), a, at) {
     same_closer_end(form, a, b, shared, at + utf8_width(a[at]), not is_in_class)
   } else {

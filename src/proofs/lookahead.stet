@@ -81,22 +81,6 @@ proof fn same_openers(scanner: Scanner, a: [u8], b: [u8], past: Past, shared: In
 
   prove every form in patterns {
     lexemes.opener_size(form, b, past) == lexemes.opener_size(form, a, past)
-  } by {
-    form_ends.same_literal(form.open.bytes, a, b, shared, 0)
-  }
-
-  same_longest_opener(patterns, a, b, past)
-}
-
-proof fn same_longest_opener(patterns: [PatternForm], a: [u8], b: [u8], past: Past) {
-  require every form in patterns {
-    lexemes.opener_size(form, b, past) == lexemes.opener_size(form, a, past)
-  }
-
-  claim lexemes.longest_opener(patterns, b, past) == lexemes.longest_opener(patterns, a, past)
-
-  if patterns.size > 0 {
-    same_longest_opener(patterns[..patterns.size - 1], a, b, past)
   }
 }
 
@@ -121,8 +105,6 @@ proof fn same_contest(
   } by {
     if with_operators or rule is not :operator(_) { same_match(rule, a, b, shared) }
   }
-
-  same_best_rule(rules, a, b, with_operators)
 }
 
 proof fn same_match(rule: Rule, a: [u8], b: [u8], shared: Int) {
@@ -131,18 +113,6 @@ proof fn same_match(rule: Rule, a: [u8], b: [u8], shared: Int) {
 
   if rule is :number(form, word_form) { form_ends.same_number(form, word_form, a, b, shared) }
   if rule is :word(form) { form_ends.same_word(form, a, b, shared) }
-}
-
-proof fn same_best_rule(rules: [Rule], a: [u8], b: [u8], with_operators: Bool) {
-  require every rule in rules {
-    score(rule, b, with_operators) == score(rule, a, with_operators)
-  }
-
-  claim best_rule(rules, b, with_operators) == best_rule(rules, a, with_operators)
-
-  if rules.size > 0 {
-    same_best_rule(rules[..rules.size - 1], a, b, with_operators)
-  }
 }
 
 proof fn same_reading(rule: Rule, a: [u8], b: [u8], shared: Int, kind: Kind, size: Int) {

@@ -62,7 +62,6 @@ pub proof fn pieces_are_scanned(syntax: Syntax, text: [u8], past: Past) {
   claim are_scanned(syntax, pieces, past)
   claim if pieces.first() is some(first) { is_first_in(syntax, text, first) }
 
-  pieces_follow_each_other(syntax, text, past)
   if lexemes.read(syntax, text, past) is :token(kind, size) {
     pieces_are_scanned(syntax, text[size..], past.after(kind, text[..size]))
   } else if lexemes.read(syntax, text, past) is :dropped(size) {
