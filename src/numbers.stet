@@ -105,7 +105,7 @@ fn NumberForm.skip_digits(self, text: [u8], start: Size, digits: Str) -> Size {
   }
 }
 
-fn NumberForm.skip_fraction(self, text: [u8], start: Size, has_whole_part: Bool) -> Size {
+inline fn NumberForm.skip_fraction(self, text: [u8], start: Size, has_whole_part: Bool) -> Size {
   is_allowed = if has_whole_part { @fraction.allows_point } else { @fraction.may_lead }
   if not is_allowed or text.get(start) != '.' { return start }
 
@@ -113,7 +113,7 @@ fn NumberForm.skip_fraction(self, text: [u8], start: Size, has_whole_part: Bool)
   if end > start + 1 or (has_whole_part and @fraction.may_trail) { end } else { start }
 }
 
-fn NumberForm.skip_exponent(self, text: [u8], start: Size) -> Size {
+inline fn NumberForm.skip_exponent(self, text: [u8], start: Size) -> Size {
   claim result == forms.exponent_end(self, text, start)
 
   if not is_one_of(text, start, @exponent_marks) { return start }

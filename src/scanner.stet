@@ -1,7 +1,6 @@
 // Splits text into tokens, by taking the longest match at each place.
 part proofs/first_byte, proofs/lookahead
 
-import hint
 import ./comments { CommentForm }
 import ./context { Context }
 import ./errors { InvalidSyntax, ScanError, ScanProblem, has_no_space }
@@ -255,7 +254,6 @@ fn Scanner.read_in_context(self, text: [u8], context: Context) -> Lexeme fails S
   }
 
   proof unfold lexemes.read(@syntax, text, context.past())
-  hint.no_inline()  // Inside `read`, this would slow down a syntax that has no patterns.
 
   form = @longest_opener(text, context) else return @read_longest(text, with_operators: true)
 
@@ -318,7 +316,8 @@ inline fn Scanner.longest_match(self, text: [u8], with_operators: Bool) -> Match
   best
 }
 
-// Reads a lexeme that's neither whitespace nor a pattern.
+// Reads a lexeme that's neither whitespace nor a pattern. It and its helpers are inline, so that a
+// syntax with no patterns doesn't pay for their being shared.
 inline fn Scanner.read_longest(self, text: [u8], with_operators: Bool) -> Lexeme fails ScanProblem {
   spec reading = lexemes.read_by_best(best_rule(rules_of(@syntax), text, with_operators), text)
   require text.size > 0
@@ -337,7 +336,7 @@ inline fn Scanner.read_longest(self, text: [u8], with_operators: Bool) -> Lexeme
   }
 }
 
-fn read_comment(form: CommentForm, text: [u8]) -> Lexeme fails ScanProblem {
+inline fn read_comment(form: CommentForm, text: [u8]) -> Lexeme fails ScanProblem {
   proved require form.is_valid() and text.size >= form.open.size
   claim if succeeds { lexemes.read_by(:comment(form), text) == result.reading() }
   claim if fails problem { lexemes.read_by(:comment(form), text) == :refused(problem) }
