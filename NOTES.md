@@ -1,7 +1,7 @@
 # Notes
 
 ## Open questions
-- **Where a pattern is unclear and would lose, may an operator win?** Here it may, as if the form weren't declared. That only shows if an operator is longer still than what beats the pattern. With `//` comments and an operator `///`, `} /// a` has that operator, though it would have a comment if the pattern were allowed. Refusing such a text would avoid the guess.
+- **What should a width do with a space where a line break would matter?** A line feed there would be a new token, against rules 1 and 4, so here the space stays. Wrapping passes over it, and measures up to the next space that can be wrapped, so an earlier one may take the line feed. With the width 9, and line breaks that matter after `return`, `a return b` gives `a<LF>return b`. Measuring only up to the space that has to stay would leave that line too long.
 
 ## Rules that must always hold
 1. My compact text scans to exactly the tokens that I wrote, in the same order.
@@ -14,6 +14,7 @@
 8. A line comment in a text that's accepted ends at LF, at CR LF or at the end of the text, and holds no U+0085, U+2028 or U+2029 after its opener.
 9. Squeezing never makes a pattern out of other tokens, or other tokens out of a pattern.
 10. For a given syntax, time grows linearly with the text.
+11. A line width only turns some spaces between tokens into line feeds. The size of the compact text, its map and every refusal of a text are the same as without one.
 
 ## Other rules
 - Whitespace is a space, a tab, a line feed, a carriage return or a form feed.
@@ -24,12 +25,16 @@
 - A protected comment doesn't change whether the next line break matters. A line break inside one stays there, and isn't a token of its own.
 - A protected line comment keeps its trailing spaces. At the end of the text, no line feed follows it unless that line break matters.
 - An escaped line break stays in its string, even if the string isn't multiline.
+- With a line width, the spaces between tokens are taken from first to last. One becomes a line feed if its line would otherwise be longer than the width on reaching the next such space, the line's end or the text's end. A space where a line break would matter is passed over.
+- A line's length is in bytes, without its ending. A line ends at LF, at CR LF or at a lone CR, also inside a string or a protected comment.
+- A line width below 1 is refused.
 - A separator maps to the start of the gap that it replaced, and the end of the compact text to the end of the last token.
 - A syntax is refused if an opener is declared twice, if a string's or a comment's opener is also an operator, if a string's closer starts with its escape, if a nesting comment's opener starts with its closer, or if an entry of `after` or `not_after` isn't one token or is in both lists.
 - A marker is refused if its comment's opener, followed by the marker, starts with a longer comment opener. That's so even if the longer form would protect the comment too.
 - A pattern form is refused if its opener or closer is empty, if a delimiter, its escape or a class character holds whitespace, if its closer starts with its escape or with the character that begins a class, if its escape is a class character, or if an entry of its lists isn't one token or is in two of them.
 - An entry of any list is checked as if no pattern were declared, and never stands for a pattern. So listing the operator `||` says nothing about the empty pattern `||`.
 - A pattern's opener beats a word or a number of the same length. Of two patterns' openers, the longer wins.
+- Where a pattern is unclear and would lose, the text is read as if that form weren't declared. So with `//` comments and an operator `///`, `} /// a` has that operator.
 - One character may both begin and end a class. A class may be empty, so `[]` is a whole one.
 - A pattern's flags are the characters that may continue a word.
 - A line comment's marker may hold U+0085, U+2028 or U+2029, though any text that uses it is refused.
