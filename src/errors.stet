@@ -14,6 +14,7 @@ pub table SyntaxProblem | description: Str {
   no_closer             | "has no closer, so the comment can't nest"
   hidden                | "makes its comment start with a longer comment opener"
   starts_pattern_closer | "also starts its pattern's closer"
+  below_one             | "is less than 1"
 }
 
 // `part` says what was being declared, such as "operator", and `value` is what was given for it.

@@ -19,6 +19,9 @@ pub data Syntax {
   comments: List<CommentForm> = [],
   line_breaks: LineBreaks = LineBreaks {},
   patterns: List<PatternForm> = [],
+  // In bytes, and at least 1. Longer lines are wrapped at the spaces that remain between tokens,
+  // except where a line break would matter. No gap is opened, so a line may still be longer.
+  line_width: Int? = none,
 }
 
 internal spec fn Syntax.is_valid(self) -> Bool { @has_valid_forms() and @line_breaks.is_valid() }
@@ -39,6 +42,9 @@ internal fn Syntax.check(self) {
   @check_openers()
   @line_breaks.check()
   comments.check_hidden_markers(@comments)
+  if @line_width is some(width) and width < 1 {
+    fail InvalidSyntax { part: "line width", value: "{width}", problem: :below_one }
+  }
 }
 
 fn Syntax.check_forms(self) {
