@@ -31,6 +31,7 @@ import ./src/strings
 import ./src/syntax
 import ./src/token
 import ./src/words
+import ./src/wrapping
 
 // For declaring a notation.
 pub type Syntax = syntax.Syntax
@@ -60,7 +61,7 @@ pub type ScanError = errors.ScanError
 pub type ScanProblem = errors.ScanProblem
 
 // A syntax that has been checked and prepared. Make one, and use it for any number of texts.
-pub type Squeezer { scanner: Scanner }
+pub type Squeezer { scanner: Scanner, line_width: Int? }
 
 pub spec fn Squeezer.declared(self) -> Syntax { @scanner.syntax }
 
@@ -69,10 +70,11 @@ pub fn Squeezer.new(declared: Syntax) -> Squeezer fails InvalidSyntax {
   claim terminates
   claim if succeeds { result.declared() == declared }
 
-  Squeezer { scanner: Scanner.new(declared) }
+  Squeezer { scanner: Scanner.new(declared), line_width: declared.line_width }
 }
 
-// Returns the text with every needless gap closed. It fails exactly when `scan` does.
+// Returns the text with every needless gap closed, and its long lines wrapped if the syntax has a
+// width. It fails exactly when `scan` does.
 pub fn Squeezer.squeeze(self, source: Str) -> Compact fails ScanError {
   spec pieces = pieces_of(@declared(), source.bytes, no_past())
 
@@ -87,10 +89,16 @@ pub fn Squeezer.squeeze(self, source: Str) -> Compact fails ScanError {
   claim if succeeds { result.text.bytes == compact_from(@declared(), pieces, 0) }
 
   tokens = @scan(source)
-  squeezed = compact.lay_out(tokens, gaps.find_needed(@scanner, tokens, proof_only(source.bytes)))
+  var squeezed =
+    compact.lay_out(tokens, gaps.find_needed(@scanner, tokens, proof_only(source.bytes)))
 
   proof compact.nothing_moves_later(squeezed, tokens, source.bytes, tokens.size)
   proof layout.text_is_as_defined(@declared(), squeezed, tokens, pieces, source.size, 0)
+
+  if @line_width is some(width) {
+    spaces = wrapping.find_wrappable(squeezed, tokens, @scanner.line_breaks)
+    compact.wrap(edit squeezed, spaces, width)
+  }
 
   squeezed
 }

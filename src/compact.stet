@@ -1,5 +1,6 @@
 // The result of squeezing: the compact text, and its map to the original.
 import ./token { Token, are_from, separator_after }
+import ./wrapping
 
 // Where one token starts in each of the two texts, as byte offsets.
 pub data Mapping { compact: Size, original: Size }
@@ -56,6 +57,11 @@ pub fn lay_out(tokens: [Token], is_separated: [Bool]) -> Compact {
   }
 
   Compact { text, map, original_end: tokens.last()?.end() else 0 }
+}
+
+// Wraps long lines at the spaces with these offsets. No token moves, so the map stays as it is.
+pub fn wrap(edit compact: Compact, spaces: [Size], width: Int) {
+  wrapping.wrap(edit compact.text, spaces, width)
 }
 
 // Converts a byte offset in the compact text to one in the original, by a binary search. A

@@ -39,7 +39,7 @@ pub type Scanner {
   rules_by_first_byte: List<List<Rule>>,
   // If the text after a token changes how that token is read, this many bytes of it already do.
   pub readonly lookahead: Size,
-  line_breaks: LineBreaks,
+  pub readonly line_breaks: LineBreaks,
   patterns: List<PatternForm>,
   // For a pattern's flags.
   words: WordForm,
