@@ -273,3 +273,26 @@ fn block_body(form: CommentForm, close: Str, inside: Str) -> Str? {
 
   inside[..at]
 }
+
+// Takes a text that was squeezed with no width, and wraps it. A space can be wrapped if the tokens
+// are the same with a line feed in its place.
+pub fn wrap(syntax: Syntax, compact: Str, width: Int) -> Text {
+  var spaces = List<Int>()
+  for at, byte in compact.bytes {
+    if byte == ' ' and scan(syntax, with_line_feed(compact, at)) == scan(syntax, compact) {
+      spaces.push(at)
+    }
+  }
+
+  var text = copy compact
+  for index, space in spaces {
+    before = text[..space].replace("\r", "\n").cut_last('\n')
+    after = text[space..(spaces.get(index + 1) else text.size)].replace("\r", "\n").cut('\n')
+    line = (before.1 else before.0) + after.0
+    if line.size > width { text = with_line_feed(text, space) }
+  }
+
+  text
+}
+
+fn with_line_feed(text: Str, at: Int) -> Text { text[..at] + "\n" + text[at + 1..] }

@@ -40,15 +40,39 @@ fn expect_rules(syntax: Syntax, squeezer: Squeezer, source: Str) {
   }
 }
 
-// Tries every text that's made of `count` of the pieces.
-fn expect_rules_for_all(syntax: Syntax, pieces: [Str], count: Int) {
-  squeezer = Squeezer.new(syntax)
+// With a width, the other rules still hold, and all that changes is what the model wraps.
+fn expect_rules_with_width(syntax: Syntax, width: Int, sources: [Text]) {
+  narrow = Syntax { ..syntax, line_width: width }
+  plain_squeezer = Squeezer.new(syntax)
+  squeezer = Squeezer.new(narrow)
+  for source in sources {
+    expect_rules(narrow, squeezer, source)
+
+    plain = plain_squeezer.squeeze(source) catch refusal {
+      expect squeezer.squeeze(source) fails ScanError { problem, position }
+        and ScanError { problem, position } == refusal
+      continue
+    }
+
+    wrapped = squeezer.squeeze(source)
+    expect wrapped.text == model.wrap(syntax, plain.text, width)
+    expect wrapped.map == plain.map and wrapped.original_end == plain.original_end
+  }
+}
+
+// Returns every text that's made of `count` of the pieces.
+fn all_texts(pieces: [Str], count: Int) -> List<Text> {
   var sources: List<Text> = [""]
   for _ in 0..count {
     sources = sources.flat_map(source => pieces.map(piece => source + piece))
   }
 
-  for source in sources { expect_rules(syntax, squeezer, source) }
+  sources
+}
+
+fn expect_rules_for_all(syntax: Syntax, pieces: [Str], count: Int) {
+  squeezer = Squeezer.new(syntax)
+  for source in all_texts(pieces, count) { expect_rules(syntax, squeezer, source) }
 }
 
 test "the rules hold for every short text of overlapping operators" {
@@ -128,6 +152,17 @@ test "the rules hold for every short text of slashes and what may come before th
   expect_rules_for_all(syntax, ["/", "}", "a", "()", " ", "\n"], count: 5)
 }
 
+test "the rules hold for every short text of spaces and line endings, at each narrow width" {
+  syntax = Syntax {
+    strings: [StringForm { open: "'", close: "'", is_multiline: true }],
+    comments: [CommentForm { open: "#", protected_by: [""] }],
+    line_breaks: LineBreaks { after: ["b"] },
+  }
+
+  sources = all_texts(["a ", "b ", "\n", "' \r'", "'\r\n'", "# \n"], count: 4)
+  expect_rules_with_width(syntax, each(1..=7), sources)
+}
+
 // Says what's wrong with a made-up comment form, if anything is.
 fn comment_problem(form: CommentForm) -> SyntaxProblem? {
   close = try form.close
@@ -172,5 +207,10 @@ test "the rules hold under made-up syntaxes" (seed: u64) {
   pattern_squeezer = Squeezer.new(patterned)
   for _ in 0..20 {
     expect_rules(patterned, pattern_squeezer, draw_source(edit rng, patterned))
+  }
+
+  for drawn in [syntax, patterned] {
+    sources = List.filled_by(10, _ => draw_source(edit rng, drawn))
+    expect_rules_with_width(drawn, rng.between(1, 12), sources)
   }
 }
