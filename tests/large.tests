@@ -62,3 +62,15 @@ test "long rows of protected comments between a pattern and the token before it"
   closed = "/*!*/".repeat(count)
   expect squeezed(by_lines, "a {spaced}\n{spaced}/ b /") == "a{closed}\n{closed}/ b /"
 }
+
+test "a long text that's wrapped at every space, at some or at none" {
+  source = "a b c d ".repeat(count)
+  for (line_width, expected) in [(1, "a\nb\nc\nd\n"), (7, "a b c d\n"), (source.size, "a b c d ")] {
+    expect squeezed(Syntax { ..syntax, line_width }, source) == expected.repeat(count).trim_end()
+  }
+}
+
+test "a long text with a width, whose spaces all have to stay" {
+  by_lines = Syntax { line_breaks: LineBreaks { after_words: true }, line_width: 1 }
+  expect squeezed(by_lines, "a ".repeat(count)) == "a ".repeat(count).trim_end()
+}
