@@ -13,6 +13,7 @@ import ./src/line_breaks
 import ./src/numbers
 import ./src/patterns
 import ./src/position
+import ./src/proofs/any_width { without_width }
 import ./src/proofs/comment_ends { line_comments_end_clearly }
 import ./src/proofs/layout
 import ./src/proofs/needed_spaces
@@ -20,18 +21,18 @@ import ./src/proofs/pattern_places
 import ./src/proofs/same_tokens
 import ./src/proofs/scanned
 import ./src/proofs/second_squeeze
+import ./src/proofs/wrapped_text
 import ./src/scanner { Scanner }
 import ./src/spec/between { have_the_line_breaks, leave_only_filler }
 import ./src/spec/contexts { no_past }
 import ./src/spec/lexemes
+import ./src/spec/lines { final_text, offset_of }
 import ./src/spec/places { are_in_place }
 import ./src/spec/scanning { are_pieces, pieces_of, unread }
-import ./src/spec/squeezing { compact_from }
 import ./src/strings
 import ./src/syntax
 import ./src/token
 import ./src/words
-import ./src/wrapping
 
 // For declaring a notation.
 pub type Syntax = syntax.Syntax
@@ -62,6 +63,7 @@ pub type ScanProblem = errors.ScanProblem
 
 // A syntax that has been checked and prepared. Make one, and use it for any number of texts.
 pub type Squeezer { scanner: Scanner, line_width: Int? }
+  claim @line_width == @scanner.syntax.line_width
 
 pub spec fn Squeezer.declared(self) -> Syntax { @scanner.syntax }
 
@@ -86,7 +88,18 @@ pub fn Squeezer.squeeze(self, source: Str) -> Compact fails ScanError {
   claim if succeeds { result.holds(@scan(source)) }
   claim if succeeds { result.opens_no_gap(@scan(source)) }
   claim if succeeds { result.text.size <= source.size }
-  claim if succeeds { result.text.bytes == compact_from(@declared(), pieces, 0) }
+  claim if succeeds { result.text.bytes == final_text(@declared(), pieces) }
+  claim if succeeds {
+    every i, mapping in result.map { mapping.compact == offset_of(@declared(), pieces, i) }
+  }
+
+  // No line is too long if it has a space that could be wrapped, and none is wrapped needlessly.
+  claim if succeeds {
+    match @declared().line_width {
+      some(width) => result.is_wrapped(@scan(source), @declared().line_breaks, width)
+      none => result.is_unwrapped(@scan(source))
+    }
+  }
 
   tokens = @scan(source)
   var squeezed =
@@ -96,8 +109,16 @@ pub fn Squeezer.squeeze(self, source: Str) -> Compact fails ScanError {
   proof layout.text_is_as_defined(@declared(), squeezed, tokens, pieces, source.size, 0)
 
   if @line_width is some(width) {
-    spaces = wrapping.find_wrappable(squeezed, tokens, @scanner.line_breaks)
-    compact.wrap(edit squeezed, spaces, width)
+    proof scanned.pieces_are_scanned(@declared(), source.bytes, no_past())
+    proof layout.spaces_are_as_defined(
+      @declared(),
+      squeezed,
+      tokens,
+      pieces,
+      source.size,
+      tokens.size,
+    )
+    compact.wrap(edit squeezed, tokens, @scanner.line_breaks, width)
   }
 
   squeezed
@@ -152,6 +173,7 @@ pub proof fn squeezing_keeps_the_tokens(squeezer: Squeezer, source: Str) {
 
   pieces = pieces_of(squeezer.declared(), source.bytes, no_past())
   scanned.pieces_are_scanned(squeezer.declared(), source.bytes, no_past())
+  wrapped_text.is_the_final_text(squeezer.declared(), pieces)
   same_tokens.compact_text_scans_back(squeezer.scanner, pieces, 0)
 }
 
@@ -160,8 +182,47 @@ pub proof fn squeezing_twice_changes_nothing(squeezer: Squeezer, source: Str) {
 
   pieces = pieces_of(squeezer.declared(), source.bytes, no_past())
   scanned.pieces_are_scanned(squeezer.declared(), source.bytes, no_past())
+  wrapped_text.is_the_final_text(squeezer.declared(), pieces)
   same_tokens.compact_text_scans_back(squeezer.scanner, pieces, 0)
-  second_squeeze.text_is_settled(squeezer.declared(), pieces, 0)
+  second_squeeze.final_text_is_settled(squeezer.declared(), pieces)
+}
+
+// The size, the map and every refusal are the same as with no width. Both texts hold their tokens
+// where that map says, so the spaces that differ are between tokens.
+pub proof fn a_width_only_turns_spaces_into_line_feeds(
+  plain: Squeezer,
+  narrow: Squeezer,
+  source: Str,
+) {
+  require plain.declared() == Syntax { ..narrow.declared(), line_width: none }
+
+  claim if plain.squeeze(source) fails error {
+    narrow.squeeze(source) fails same_error and same_error == error
+  }
+
+  claim if plain.squeeze(source) returns unwrapped {
+    narrow.squeeze(source) returns wrapped
+      and wrapped.map == unwrapped.map
+      and wrapped.original_end == unwrapped.original_end
+      and wrapped.text.size == unwrapped.text.size
+      and every at, byte in unwrapped.text.bytes {
+        wrapped.text[at] == byte or (byte == ' ' and wrapped.text[at] == '\n')
+      }
+  }
+
+  syntax = narrow.declared()
+  pieces = pieces_of(syntax, source.bytes, no_past())
+  refused = unread(syntax, source.bytes, no_past())
+  any_width.same_scan(syntax, source.bytes, no_past())
+  any_width.same_reading(syntax, refused.text, refused.past)
+  any_width.same_compact_text(syntax, pieces, 0)
+  wrapped_text.is_the_final_text(syntax, pieces)
+  wrapped_text.only_spaces_change(syntax, pieces, 0)
+  prove every i in 0..pieces.size {
+    offset_of(without_width(syntax), pieces, i) == offset_of(syntax, pieces, i)
+  } by {
+    any_width.same_compact_text(syntax, pieces, i)
+  }
 }
 
 // In a text that's accepted, each line comment ends at LF, at CR LF or at the end of the text.
@@ -199,7 +260,8 @@ pub proof fn every_remaining_space_is_needed(
 
   pieces = pieces_of(squeezer.declared(), source.bytes, no_past())
   scanned.pieces_are_scanned(squeezer.declared(), source.bytes, no_past())
-  if compact_from(squeezer.declared(), pieces, 0).get(at) is some(byte) and byte.is_space() {
+  wrapped_text.is_the_final_text(squeezer.declared(), pieces)
+  if final_text(squeezer.declared(), pieces).get(at) is some(byte) and byte.is_space() {
     needed_spaces.no_space_can_go(squeezer.scanner, pieces, at)
   }
 }

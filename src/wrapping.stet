@@ -1,30 +1,25 @@
-// Wraps the long lines of a compact text, by turning spaces between its tokens into line feeds.
-import ./compact { Compact }
-import ./line_breaks { LineBreaks }
+// Wraps the long lines of a text, by turning some of its spaces into line feeds.
 import ./position { line_ends }
-import ./token { Token }
-
-// Returns the offsets of the spaces that could be line feeds. That leaves out any where a line
-// break would matter, since it would be a new token.
-pub fn find_wrappable(compact: Compact, tokens: [Token], rules: LineBreaks) -> List<Size> {
-  proved require rules.is_valid() and compact.holds(tokens)
-
-  var spaces = List<Size>(), break_matters = false
-  for index, token in tokens {
-    break_matters = rules.matters_after(token, break_matters)
-    end = compact.map[index].compact + token.text.size
-    if not break_matters and compact.text.get(end) == ' ' { spaces.push(end) }
-  }
-
-  spaces
-}
+import ./spec/lines { are_spaces, wrapped }
 
 // Takes the spaces at these offsets from first to last. One becomes a line feed if its line would
 // otherwise be too long on reaching the next of them, or its own end.
-pub fn wrap(edit text: Text, spaces: [Size], width: Int) {
+pub fn wrap(edit text: Text, spaces: [Int], width: Int) {
+  proved require are_spaces(text.bytes, spaces)
+  claim never panics
+  claim text.bytes == wrapped((old text).bytes, spaces, width)
+
   var line_start = 0, done = 0
   for index, space in spaces {
+    invariant are_spaces(text.bytes, spaces[index..])
+    invariant 0 <= done <= (spaces.get(index) else text.size) <= text.size
+    invariant line_start == lines.line_start(text.bytes, done)
+    invariant wrapped(text.bytes, spaces[index..], width)
+      == wrapped((old text).bytes, spaces, width)
+
     for at in done..space {
+      invariant line_start == lines.line_start(text.bytes, at)
+
       if line_ends.has(text[at]) { line_start = at + 1 }
     }
 

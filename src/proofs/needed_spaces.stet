@@ -7,11 +7,11 @@ import ../scanner { Scanner }
 import ../spec/contexts { Past, no_past }
 import ../spec/lexemes
 import ../spec/scanning { Piece, past_after_lexeme, pieces_of }
-import ../spec/squeezing { compact_from, is_separated, run_reads_back, touches_next }
+import ../spec/squeezing { is_separated, run_reads_back, touches_next }
 import ../syntax { Syntax }
-import ../token { separator_after }
 import ./same_tokens { separator_is_no_token, starts_with_space }
 import ./scanned { are_scanned, past_before }
+import ./wrapped_text { separator, wrapped_from, wrapping_changes_no_reading }
 
 pub spec fn are_alike(left: [Piece], right: [Piece]) -> Bool {
   left.size == right.size
@@ -19,7 +19,7 @@ pub spec fn are_alike(left: [Piece], right: [Piece]) -> Bool {
 }
 
 pub proof fn no_space_can_go(scanner: Scanner, pieces: [Piece], at: Int) {
-  spec text = compact_from(scanner.syntax, pieces, 0)
+  spec text = wrapped_from(scanner.syntax, pieces, 0)
 
   require are_scanned(scanner.syntax, pieces, no_past()), 0 <= at < text.size, text[at].is_space()
 
@@ -40,7 +40,7 @@ spec fn could_stand_in(syntax: Syntax, pieces: [Piece], index: Int, text: [u8]) 
 
 proof fn none_can_go_from(scanner: Scanner, pieces: [Piece], index: Int, at: Int) {
   spec syntax = scanner.syntax
-  spec text = compact_from(syntax, pieces, index)
+  spec text = wrapped_from(syntax, pieces, index)
 
   require are_scanned(syntax, pieces, no_past()), 0 <= index < pieces.size
   require 0 <= at < text.size, text[at].is_space()
@@ -52,7 +52,7 @@ proof fn none_can_go_from(scanner: Scanner, pieces: [Piece], index: Int, at: Int
   if not could_stand_in(syntax, pieces, index, shorter) { return }
 
   size = pieces[index].text.size
-  rest = compact_from(syntax, pieces, index + 1)
+  rest = wrapped_from(syntax, pieces, index + 1)
   separator_is_no_token(scanner, pieces, index, rest)
 
   if pieces[index].kind is :line_break and at > 0 {
@@ -74,7 +74,7 @@ proof fn none_can_go_from(scanner: Scanner, pieces: [Piece], index: Int, at: Int
     none_can_go_from(scanner, pieces, index + 1, at - size)
   } else if at > size {
     later = rest.without(at - size - 1)
-    prove shorter[size..] == [u8(separator_after(pieces[index].kind))] + later
+    prove shorter[size..] == [separator(syntax, pieces, index)] + later
     prove not starts_with_space(later)
     separator_is_no_token(scanner, pieces, index, later)
     prove could_stand_in(syntax, pieces, index + 1, later)
@@ -82,6 +82,7 @@ proof fn none_can_go_from(scanner: Scanner, pieces: [Piece], index: Int, at: Int
   } else {
     // It's this token's separator that went, and that was kept because the run doesn't read back.
     prove shorter[size..] == rest
+    wrapping_changes_no_reading(scanner, pieces, index)
   }
 }
 
@@ -134,7 +135,7 @@ proof fn scanning_adds_no_ink(syntax: Syntax, text: [u8], past: Past) {
 proof fn text_has_just_the_tokens_ink(syntax: Syntax, pieces: [Piece], index: Int) {
   require 0 <= index <= pieces.size
   decreases pieces.size - index
-  claim ink(compact_from(syntax, pieces, index)) == total_ink(pieces[index..])
+  claim ink(wrapped_from(syntax, pieces, index)) == total_ink(pieces[index..])
 
   if index < pieces.size { text_has_just_the_tokens_ink(syntax, pieces, index + 1) }
 }

@@ -3,11 +3,11 @@ import ../scanner { Scanner, line_comment_ends_its_line, same_token }
 import ../spec/contexts { Past, no_past }
 import ../spec/forms { is_line_end }
 import ../spec/scanning { Piece, break_matters, first_line_break, pieces_of, unread }
-import ../spec/squeezing { compact_after, compact_from, is_separated, run_reads_back, touches_next }
+import ../spec/squeezing { compact_from, is_separated, run_reads_back, touches_next }
 import ../syntax { Syntax }
-import ../token { separator_after }
 import ./form_ends { agree }
 import ./scanned { are_scanned, past_before }
+import ./wrapped_text { separator, wrapped_after, wrapped_from, wrapping_changes_no_reading }
 
 // The same tokens, as they stand in the compact text.
 pub spec fn moved(syntax: Syntax, pieces: [Piece]) -> List<Piece> {
@@ -15,19 +15,19 @@ pub spec fn moved(syntax: Syntax, pieces: [Piece]) -> List<Piece> {
 
   claim result.size == pieces.size
   claim every i, piece in pieces {
-    result[i] == Piece { ..piece, size: piece.text.size, rest: compact_after(syntax, pieces, i) }
+    result[i] == Piece { ..piece, size: piece.text.size, rest: wrapped_after(syntax, pieces, i) }
   }
 
   range_list(0, pieces.size).map(i => Piece {
     ..pieces[i],
     size: pieces[i].text.size,
-    rest: compact_after(syntax, pieces, i),
+    rest: wrapped_after(syntax, pieces, i),
   })
 }
 
 pub proof fn compact_text_scans_back(scanner: Scanner, pieces: [Piece], index: Int) {
   spec syntax = scanner.syntax
-  spec text = compact_from(syntax, pieces, index)
+  spec text = wrapped_from(syntax, pieces, index)
 
   require are_scanned(syntax, pieces, no_past()), 0 <= index <= pieces.size
   decreases pieces.size - index
@@ -37,8 +37,8 @@ pub proof fn compact_text_scans_back(scanner: Scanner, pieces: [Piece], index: I
 
   if index == pieces.size { return }
   piece = pieces[index]
-  rest = compact_from(syntax, pieces, index + 1)
-  following = compact_after(syntax, pieces, index)
+  rest = wrapped_from(syntax, pieces, index + 1)
+  following = wrapped_after(syntax, pieces, index)
 
   compact_text_scans_back(scanner, pieces, index + 1)
   token_reads_back(scanner, pieces, index)
@@ -53,7 +53,7 @@ pub proof fn compact_text_scans_back(scanner: Scanner, pieces: [Piece], index: I
 // A token reads as itself where it stands in the compact text. If the gap after its run is closed,
 // that's why it was closed. Otherwise the run is as it was in the source, and then there's a space.
 proof fn token_reads_back(scanner: Scanner, pieces: [Piece], index: Int) {
-  spec following = compact_after(scanner.syntax, pieces, index)
+  spec following = wrapped_after(scanner.syntax, pieces, index)
 
   require are_scanned(scanner.syntax, pieces, no_past()), 0 <= index < pieces.size
   decreases pieces.size - index
@@ -64,6 +64,8 @@ proof fn token_reads_back(scanner: Scanner, pieces: [Piece], index: Int) {
     token_reads_back(scanner, pieces, index + 1)
   } else if index + 1 == pieces.size or is_separated(scanner.syntax, pieces, index) {
     whitespace_ends_a_run(scanner, pieces, index, following, 0)
+  } else {
+    wrapping_changes_no_reading(scanner, pieces, index)
   }
 }
 
@@ -121,7 +123,7 @@ proof fn whitespace_ends_a_run(
 pub proof fn separator_is_no_token(scanner: Scanner, pieces: [Piece], index: Int, rest: [u8]) {
   spec syntax = scanner.syntax
   spec piece = pieces[index]
-  spec text = [u8(separator_after(piece.kind))] + rest
+  spec text = [separator(syntax, pieces, index)] + rest
 
   require are_scanned(syntax, pieces, no_past()), 0 <= index < pieces.size
 

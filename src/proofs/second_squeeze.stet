@@ -1,11 +1,34 @@
 // A second squeeze keeps just the same separators. Its runs are longer, but each ends with the run
 // that needed the separator the first time.
+import ../spec/lines { final_text, is_wrappable, wrappable_spaces }
 import ../spec/scanning { Piece }
 import ../spec/squeezing { compact_from, is_separated, run_reads_back, touches_next }
 import ../syntax { Syntax }
 import ./same_tokens { moved }
 
-pub proof fn text_is_settled(syntax: Syntax, pieces: [Piece], index: Int) {
+pub proof fn final_text_is_settled(syntax: Syntax, pieces: [Piece]) {
+  claim final_text(syntax, moved(syntax, pieces)) == final_text(syntax, pieces)
+
+  text_is_settled(syntax, pieces, 0)
+  spaces_are_settled(syntax, pieces, pieces.size)
+}
+
+proof fn spaces_are_settled(syntax: Syntax, pieces: [Piece], count: Int) {
+  require 0 <= count <= pieces.size
+  decreases count
+  claim wrappable_spaces(syntax, moved(syntax, pieces), count)
+    == wrappable_spaces(syntax, pieces, count)
+
+  if count == 0 { return }
+  spaces_are_settled(syntax, pieces, count - 1)
+  text_is_settled(syntax, pieces, 0)
+  text_is_settled(syntax, pieces, count - 1)
+  text_is_settled(syntax, pieces, count)
+  prove is_wrappable(syntax, moved(syntax, pieces), count - 1)
+    == is_wrappable(syntax, pieces, count - 1)
+}
+
+proof fn text_is_settled(syntax: Syntax, pieces: [Piece], index: Int) {
   require 0 <= index <= pieces.size
   decreases pieces.size - index
   claim compact_from(syntax, moved(syntax, pieces), index) == compact_from(syntax, pieces, index)

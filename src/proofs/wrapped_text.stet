@@ -1,0 +1,197 @@
+// The wrapped text, taken token by token. It has the compact text's tokens and gaps, and a token
+// reads the same whichever of the two follows it.
+import ../scanner { Scanner, line_comment_ends_its_line, same_token }
+import ../spec/contexts { no_past }
+import ../spec/lines { final_text, is_wrappable, offset_of, wrappable_spaces }
+import ../spec/scanning { Piece }
+import ../spec/squeezing { compact_from, is_separated, run_reads_back, touches_next }
+import ../syntax { Syntax }
+import ../token { separator_after }
+import ./form_ends { agree }
+import ./scanned { are_scanned }
+
+// What stands after a token in the wrapped text, if anything does.
+pub spec fn separator(syntax: Syntax, pieces: [Piece], index: Int) -> u8 {
+  opaque
+
+  require 0 <= index < pieces.size
+  claim result == separator_after(pieces[index].kind)
+    or (result == '\n' and is_wrappable(syntax, pieces, index))
+
+  is_wrapped = is_wrappable(syntax, pieces, index)
+    and final_text(syntax, pieces).get(offset_of(syntax, pieces, index + 1) - 1) == '\n'
+  if is_wrapped { '\n' } else { separator_after(pieces[index].kind) }
+}
+
+// The wrapped text from the token at an index to the end.
+pub spec fn wrapped_from(syntax: Syntax, pieces: [Piece], index: Int) -> [u8] {
+  decreases max(pieces.size - index, 0)
+  claim result.size == compact_from(syntax, pieces, index).size
+
+  piece = pieces.get(index) else return []
+  rest = wrapped_from(syntax, pieces, index + 1)
+  if is_separated(syntax, pieces, index) {
+    piece.text + ([separator(syntax, pieces, index)] + rest)
+  } else {
+    piece.text + rest
+  }
+}
+
+// The wrapped text after the token at an index, including any separator.
+pub spec fn wrapped_after(syntax: Syntax, pieces: [Piece], index: Int) -> [u8] {
+  require 0 <= index < pieces.size
+  claim wrapped_from(syntax, pieces, index) == pieces[index].text + result
+
+  rest = wrapped_from(syntax, pieces, index + 1)
+  if is_separated(syntax, pieces, index) { [separator(syntax, pieces, index)] + rest } else { rest }
+}
+
+pub proof fn is_the_final_text(syntax: Syntax, pieces: [Piece]) {
+  claim wrapped_from(syntax, pieces, 0) == final_text(syntax, pieces)
+
+  ends_the_final_text(syntax, pieces, 0)
+}
+
+proof fn ends_the_final_text(syntax: Syntax, pieces: [Piece], index: Int) {
+  spec text = final_text(syntax, pieces)
+  spec start = offset_of(syntax, pieces, index)
+
+  require 0 <= index <= pieces.size
+  decreases pieces.size - index
+
+  claim 0 <= start <= text.size and wrapped_from(syntax, pieces, index) == text[start..]
+
+  if index == pieces.size { return }
+  ends_the_final_text(syntax, pieces, index + 1)
+  token_is_kept(syntax, pieces, index)
+}
+
+proof fn token_is_kept(syntax: Syntax, pieces: [Piece], index: Int) {
+  spec text = final_text(syntax, pieces)
+  spec start = offset_of(syntax, pieces, index)
+  spec end = start + pieces[index].text.size
+
+  require 0 <= index < pieces.size
+
+  claim 0 <= start and end <= text.size and text[start..end] == pieces[index].text
+  claim if is_separated(syntax, pieces, index) { text.get(end) == separator(syntax, pieces, index) }
+
+  ends_the_compact_text(syntax, pieces, index)
+  only_separators_are_wrappable(syntax, pieces, pieces.size, index)
+  unfold separator(syntax, pieces, index)
+  prove every at in start..end { text[at] == compact_from(syntax, pieces, 0)[at] }
+}
+
+proof fn ends_the_compact_text(syntax: Syntax, pieces: [Piece], index: Int) {
+  spec text = compact_from(syntax, pieces, 0)
+  spec start = offset_of(syntax, pieces, index)
+
+  require 0 <= index <= pieces.size
+  decreases index
+
+  claim 0 <= start <= text.size and compact_from(syntax, pieces, index) == text[start..]
+
+  if index > 0 { ends_the_compact_text(syntax, pieces, index - 1) }
+}
+
+proof fn only_separators_are_wrappable(syntax: Syntax, pieces: [Piece], count: Int, index: Int) {
+  spec start = offset_of(syntax, pieces, index)
+  spec next = offset_of(syntax, pieces, index + 1)
+
+  require 0 <= count <= pieces.size, 0 <= index < pieces.size
+  decreases count
+
+  claim every space in wrappable_spaces(syntax, pieces, count) {
+    if start <= space < next { is_wrappable(syntax, pieces, index) and space == next - 1 }
+  }
+
+  if count == 0 { return }
+  only_separators_are_wrappable(syntax, pieces, count - 1, index)
+  if count <= index { offsets_grow(syntax, pieces, count, index) }
+  if count > index + 1 { offsets_grow(syntax, pieces, index + 1, count - 1) }
+}
+
+proof fn offsets_grow(syntax: Syntax, pieces: [Piece], index: Int, later: Int) {
+  require 0 <= index <= later <= pieces.size
+  decreases later - index
+  claim offset_of(syntax, pieces, index) <= offset_of(syntax, pieces, later)
+
+  if index < later { offsets_grow(syntax, pieces, index + 1, later) }
+}
+
+pub proof fn only_spaces_change(syntax: Syntax, pieces: [Piece], index: Int) {
+  spec wrapped = wrapped_from(syntax, pieces, index)
+
+  require 0 <= index <= pieces.size
+  decreases pieces.size - index
+
+  claim every at, byte in compact_from(syntax, pieces, index) {
+    wrapped[at] == byte or (byte == ' ' and wrapped[at] == '\n')
+  }
+
+  if index < pieces.size { only_spaces_change(syntax, pieces, index + 1) }
+}
+
+// The two texts are the same up to their next separator, and no token looks past one.
+pub proof fn wrapping_changes_no_reading(scanner: Scanner, pieces: [Piece], index: Int) {
+  spec syntax = scanner.syntax
+  spec plain = compact_from(syntax, pieces, index + 1)
+  spec wrapped = wrapped_from(syntax, pieces, index + 1)
+
+  require are_scanned(syntax, pieces, no_past()), 0 <= index < pieces.size
+
+  claim run_reads_back(syntax, pieces, index, wrapped)
+    == run_reads_back(syntax, pieces, index, plain)
+
+  shared = size_to_separator(syntax, pieces, index + 1)
+  same_to_separator(syntax, pieces, index + 1)
+  prove plain.get(0) == wrapped.get(0) and plain.get(0) != '\r'
+  same_run(scanner, pieces, index, plain, wrapped, shared)
+  same_run(scanner, pieces, index, wrapped, plain, shared)
+}
+
+spec fn size_to_separator(syntax: Syntax, pieces: [Piece], index: Int) -> Int {
+  decreases max(pieces.size - index, 0)
+
+  piece = pieces.get(index) else return 0
+  if is_separated(syntax, pieces, index) { return piece.text.size }
+  piece.text.size + size_to_separator(syntax, pieces, index + 1)
+}
+
+proof fn same_to_separator(syntax: Syntax, pieces: [Piece], index: Int) {
+  spec plain = compact_from(syntax, pieces, index)
+  spec wrapped = wrapped_from(syntax, pieces, index)
+  spec shared = size_to_separator(syntax, pieces, index)
+
+  require 0 <= index <= pieces.size
+  decreases pieces.size - index
+
+  claim agree(plain, wrapped, shared, shared, 1) and agree(wrapped, plain, shared, shared, 1)
+
+  if index < pieces.size { same_to_separator(syntax, pieces, index + 1) }
+}
+
+proof fn same_run(scanner: Scanner, pieces: [Piece], index: Int, a: [u8], b: [u8], shared: Int) {
+  spec syntax = scanner.syntax
+
+  require are_scanned(syntax, pieces, no_past()), 0 <= index < pieces.size
+  require agree(a, b, shared, shared, 1), a.get(0) == b.get(0), a.get(0) != '\r'
+  decreases index
+
+  claim if run_reads_back(syntax, pieces, index, a) { run_reads_back(syntax, pieces, index, b) }
+
+  if not run_reads_back(syntax, pieces, index, a) { return }
+  piece = pieces[index]
+  size = piece.text.size
+  if piece.kind is :line_comment {
+    line_comment_ends_its_line(syntax, piece.text + a, piece.past, size)
+  }
+
+  if piece.kind is not :line_break {
+    same_token(scanner, piece.text + a, piece.text + b, piece.past, size + shared, piece.kind, size)
+  }
+
+  if touches_next(pieces, index - 1) {
+    same_run(scanner, pieces, index - 1, piece.text + a, piece.text + b, size + shared)
+  }
+}
