@@ -13,7 +13,7 @@ import ./src/line_breaks
 import ./src/numbers
 import ./src/patterns
 import ./src/position
-import ./src/proofs/any_width { without_width }
+import ./src/proofs/any_width
 import ./src/proofs/comment_ends { line_comments_end_clearly }
 import ./src/proofs/layout
 import ./src/proofs/needed_spaces
@@ -213,16 +213,10 @@ pub proof fn a_width_only_turns_spaces_into_line_feeds(
   syntax = narrow.declared()
   pieces = pieces_of(syntax, source.bytes, no_past())
   refused = unread(syntax, source.bytes, no_past())
-  any_width.same_scan(syntax, source.bytes, no_past())
   any_width.same_reading(syntax, refused.text, refused.past)
   any_width.same_compact_text(syntax, pieces, 0)
   wrapped_text.is_the_final_text(syntax, pieces)
   wrapped_text.only_spaces_change(syntax, pieces, 0)
-  prove every i in 0..pieces.size {
-    offset_of(without_width(syntax), pieces, i) == offset_of(syntax, pieces, i)
-  } by {
-    any_width.same_compact_text(syntax, pieces, i)
-  }
 }
 
 // In a text that's accepted, each line comment ends at LF, at CR LF or at the end of the text.

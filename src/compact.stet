@@ -122,7 +122,6 @@ fn Compact.find_wrappable(self, tokens: [Token], rules: LineBreaks) -> List<Int>
   var spaces = List<Int>(), break_matters = false
   for index, token in tokens {
     invariant break_matters == break_matters_after(tokens[..index], rules)
-    invariant spaces == @wrappable(tokens, rules, index) and are_spaces(@text.bytes, spaces)
     invariant spaces.size <= index and every space in spaces { space <= @start_of(index) }
 
     break_matters = rules.matters_after(token, break_matters)

@@ -13,6 +13,8 @@ pub fn wrap(edit text: Text, spaces: [Int], width: Int) {
   for index, space in spaces {
     invariant are_spaces(text.bytes, spaces[index..])
     invariant 0 <= done <= (spaces.get(index) else text.size) <= text.size
+
+    // The last space hasn't been looked at since it was decided, and may have started a new line.
     invariant line_start == lines.line_start(text.bytes, done)
     invariant wrapped(text.bytes, spaces[index..], width)
       == wrapped((old text).bytes, spaces, width)

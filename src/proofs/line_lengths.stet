@@ -18,17 +18,10 @@ pub proof fn every_space_suits_the_width(text: [u8], spaces: [Int], width: Int) 
   decided = if is_too_long { text.with_item_at(space, '\n') } else { text }
   every_space_suits_the_width(decided, spaces[1..], width)
 
-  prove after == wrapped(decided, spaces[1..], width)
   prove every at in 0..next { after[at] == decided[at] }
   prove line_start(after, space) == line_start(text, space)
-  prove line_end(after, space + 1) >= reach
   if line_end(after, space + 1) > reach {
     // The line goes on past the next space, which found that it fits.
     prove reach == next and spaces.size > 1
-    prove suits_width(after, next, width)
-    prove line_end(after, next + 1) == line_end(after, space + 1)
-    prove is_too_long or line_start(after, next) == line_start(after, space)
   }
-
-  prove suits_width(after, space, width)
 }

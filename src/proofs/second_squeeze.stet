@@ -22,10 +22,6 @@ proof fn spaces_are_settled(syntax: Syntax, pieces: [Piece], count: Int) {
   if count == 0 { return }
   spaces_are_settled(syntax, pieces, count - 1)
   text_is_settled(syntax, pieces, 0)
-  text_is_settled(syntax, pieces, count - 1)
-  text_is_settled(syntax, pieces, count)
-  prove is_wrappable(syntax, moved(syntax, pieces), count - 1)
-    == is_wrappable(syntax, pieces, count - 1)
 }
 
 proof fn text_is_settled(syntax: Syntax, pieces: [Piece], index: Int) {

@@ -56,7 +56,4 @@ proof fn wrappable_follows_its_token(
 
   if count == 0 { return }
   wrappable_follows_its_token(compact, tokens, rules, count - 1, index)
-  prove if compact.is_wrappable(tokens, rules, count - 1) {
-    compact.gap_after(tokens, count - 1) == 1
-  }
 }

@@ -79,7 +79,6 @@ proof fn token_is_kept(syntax: Syntax, pieces: [Piece], index: Int) {
   ends_the_compact_text(syntax, pieces, index)
   only_separators_are_wrappable(syntax, pieces, pieces.size, index)
   unfold separator(syntax, pieces, index)
-  prove every at in start..end { text[at] == compact_from(syntax, pieces, 0)[at] }
 }
 
 proof fn ends_the_compact_text(syntax: Syntax, pieces: [Piece], index: Int) {
@@ -145,7 +144,6 @@ pub proof fn wrapping_changes_no_reading(scanner: Scanner, pieces: [Piece], inde
 
   shared = size_to_separator(syntax, pieces, index + 1)
   same_to_separator(syntax, pieces, index + 1)
-  prove plain.get(0) == wrapped.get(0) and plain.get(0) != '\r'
   same_run(scanner, pieces, index, plain, wrapped, shared)
   same_run(scanner, pieces, index, wrapped, plain, shared)
 }
