@@ -59,6 +59,7 @@ demo/main.stet declares a part of standard SQL and a small script language. Buil
 | `comments` | Each `CommentForm`: its `open`, its `close` unless it runs to the end of the line, and whether it `nests`, which needs a `close`. A comment is kept if its body starts with a marker in `protected_by`. A marker can't contain its form's whole closer, and a line comment's can't contain LF or CR. Nor may the opener and a marker together start with a longer comment opener, which would win. |
 | `line_breaks` | After which tokens a line break matters: `after_words`, `after_numbers`, `after_strings` and `after_operators`, with the lists `after` and `not_after` for particular tokens. `after_strings` covers patterns too. |
 | `patterns` | Each `PatternForm`, such as a regular expression: its `open`, `close` and `escape`, the two characters that begin and end a `class`, whether it `takes_flags`, and where it may open. See [Patterns](#patterns). |
+| `line_width` | The length in bytes past which a line is wrapped, if it can be. By default there's none. See [Wrapping long lines](#wrapping-long-lines). |
 
 At each place the longest match wins, and a string, a comment or a pattern competes with just its opener. In a tie, an opener or an operator beats a number, which beats a word. Case always matters.
 
@@ -85,15 +86,31 @@ A pattern's opener may also be an operator, so the token before decides, passing
 | `unclear_after` | Tokens after which it's unclear, such as `}`. If the pattern would win there, the text is refused with `unclear_pattern`, at the opener. |
 | `opens_after_line_break` | Whether it may open after any line break that matters, whatever the lists say. This is for notations with a statement on each line, and is off by default. |
 
-Where a pattern may open and its opener comes next, no operator competes, not even a longer one such as `/=`. Anything else that's longer than the opener still wins, so `//` opens a comment. Where it may not open, the form plays no part.
+Where a pattern may open and its opener comes next, no operator competes, not even a longer one such as `/=`. Anything else that's longer than the opener still wins, so `//` opens a comment. Where it may not open, or is unclear and would lose, the form plays no part.
 
 **One token can't always settle it.** If patterns may not open after `)`, then `if (a) /b c/` is read as division. So the pattern in `if (a) /b + c/` loses its spaces, with no error. To have such a text refused, list `)` in `unclear_after`, though that refuses `(a) / 2` as well.
+
+## Wrapping long lines
+
+With a `line_width`, some of the spaces that remain between tokens become line feeds. The size of the compact text, its map and every refusal stay the same. Under `Syntax { operators: [",", "="], line_width: 14 }`, the text `select a , b from t where a = c` becomes:
+
+```
+select a,b
+from t where
+a=c
+```
+
+The spaces are taken from first to last. One becomes a line feed if its line would otherwise be longer than the width on reaching the next such space, the line's end or the text's end. A line of exactly the width fits. Its ending doesn't count, and it may also end inside a string or a protected comment.
+
+**A line may still be longer than the width, with no error.** No gap is opened and no token is split, so a long list with only commas between its items stays on one line. And a space is passed over where a line break would matter, since a line feed there would be a new token. With `after_words`, `let x` is never split.
+
+If the text's real reader cares about a line break that `line_breaks` doesn't declare, wrapping may put one there.
 
 ## Calls
 
 | Call | What it does |
 |-|-|
-| `Squeezer.new(syntax)` | Prepares a syntax for any number of texts. It fails with `InvalidSyntax` if, for example, an operator or a delimiter is empty, contains whitespace or is ambiguous, or if a comment's marker or `nests` breaks a rule in the table above. NOTES.md has the other rules. |
+| `Squeezer.new(syntax)` | Prepares a syntax for any number of texts. It fails with `InvalidSyntax` if, for example, an operator or a delimiter is empty, contains whitespace or is ambiguous, if the line width is below 1, or if a comment's marker or `nests` breaks a rule in the table above. NOTES.md has the other rules. |
 | `squeezer.squeeze(source)` | Returns a `Compact`. It fails with a `ScanError`, which has a position, at an undeclared character, an unclosed string, comment or pattern, a line comment whose end is unclear, or where it's unclear whether a pattern opens. |
 | `squeezer.scan(source)` | Returns the tokens, including protected comments and the line breaks that matter. |
 | `compact.text`, `compact.map` | The compact text, and each token's byte offset in both texts. |
@@ -111,16 +128,18 @@ For a given syntax, time and memory grow linearly with the text. Squeezing a mil
 - No line break that matters is lost, and none is made up. Each is written as one line feed. One inside a string or a protected comment just stays as it was.
 - If you remove any one space, line break or other byte of whitespace from the compact text, it has different tokens or doesn't scan.
 - Squeezing the compact text again succeeds, and gives the same text.
-- Between two tokens there's at most one space, or one line feed after a line comment. Tokens that touched still touch, and the text never gets longer.
+- Between two tokens there's at most one separator. It's a line feed after a line comment or where a line was wrapped, and otherwise a space. Tokens that touched still touch, and the text never gets longer.
+- A width only turns some spaces between tokens into line feeds, by the rule above. The size of the compact text, its map and every refusal are the same as without one.
+- A line that's longer than the width has no space between tokens, except where a line break would matter. No line is wrapped if it and the next would fit as one.
 - An offset in any token maps to the same place in that token in the original. A separator, or the end of the text, maps to just after the token before it. For a line break, that's after the whole of a CR LF.
 - In a text that's accepted, each line comment ends at LF, at CR LF or at the end of the text, and holds no U+0085, U+2028 or U+2029 after its opener.
 - Scanning and squeezing refuse a text only where no declared token starts, at an unclosed string, comment or pattern, at a line comment whose end is unclear, or where a pattern would win and it's unclear whether it may open. Both report the first such problem and its offset.
 - Each call in the table above always ends, and never panics, given enough memory.
 
-**Where the proofs stop.** What a declaration means, such as what makes a number, protects a comment or lets a pattern open, is defined in src/spec/, and the scanner is proved to follow that definition. A misreading that's in both would get past the proofs. They also trust Stet's Unicode tables, and can't know whether your declaration matches the text's real reader.
+**Where the proofs stop.** What a declaration means, such as what makes a number, protects a comment, lets a pattern open or wraps a line, is defined in src/spec/, and the code is proved to follow that definition. A misreading that's in both would get past the proofs. They also trust Stet's Unicode tables, and can't know whether your declaration matches the text's real reader.
 
 **Only tested:**
-- That definition is the one that this page describes. The package is compared with a separate, plain scanner, on all short texts over a few troublesome alphabets and on random texts under random syntaxes. Unicode's kinds of word character are tested by examples.
+- That definition is the one that this page describes. The package is compared with a separate, plain scanner and wrapper, on all short texts over a few troublesome alphabets and on random texts under random syntaxes. Unicode's kinds of word character are tested by examples.
 - Which syntaxes `Squeezer.new` accepts and refuses, and the defaults of each form.
 - Lines, columns and the wording of errors.
 - Long texts don't take quadratic time.

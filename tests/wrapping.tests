@@ -34,6 +34,11 @@ test "a line of exactly the width fits" {
   expect wrapped(26, query) == "select a,b from t where\na=1"
 }
 
+test "the README's example" {
+  syntax = Syntax { operators: [",", "="], line_width: 14 }
+  expect squeezed(syntax, "select a , b from t where a = c") == "select a,b\nfrom t where\na=c"
+}
+
 test "each line takes as much as fits" {
   expect wrapped(15, query) == "select a,b from\nt where a=1"
   expect wrapped(14, query) == "select a,b\nfrom t where\na=1"
