@@ -24,7 +24,7 @@ proof fn spaces_are_settled(syntax: Syntax, pieces: [Piece], count: Int) {
   text_is_settled(syntax, pieces, 0)
 }
 
-proof fn text_is_settled(syntax: Syntax, pieces: [Piece], index: Int) {
+pub proof fn text_is_settled(syntax: Syntax, pieces: [Piece], index: Int) {
   require 0 <= index <= pieces.size
   decreases pieces.size - index
   claim compact_from(syntax, moved(syntax, pieces), index) == compact_from(syntax, pieces, index)
