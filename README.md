@@ -144,4 +144,4 @@ For a given syntax, time and memory grow linearly with the text. Squeezing a mil
 - Lines, columns and the wording of errors.
 - Long texts don't take quadratic time.
 
-No rule rests on a check at run time. The claims are in squeeze.stet and src/compact.stet, and the lemmas behind them are in src/proofs/.
+No rule rests on a check at run time. The claims are in squeeze.stet and src/compact.stet, and the lemmas behind them are in src/proofs/. `sh slow/new_user.sh` proves them from a new program, and runs the example at the top of this page.
