@@ -121,25 +121,27 @@ For a given syntax, time and memory grow linearly with the text. Squeezing a mil
 
 ## How far you can rely on it
 
-**Proved,** for every syntax that `Squeezer.new` accepts and every text:
+**Proved,** for every syntax that `Squeezer.new` accepts and every text. Here the tokens include protected comments and the line breaks that matter.
 - The compact text scans to exactly the same tokens as the original. Strings, patterns and protected comments come through byte for byte, and squeezing never makes a pattern out of other tokens, or other tokens out of a pattern.
-- Where a pattern may open and its opener comes next, no operator is read. No pattern is read anywhere else, and none holds LF or CR.
+- A pattern is read only where one may open, and there its opener is never taken for an operator. No pattern holds LF or CR.
 - Nothing is dropped but whitespace and whole, unprotected comments.
-- No line break that matters is lost, and none is made up. Each is written as one line feed. One inside a string or a protected comment just stays as it was.
+- No line break that matters is lost, and none is made up. Each is written as one line feed. A line break inside a string or a protected comment stays as it was, but doesn't count as one that matters, even for `opens_after_line_break`.
 - If you remove any one space, line break or other byte of whitespace from the compact text, it has different tokens or doesn't scan.
 - Squeezing the compact text again succeeds, and gives the same text.
-- Between two tokens there's at most one separator. It's a line feed after a line comment or where a line was wrapped, and otherwise a space. Tokens that touched still touch, and the text never gets longer.
-- A width only turns some spaces between tokens into line feeds, by the rule above. The size of the compact text, its map and every refusal are the same as without one.
-- A line that's longer than the width has no space between tokens, except where a line break would matter. No line is wrapped if it and the next would fit as one.
-- An offset in any token maps to the same place in that token in the original. A separator, or the end of the text, maps to just after the token before it. For a line break, that's after the whole of a CR LF.
+- Between two tokens there's at most one separator. It's a line feed after a protected line comment or where a line was wrapped, and otherwise a space. Tokens that touched still touch, and the text never gets longer.
+- A width only turns some spaces between tokens into line feeds, as [Wrapping long lines](#wrapping-long-lines) says. The size of the compact text, its map and every refusal are the same as without one.
+- A line that's longer than the width has no space between tokens, except where a line break would matter. Wrapping never makes two lines that would fit as one.
+- An offset in any token maps to the same place in that token in the original. A separator, or the end of the text, maps to just after the token before it. A line feed that stands for CR LF maps to the CR, and if it ends the compact text, that end maps to just after the LF.
 - In a text that's accepted, each line comment ends at LF, at CR LF or at the end of the text, and holds no U+0085, U+2028 or U+2029 after its opener.
 - Scanning and squeezing refuse a text only where no declared token starts, at an unclosed string, comment or pattern, at a line comment whose end is unclear, or where a pattern would win and it's unclear whether it may open. Both report the first such problem and its offset.
 - Each call in the table above always ends, and never panics, given enough memory.
 
-**Where the proofs stop.** What a declaration means, such as what makes a number, protects a comment, lets a pattern open or wraps a line, is defined in src/spec/, and the code is proved to follow that definition. A misreading that's in both would get past the proofs. They also trust Stet's Unicode tables, and can't know whether your declaration matches the text's real reader.
+**Where the proofs stop.** They're about the tokens that your declaration finds, and can't know whether the text's real reader finds the same ones. If it doesn't, the text may be damaged with no error. For example, a division that's taken for a pattern's opener can cost a later string its spaces.
+
+What a declaration means, such as what makes a number, protects a comment, lets a pattern open or wraps a line, is defined in src/spec/. The code is proved to follow that definition, so a mistake that's in both would get past the proofs. They also trust Stet's Unicode tables.
 
 **Only tested:**
-- That definition is the one that this page describes. The package is compared with a separate, plain scanner and wrapper, on all short texts over a few troublesome alphabets and on random texts under random syntaxes. Unicode's kinds of word character are tested by examples.
+- The definition in src/spec/ matches this page. The package is compared with a separate, plain scanner and wrapper, on all short texts over a few troublesome alphabets and on random texts under random syntaxes. Unicode's kinds of word character are tested by examples.
 - Which syntaxes `Squeezer.new` accepts and refuses, and the defaults of each form.
 - Lines, columns and the wording of errors.
 - Long texts don't take quadratic time.
