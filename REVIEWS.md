@@ -20,3 +20,48 @@ Each of these follows README.md or NOTES.md, but could hurt a user, and none giv
 5. **A marker that an operator or a word hides is accepted,** though one that a longer comment opener hides is refused. With `#` comments protected by `!` and the operators `#!` and `,`, `#! keep , this<LF>a` gives `#!keep,this a`. With `REM` comments protected by `_KEEP`, `REM_KEEP a , b<LF>c` gives `REM_KEEP a,b c`. Should those syntaxes be refused too?
 6. **A protected comment inside an unprotected one goes with it.** Where comments nest, `a /* x /*! keep */ */ b` gives `a b`.
 7. **A line and column for every token takes quadratic time,** since each `Position.of` reads from the start of the text, which README.md doesn't say. Calling it for all of `compact.map` took 0.7 s for 64 KB, and 3 s for 128 KB. At that rate, 1 MB would take three minutes.
+
+## 2027-01-08, at cf69804
+
+**One bug found.** I looked where the review above didn't.
+
+### Bug: with a width, time is quadratic in a program that's built as JavaScript
+**Input.** In a new program that adds the package, run this with `stet run src/main.stet --js`:
+
+```stet
+import text/squeeze { Squeezer, Syntax }
+
+fn main() {
+  squeezer = Squeezer.new(Syntax { operators: [",", "=", ";"], line_width: 80 })
+  compact = squeezer.squeeze("select a , b from t where a = c ;\n".repeat(200_000))
+  Console.print("{compact.text.size}")
+}
+```
+
+**The right answer** takes about a second, as it does with no width. The ticket says that with a width "time stays linear", and so do README.md and rule 10 in NOTES.md. None of them leaves out JavaScript, which is one of the targets that a Stet program can be built for.
+
+**What it did.** It took 146 s in one run and over three minutes in another. Each doubling of the text takes four times as long:
+
+| Text | JavaScript, width 80 | JavaScript, no width | Wasm, width 80 | Native, width 80 |
+|-|-|-|-|-|
+| 0.85 MB | 2.6 s | 0.14 s | | |
+| 1.7 MB | 9 s | 0.2 s | | |
+| 3.4 MB | 35 s | 0.4 s | | |
+| 6.8 MB | 146 s | 0.8 s | 0.5 s | 0.2 s |
+
+A release build is no better, at 47 s for 3.4 MB. The project's own test "a long text that's wrapped at every space, at some or at none" also runs out of time under `stet test --js`, which the gate doesn't run.
+
+### What else I tried
+- **Other targets.** All 192 tests pass as Wasm, and no other test fails as JavaScript. On 90,000 random texts under 3,000 random syntaxes, JavaScript gave the same texts, maps and errors as a native build.
+- **Which syntaxes are refused.** A Python model of the rules in README.md and NOTES.md agreed with `Squeezer.new` on 200,000 random declarations, of which 45,000 were valid.
+- **Unicode words and positions.** Inside a word, each character that Unicode 14 assigns was accepted or refused as Python's tables predict. `Position.of` was right at every offset of 56,000 short texts, with every line ending and characters of one to four bytes.
+- **Speed with no width** is within 4% of what it was before the ticket, on 13.5 MB.
+- **One `Squeezer` as a constant,** shared by 64 jobs of `tasks.map`, gave the same texts as calls made one by one.
+
+### For the owner to decide
+These carry on from the seven above. Squeezing gives no error in any of them.
+
+8. **A protected comment can lose its own line.** If the line break before it doesn't matter, it's joined to the code above. Under a syntax like Go's, with `//` protected by `go:`, `var (<LF>//go:embed a.txt<LF>a string<LF>)` gives `var(//go:embed a.txt<LF>a string<LF>)`. Go compiles the first, and refuses the second for a "misplaced compiler directive". README.md doesn't warn of this.
+9. **A protected line comment at the end loses its line feed,** as NOTES.md says. With `--` protected by `!`, `a ; --! keep<LF>` gives `a;--! keep`. So if two compact scripts are joined, the second one's first line, which may be all of it, becomes part of that comment. The originals could be joined safely.
+10. **The demo's SQL doesn't nest its comments,** though standard SQL does, and people will copy it. `SELECT 1 /* a /* b */ -- c */ + 1` gives `SELECT 1`, which has lost the `+ 1` for a database that nests them. SQLite doesn't, so either choice needs a warning.
+11. **C reads on past a hexadecimal number that ends in `E`.** With the usual form for those, `int x = 0xFE + 1 ;` gives `int x=0xFE+1;`. gcc compiles the first, and refuses the second for the suffix `+1`.
