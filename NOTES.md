@@ -1,7 +1,7 @@
 # Notes
 
 ## Open questions
-- **What should a width do with a space where a line break would matter?** A line feed there would be a new token, against rules 1 and 4, so here the space stays. Wrapping passes over it, and measures up to the next space that can be wrapped, so an earlier one may take the line feed. With the width 9, and line breaks that matter after `return`, `a return b` gives `a<LF>return b`. Measuring only up to the space that has to stay would leave that line too long.
+There are none.
 
 ## Rules that must always hold
 1. My compact text scans to exactly the tokens that I wrote, in the same order.
@@ -25,7 +25,8 @@
 - A protected comment doesn't change whether the next line break matters. A line break inside one stays there, and isn't a token of its own.
 - A protected line comment keeps its trailing spaces. At the end of the text, no line feed follows it unless that line break matters.
 - An escaped line break stays in its string, even if the string isn't multiline.
-- With a line width, the spaces between tokens are taken from first to last. One becomes a line feed if its line would otherwise be longer than the width on reaching the next such space, the line's end or the text's end. A space where a line break would matter is passed over.
+- With a line width, the spaces between tokens are taken from first to last. One becomes a line feed if its line would otherwise be longer than the width on reaching the next such space, the line's end or the text's end.
+- A space stays where a line break would matter, and wrapping measures past it, so an earlier space may take the line feed. With the width 9, and line breaks that matter after `return`, `a return b` gives `a<LF>return b`.
 - A line's length is in bytes, without its ending. A line ends at LF, at CR LF or at a lone CR, also inside a string or a protected comment.
 - A line width below 1 is refused.
 - A separator maps to the start of the gap that it replaced, and the end of the compact text to the end of the last token.
