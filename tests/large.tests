@@ -1,5 +1,6 @@
-// Texts on which rescanning what's been squeezed so far would take quadratic time.
-import squeeze { CommentForm, LineBreaks, NumberForm, PatternForm, StringForm, Syntax }
+// Texts on which rescanning or copying what's been squeezed so far would take quadratic time.
+// test/other_builds.sh runs these as JavaScript and as Wasm too.
+import squeeze { CommentForm, LineBreaks, NumberForm, PatternForm, StringForm, Syntax, WordForm }
 import ./helpers { queries, scripts, slashes, squeezed, with_pattern }
 
 const count = 100_000
@@ -9,21 +10,29 @@ const syntax = Syntax {
   comments: [CommentForm { open: "/*", close: "*/", nests: true }],
 }
 
+// Tries the text with no width, and then with one that wraps every space that can be wrapped.
+fn expect_squeezed(declared: Syntax, source: Str, expected: Str) {
+  expect squeezed(declared, source) == expected
+
+  wrapped = squeezed(Syntax { ..declared, line_width: 1 }, source)
+  expect wrapped.replace("\n", " ") == expected.replace("\n", " ")
+}
+
 test "a long text in which every gap closes" {
-  expect squeezed(syntax, "( ".repeat(count)) == "(".repeat(count)
+  expect_squeezed(syntax, "( ".repeat(count), "(".repeat(count))
 }
 
 test "a long text that keeps nearly opening a comment" {
-  expect squeezed(syntax, "/ * ".repeat(count)) == "/ *".repeat(count)
+  expect_squeezed(syntax, "/ * ".repeat(count), "/ *".repeat(count))
 }
 
 test "a deeply nested comment" {
-  expect squeezed(syntax, "a{"/* ".repeat(count)}{"*/ ".repeat(count)}b") == "a b"
+  expect_squeezed(syntax, "a{"/* ".repeat(count)}{"*/ ".repeat(count)}b", "a b")
 }
 
 test "a long text of long tokens, which would be slow even to copy at each gap" {
   word = "a".repeat(50)
-  expect squeezed(syntax, "{word} ( ".repeat(count)) == "{word}(".repeat(count)
+  expect_squeezed(syntax, "{word} ( ".repeat(count), "{word}(".repeat(count))
 }
 
 test "a long text of numbers, strings, line comments and line breaks" {
@@ -34,22 +43,25 @@ test "a long text of numbers, strings, line comments and line breaks" {
     line_breaks: LineBreaks { after_strings: true },
   }
 
-  expect squeezed(script, "1.5 'a' #! b\r\n# c\r\n".repeat(count)) == "1.5'a'#! b\n".repeat(count)
+  expect_squeezed(script, "1.5 'a' #! b\r\n# c\r\n".repeat(count), "1.5'a'#! b\n".repeat(count))
 }
 
 test "a long text of line comments outside ASCII, and one long comment" {
-  expect squeezed(queries, "a --! é…\r\n".repeat(count) + "--" + "…".repeat(count))
-    == "a--! é…\n".repeat(count).trim_end()
+  expect_squeezed(
+    queries,
+    "a --! é…\r\n".repeat(count) + "--" + "…".repeat(count),
+    "a--! é…\n".repeat(count).trim_end(),
+  )
 }
 
 test "a long text of patterns, and one long pattern" {
   long = "/{`[/ ]\/ `.repeat(count)}/{"g".repeat(count)}"
-  expect squeezed(scripts, "/ a / / ".repeat(count) + long) == "/ a // ".repeat(count) + long
+  expect_squeezed(scripts, "/ a / / ".repeat(count) + long, "/ a // ".repeat(count) + long)
 }
 
 test "a long text that keeps nearly opening a pattern that nothing would close" {
   hashes = with_pattern(PatternForm { open: "++", close: "#" })
-  expect squeezed(hashes, "+ ".repeat(count)) == "+ ".repeat(count).trim_end()
+  expect_squeezed(hashes, "+ ".repeat(count), "+ ".repeat(count).trim_end())
 }
 
 test "long rows of protected comments between a pattern and the token before it" {
@@ -60,7 +72,17 @@ test "long rows of protected comments between a pattern and the token before it"
 
   spaced = "/*!*/ ".repeat(count)
   closed = "/*!*/".repeat(count)
-  expect squeezed(by_lines, "a {spaced}\n{spaced}/ b /") == "a{closed}\n{closed}/ b /"
+  expect_squeezed(by_lines, "a {spaced}\n{spaced}/ b /", "a{closed}\n{closed}/ b /")
+}
+
+test "a long text of words, operators and strings outside ASCII" {
+  wide = Syntax {
+    operators: ["≤"],
+    words: WordForm { allows_unicode: true },
+    strings: [StringForm { open: "«", close: "»" }],
+  }
+
+  expect_squeezed(wide, "é 𠀀 ≤ « ü » ".repeat(count), "é 𠀀≤« ü »".repeat(count))
 }
 
 test "a long text that's wrapped at every space, at some or at none" {

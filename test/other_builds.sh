@@ -1,0 +1,7 @@
+#!/bin/sh
+# Runs the long texts as JavaScript and as Wasm. What's cheap in a native build may not be in those:
+# JavaScript copies a whole string to change one byte of it.
+set -eu
+
+stet test tests/large.tests --js
+stet test tests/large.tests --wasm
