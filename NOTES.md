@@ -13,7 +13,7 @@ There are none.
 7. Nothing that I wrote is dropped but whitespace and unprotected comments.
 8. A line comment in a text that's accepted ends at LF, at CR LF or at the end of the text, and holds no U+0085, U+2028 or U+2029 after its opener.
 9. Squeezing never makes a pattern out of other tokens, or other tokens out of a pattern.
-10. For a given syntax, time grows linearly with the text.
+10. For a given syntax, time grows linearly with the text, with a width or without, in every kind of build.
 11. A line width only turns some spaces between tokens into line feeds. The size of the compact text, its map and every refusal of a text are the same as without one.
 
 ## Other rules

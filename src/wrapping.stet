@@ -9,25 +9,28 @@ pub fn wrap(edit text: Text, spaces: [Int], width: Int) {
   claim never panics
   claim text.bytes == wrapped((old text).bytes, spaces, width)
 
+  // As JavaScript, each change to a Text would copy all of it.
+  var bytes = replace(edit text, "").into_bytes()
   var line_start = 0, done = 0
   for index, space in spaces {
-    invariant are_spaces(text.bytes, spaces[index..])
-    invariant 0 <= done <= (spaces.get(index) else text.size) <= text.size
+    invariant is_utf8(bytes) and are_spaces(bytes, spaces[index..])
+    invariant 0 <= done <= (spaces.get(index) else bytes.size) <= bytes.size
 
     // The last space hasn't been looked at since it was decided, and may have started a new line.
-    invariant line_start == lines.line_start(text.bytes, done)
-    invariant wrapped(text.bytes, spaces[index..], width)
-      == wrapped((old text).bytes, spaces, width)
+    invariant line_start == lines.line_start(bytes, done)
+    invariant wrapped(bytes, spaces[index..], width) == wrapped((old text).bytes, spaces, width)
 
     for at in done..space {
-      invariant line_start == lines.line_start(text.bytes, at)
+      invariant line_start == lines.line_start(bytes, at)
 
-      if line_ends.has(text[at]) { line_start = at + 1 }
+      if line_ends.has(bytes[at]) { line_start = at + 1 }
     }
 
-    next = spaces.get(index + 1) else text.size
-    reach = space + text.bytes[space..next].find_in_or_end(line_ends)
-    if reach - line_start > width { text.replace_range(space, space + 1, "\n") }
+    next = spaces.get(index + 1) else bytes.size
+    reach = space + bytes[space..next].find_in_or_end(line_ends)
+    if reach - line_start > width { bytes[space] = '\n' }
     done = space
   }
+
+  text = bytes.into_text() else panic("only spaces changed, and to line feeds")
 }
