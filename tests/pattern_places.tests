@@ -1,5 +1,7 @@
 // Where a pattern may open, and what wins there.
-import squeeze { LineBreaks, PatternForm, Position, ScanError, Squeezer, StringForm, Syntax }
+import squeeze {
+  CommentForm, LineBreaks, PatternForm, Position, ScanError, Squeezer, StringForm, Syntax,
+}
 import ./helpers { kinds, scan_error, scripts, slashes, squeezed, texts, with_pattern }
 
 fn patterns_in(syntax: Syntax, source: Str) -> List<Text> {
@@ -111,6 +113,32 @@ test "that setting passes over comments, and overrides the lists" {
   expect patterns_in(by_lines(true, [")", "}"]), "{before}{gap}/ b /").last() == "/ b /"
 }
 
-test "a line break inside a protected comment opens no pattern" {
-  expect squeezed(by_lines(true), "a /*!\n*/ / b / c") == "a/*!\n*//b/c"
+const statements = Syntax {
+  operators: ["+", "/", ")"],
+  comments: [CommentForm { open: "/*", close: "*/", protected_by: ["!"] }],
+  line_breaks: LineBreaks { after_words: true, after_strings: true },
+  patterns: [PatternForm { open: "/", close: "/", not_after: [")"], opens_after_line_break: true }],
+}
+
+test "a line break inside a protected comment lets a pattern open, but isn't a token" {
+  source = "a /*!\n*/ / b + c /\nd"
+  expect squeezed(statements, source) == "a/*!\n*// b + c /\nd"
+  expect kinds(statements, source) == [:word, :block_comment, :pattern, :line_break, :word]
+  expect squeezed(statements, "a /*!\r*/ /*! x */ / b + c /") == "a/*!\r*//*! x *// b + c /"
+
+  position = Position { offset: 9, line: 2, column: 4 }
+  expect scan_error(statements, "a /*!\n*/ / b")
+    == ScanError { problem: :unclosed_pattern, position }
+}
+
+test "a protected comment opens no pattern unless a line break in it would matter and open one" {
+  expect squeezed(statements, "a /*! x */ / b + c / d") == "a/*! x *//b+c/d"
+  expect squeezed(statements, "a ) /*!\n*/ / b + c / d") == "a)/*!\n*//b+c/d"
+  expect squeezed(statements, "a /*!\n*/ b / c / d") == "a/*!\n*/b/c/d"
+  expect squeezed(by_lines(false), "a /*!\n*/ / b / c") == "a/*!\n*//b/c"
+}
+
+test "after a protected comment that holds a line break, the next one still matters" {
+  expect squeezed(statements, "a /*!\n*/ b") == "a/*!\n*/b"
+  expect squeezed(statements, "a /*!\n*/\nb") == "a/*!\n*/\nb"
 }
