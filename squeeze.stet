@@ -24,6 +24,7 @@ import ./src/proofs/second_squeeze
 import ./src/proofs/wrapped_text
 import ./src/scanner { Scanner }
 import ./src/spec/between { have_the_line_breaks, leave_only_filler }
+import ./src/spec/code { code_of, without_markers }
 import ./src/spec/contexts { no_past }
 import ./src/spec/lexemes
 import ./src/spec/lines { final_text, offset_of }
@@ -217,6 +218,20 @@ pub proof fn a_width_only_turns_spaces_into_line_feeds(
   any_width.same_compact_text(syntax, pieces, 0)
   wrapped_text.is_the_final_text(syntax, pieces)
   wrapped_text.only_spaces_change(syntax, pieces, 0)
+}
+
+// Whichever comments are protected, the same words, numbers, operators, strings and patterns are
+// read in the same places, and every refusal is the same.
+pub proof fn protecting_a_comment_changes_no_code(one: Squeezer, other: Squeezer, source: Str) {
+  require without_markers(one.declared()) == without_markers(other.declared())
+
+  claim if one.scan(source) fails error {
+    other.scan(source) fails same_error and same_error == error
+  }
+
+  claim if one.scan(source) returns tokens {
+    other.scan(source) returns other_tokens and code_of(other_tokens) == code_of(tokens)
+  }
 }
 
 // In a text that's accepted, each line comment ends at LF, at CR LF or at the end of the text.

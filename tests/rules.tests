@@ -2,7 +2,7 @@
 import random
 import squeeze {
   CommentForm, InvalidSyntax, LineBreaks, NumberForm, PatternForm, ScanError, Squeezer, StringForm,
-  Syntax, SyntaxProblem,
+  Syntax, SyntaxProblem, Token,
 }
 import ./model
 import ./random_syntax { add_patterns, draw_source, draw_syntax }
@@ -58,6 +58,26 @@ fn expect_rules_with_width(syntax: Syntax, width: Int, sources: [Text]) {
     expect wrapped.text == model.wrap(syntax, plain.text, width)
     expect wrapped.map == plain.map and wrapped.original_end == plain.original_end
   }
+}
+
+// The same code is read, and the same texts are refused, as if no comment were protected.
+fn expect_markers_change_no_code(syntax: Syntax, sources: [Text]) {
+  comments = syntax.comments.map(form => CommentForm { ..form, protected_by: [] })
+  unmarked = Squeezer.new(Syntax { ..syntax, comments })
+  marked = Squeezer.new(syntax)
+  for source in sources {
+    tokens = unmarked.scan(source) catch refusal {
+      expect marked.scan(source) fails ScanError { problem, position }
+        and ScanError { problem, position } == refusal
+      continue
+    }
+
+    expect marked.scan(source).filter(is_code) == tokens.filter(is_code)
+  }
+}
+
+fn is_code(token: Token) -> Bool {
+  token.kind is not :line_comment | :block_comment | :line_break
 }
 
 // Returns every text that's made of `count` of the pieces.
@@ -152,6 +172,21 @@ test "the rules hold for every short text of slashes and what may come before th
   expect_rules_for_all(syntax, ["/", "}", "a", "()", " ", "\n"], count: 5)
 }
 
+test "the rules hold for every short text of slashes and comments that hold line breaks" {
+  form = PatternForm { open: "/", close: "/", unclear_after: ["}"], opens_after_line_break: true }
+  syntax = Syntax {
+    operators: ["/", "}"],
+    comments: [CommentForm { open: "/(", close: ")", protected_by: ["!"] }],
+    line_breaks: LineBreaks { after_words: true, after_operators: each(false, true) },
+    // This opener beats the comment's, so how a comment is read depends on those before it too.
+    patterns: [form, PatternForm { ..form, open: "/(!)a" }],
+  }
+
+  pieces: [Str] = ["a", "}", "/ ", "/(!) ", "/(!\n) ", "\n"]
+  expect_markers_change_no_code(syntax, all_texts(pieces, count: 5))
+  expect_rules_for_all(syntax, pieces, count: 5)
+}
+
 test "the rules hold for every short text of spaces and line endings, at each narrow width" {
   syntax = Syntax {
     strings: [StringForm { open: "'", close: "'", is_multiline: true }],
@@ -212,5 +247,6 @@ test "the rules hold under made-up syntaxes" (seed: u64) {
   for drawn in [syntax, patterned] {
     sources = List.filled_by(10, _ => draw_source(edit rng, drawn))
     expect_rules_with_width(drawn, rng.between(1, 12), sources)
+    expect_markers_change_no_code(drawn, sources)
   }
 }
