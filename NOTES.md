@@ -15,6 +15,7 @@ There are none.
 9. Squeezing never makes a pattern out of other tokens, or other tokens out of a pattern.
 10. For a given syntax, time grows linearly with the text, with a width or without, in every kind of build.
 11. A line width only turns some spaces between tokens into line feeds. The size of the compact text, its map and every refusal of a text are the same as without one.
+12. Whether a comment is protected never changes which words, numbers, operators, strings and patterns are read, or which texts are refused.
 
 ## Other rules
 - Whitespace is a space, a tab, a line feed, a carriage return or a form feed.
@@ -22,7 +23,7 @@ There are none.
 - A lone carriage return between tokens is a line break. So is a line break inside a removed block comment.
 - If any one of several gaps could stay open, the leftmost does, so `. . .` becomes `. ..`.
 - Of several line breaks in a row, only the first matters. It's kept even at the end of the text.
-- A protected comment doesn't change whether the next line break matters. A line break inside one stays there, and isn't a token of its own.
+- A protected comment doesn't change whether the next line break matters. A line break inside one stays there, and isn't a token of its own. For deciding whether a pattern may open, it counts just as it would if the comment were removed.
 - A protected line comment keeps its trailing spaces. At the end of the text, no line feed follows it unless that line break matters.
 - An escaped line break stays in its string, even if the string isn't multiline.
 - With a line width, the spaces between tokens are taken from first to last. One becomes a line feed if its line would otherwise be longer than the width on reaching the next such space, the line's end or the text's end.

@@ -84,7 +84,7 @@ A pattern's opener may also be an operator, so the token before decides, passing
 | `after` | Tokens that it may open after, such as `return`. |
 | `not_after` | Tokens that it may not open after, such as `)`. |
 | `unclear_after` | Tokens after which it's unclear, such as `}`. If the pattern would win there, the text is refused with `unclear_pattern`, at the opener. |
-| `opens_after_line_break` | Whether it may open after any line break that matters, whatever the lists say. This is for notations with a statement on each line, and is off by default. |
+| `opens_after_line_break` | Whether it may open after any line break that matters, whatever the lists say. One inside a protected comment counts just as it would if the comment were removed. This is for notations with a statement on each line, and is off by default. |
 
 Where a pattern may open and its opener comes next, no operator competes, not even a longer one such as `/=`. Anything else that's longer than the opener still wins, so `//` opens a comment. Where it may not open, or is unclear and would lose, the form plays no part.
 
@@ -125,7 +125,8 @@ For a given syntax, time and memory grow linearly with the text. Squeezing a mil
 - The compact text scans to exactly the same tokens as the original. Strings, patterns and protected comments come through byte for byte, and squeezing never makes a pattern out of other tokens, or other tokens out of a pattern.
 - A pattern is read only where one may open, and there its opener is never taken for an operator. No pattern holds LF or CR.
 - Nothing is dropped but whitespace and whole, unprotected comments.
-- No line break that matters is lost, and none is made up. Each is written as one line feed. A line break inside a string or a protected comment stays as it was, but doesn't count as one that matters, even for `opens_after_line_break`.
+- No line break that matters is lost, and none is made up. Each is written as one line feed. A line break inside a string or a protected comment stays as it was, and isn't a token of its own.
+- Whichever comments are protected, the same words, numbers, operators, strings and patterns are read in the same places, and every refusal of a text is the same.
 - If you remove any one space, line break or other byte of whitespace from the compact text, it has different tokens or doesn't scan.
 - Squeezing the compact text again succeeds, and gives the same text.
 - Between two tokens there's at most one separator. It's a line feed after a protected line comment or where a line was wrapped, and otherwise a space. Tokens that touched still touch, and the text never gets longer.

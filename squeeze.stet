@@ -13,6 +13,7 @@ import ./src/line_breaks
 import ./src/numbers
 import ./src/patterns
 import ./src/position
+import ./src/proofs/any_markers
 import ./src/proofs/any_width
 import ./src/proofs/comment_ends { line_comments_end_clearly }
 import ./src/proofs/layout
@@ -146,7 +147,7 @@ pub fn Squeezer.scan(self, source: Str) -> List<Token> fails ScanError {
 
   // Where a pattern may open and its opener comes next, it's never taken for operators. No pattern
   // is found anywhere else, and none takes in the end of its line.
-  claim if succeeds { are_in_place(result, @declared().patterns, source.bytes) }
+  claim if succeeds { are_in_place(result, @declared(), source.bytes) }
 
   // The tokens are those that the declaration defines, and so is any refusal.
   claim if succeeds {
@@ -231,6 +232,21 @@ pub proof fn protecting_a_comment_changes_no_code(one: Squeezer, other: Squeezer
 
   claim if one.scan(source) returns tokens {
     other.scan(source) returns other_tokens and code_of(other_tokens) == code_of(tokens)
+  }
+
+  any_markers.same_code(one.declared(), source.bytes, no_past(), no_past(), source.size)
+  any_markers.same_code(other.declared(), source.bytes, no_past(), no_past(), source.size)
+  if one.scan(source) returns tokens and other.scan(source) returns other_tokens {
+    any_markers.code_is_that_of_the_pieces(
+      tokens,
+      pieces_of(one.declared(), source.bytes, no_past()),
+      source.size,
+    )
+    any_markers.code_is_that_of_the_pieces(
+      other_tokens,
+      pieces_of(other.declared(), source.bytes, no_past()),
+      source.size,
+    )
   }
 }
 

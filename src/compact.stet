@@ -124,7 +124,7 @@ fn Compact.find_wrappable(self, tokens: [Token], rules: LineBreaks) -> List<Int>
     invariant break_matters == break_matters_after(tokens[..index], rules)
     invariant spaces.size <= index and every space in spaces { space <= @start_of(index) }
 
-    break_matters = rules.matters_after(token, break_matters)
+    break_matters = rules.matters_after(token.kind, token.text, break_matters)
     end = @map[index].compact + token.text.size
     if not break_matters and @text.get(end) == ' ' { spaces.push(end) }
   }

@@ -52,12 +52,7 @@ pub fn find_needed(scanner: Scanner, tokens: [Token], source: ProofOnly<List<u8>
       needed == (i >= end and is_separated(scanner.syntax, pieces, i))
     }
 
-    // A comment has the same context on both sides. Looking back from each of a long row of them
-    // would take quadratic time.
-    if scanner.has_patterns() and tokens[start].kind is not :line_comment | :block_comment {
-      context = Context.following(tokens[..start])
-    }
-
+    if scanner.has_patterns() { context = context.before(tokens[start], tokens[..start]) }
     if start > 0 and tokens[start - 1].end() == tokens[start].start { continue }
 
     proof pass_is_right(scanner, tokens, pieces, source.size, start, end, following, context.past())

@@ -1,7 +1,7 @@
 // Which line breaks matter.
 import ./errors { InvalidSyntax }
 import ./spec/scanning
-import ./token { Token }
+import ./token { Kind }
 
 // Says after which tokens a line break matters. By default, none does.
 pub data LineBreaks {
@@ -27,13 +27,13 @@ internal fn LineBreaks.check(self) {
   }
 }
 
-// Says whether a line break matters after the token, given whether one did before it. A comment
+// Says whether a line break matters after a token, given whether one did before it. A comment
 // doesn't change that, and of several line breaks in a row only the first matters.
-internal fn LineBreaks.matters_after(self, token: Token, mattered_before: Bool) -> Bool {
+internal fn LineBreaks.matters_after(self, kind: Kind, text: Str, mattered_before: Bool) -> Bool {
   proved require @is_valid()
-  claim result == scanning.matters_after(self, token.kind, token.text.bytes, mattered_before)
+  claim result == scanning.matters_after(self, kind, text.bytes, mattered_before)
 
-  by_kind = match token.kind {
+  by_kind = match kind {
     :line_comment | :block_comment => return mattered_before
     :line_break => return false
     // The lists can't name a pattern, though one may be spelled like an operator that they do name.
@@ -44,5 +44,5 @@ internal fn LineBreaks.matters_after(self, token: Token, mattered_before: Bool) 
     :operator => @after_operators
   }
 
-  if by_kind { not @not_after.has(token.text) } else { @after.has(token.text) }
+  if by_kind { not @not_after.has(text) } else { @after.has(text) }
 }

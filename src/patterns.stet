@@ -2,6 +2,7 @@
 // decides whether one opens.
 import ./context { Context }
 import ./errors { InvalidSyntax, check_characters, check_required, has_no_space }
+import ./line_breaks { LineBreaks }
 import ./position { line_ends }
 import ./spec/contexts
 import ./spec/forms
@@ -23,7 +24,8 @@ pub data PatternForm {
   not_after: List<Text> = [],
   // After these, a text is refused if the pattern would win.
   unclear_after: List<Text> = [],
-  // Whether it may open after any line break that matters, whatever the lists say.
+  // Whether it may open after any line break that matters, whatever the lists say. One inside a
+  // protected comment counts just as it would if the comment were removed.
   opens_after_line_break: Bool = false,
 }
 
@@ -64,10 +66,11 @@ fn PatternForm.check_special(self, part: Str, value: Str) {
   }
 }
 
-internal fn PatternForm.permission(self, context: Context) -> Permission {
-  claim result == contexts.permission(self, context.past())
+internal fn PatternForm.permission(self, breaks: LineBreaks, context: Context) -> Permission {
+  proved require breaks.is_valid()
+  claim result == contexts.permission(self, breaks, context.past())
 
-  if @opens_after_line_break and context.is_after_break { return :allowed }
+  if @opens_after_line_break and context.is_on_new_line(breaks) { return :allowed }
   kind = context.kind else return :allowed
 
   // The lists can't name a pattern, though one may be spelled like an operator that they do name.

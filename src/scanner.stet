@@ -188,7 +188,7 @@ pub fn Scanner.scan(self, source: Str) -> List<Token> fails ScanError {
     text = source.slice(at, at + lexeme.size) else panic("a lexeme is made of whole characters")
     if lexeme.kind is some(kind) {
       token = Token { kind, text, start: at }
-      break_matters = @line_breaks.matters_after(token, break_matters)
+      break_matters = @line_breaks.matters_after(kind, text, break_matters)
       if @has_patterns() { context = context.after(token) }
       tokens.push(token)
       spec found += [
@@ -210,6 +210,10 @@ pub fn Scanner.scan(self, source: Str) -> List<Token> fails ScanError {
 
     spec past = scanning.past_after_lexeme(@syntax, source.bytes[at..], past)
     at += text.size
+
+    // Without these, the proof needs a saved search, which `stet add` wouldn't copy.
+    prove break_matters == scanning.break_matters(@syntax.line_breaks, past)
+    prove pieces == found + pieces_of(@syntax, source.bytes[at..], past)
   }
 
   tokens
@@ -259,29 +263,32 @@ fn Scanner.read_in_context(self, text: [u8], context: Context) -> Lexeme fails S
 
   // The opener wins unless something other than an operator is longer.
   if @longest_match(text, with_operators: false).size <= form.open.size {
-    if form.permission(context) is :unclear { fail :unclear_pattern }
+    if form.permission(@line_breaks, context) is :unclear { fail :unclear_pattern }
     return Lexeme { kind: :pattern, size: form.full_size(text, @words) else fail :unclosed_pattern }
   }
 
-  may_open =
-    @patterns.any(each => text.starts_with(each.open) and each.permission(context) is :allowed)
+  may_open = @patterns.any(
+    each => text.starts_with(each.open) and each.permission(@line_breaks, context) is :allowed
+  )
   @read_longest(text, with_operators: not may_open)
 }
 
 // Of the pattern forms that aren't forbidden here, finds the one with the longest opener that the
 // text starts with.
 fn Scanner.longest_opener(self, text: [u8], context: Context) -> read PatternForm? {
-  claim result == lexemes.longest_opener(@patterns, text, context.past())
+  claim result == lexemes.longest_opener(@patterns, @line_breaks, text, context.past())
 
   var best = 0, best_size = 0
   for index, form in @patterns {
     invariant best_size
-      == (lexemes.longest_opener(@patterns[..index], text, context.past())?.open.size else 0)
+      == (lexemes.longest_opener(@patterns[..index], @line_breaks, text, context.past())?.open.size
+        else 0)
     invariant best_size == 0
-      or lexemes.longest_opener(@patterns[..index], text, context.past()) == @patterns.get(best)
+      or lexemes.longest_opener(@patterns[..index], @line_breaks, text, context.past())
+        == @patterns.get(best)
 
     size = literal_size(text, form.open)
-    if size > best_size and form.permission(context) is not :forbidden {
+    if size > best_size and form.permission(@line_breaks, context) is not :forbidden {
       best = index
       best_size = size
     }

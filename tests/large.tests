@@ -70,8 +70,9 @@ test "long rows of protected comments between a pattern and the token before it"
     line_breaks: LineBreaks { after_words: true },
   }
 
-  spaced = "/*!*/ ".repeat(count)
-  closed = "/*!*/".repeat(count)
+  comment = each("/*!*/", "/*!\n*/")
+  spaced = "{comment} ".repeat(count)
+  closed = comment.repeat(count)
   expect_squeezed(by_lines, "a {spaced}\n{spaced}/ b /", "a{closed}\n{closed}/ b /")
 }
 

@@ -55,8 +55,22 @@ fn cuts(text: Str) -> List<(Str, Str)> {
 
 type Opening = may | may_not | unclear
 
-fn opening(form: PatternForm, before: [ModelToken]) -> Opening {
-  visible = before.filter(token => token.kind is not :line_comment | :block_comment)
+// Returns the tokens that there would be if no comment were protected.
+fn without_comments(rules: LineBreaks, tokens: [ModelToken]) -> List<ModelToken> {
+  var left = List<ModelToken>()
+  for token in tokens {
+    if token.kind is not :line_comment | :block_comment | :line_break {
+      left.push(token)
+    } else if has_line_break(token.text) and line_break_matters(rules, left) {
+      left.push(ModelToken { kind: :line_break, text: "\n" })
+    }
+  }
+
+  left
+}
+
+fn opening(form: PatternForm, rules: LineBreaks, before: [ModelToken]) -> Opening {
+  visible = without_comments(rules, before)
   if form.opens_after_line_break and visible.last()?.kind == :line_break { return :may }
 
   last = visible.last_where(token => token.kind != :line_break) else return :may
@@ -75,8 +89,8 @@ fn first_piece(syntax: Syntax, before: [ModelToken], text: Str) -> (Kind?, Int)?
   if " \t\n\r\u{c}".contains(text.first_chars(1)) { return (none, 1) }
 
   next = syntax.patterns.filter(form => text.starts_with(form.open))
-  allowed = next.filter(form => opening(form, before) == :may)
-  for form in next.filter(form => opening(form, before) == :unclear) {
+  allowed = next.filter(form => opening(form, syntax.line_breaks, before) == :may)
+  for form in next.filter(form => opening(form, syntax.line_breaks, before) == :unclear) {
     if longest_piece(syntax, allowed + [form], text).opener == form.open { return none }
   }
 

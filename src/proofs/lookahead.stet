@@ -33,7 +33,7 @@ pub proof fn same_token(
       b,
       shared,
       size,
-      not lexemes.pattern_may_open(syntax.patterns, a, past),
+      not lexemes.pattern_may_open(syntax.patterns, syntax.line_breaks, a, past),
     )
     same_reading(best, a, b, shared, kind, size)
   }
@@ -52,7 +52,7 @@ pub proof fn only_patterns_look_back(syntax: Syntax, text: [u8], one: Past, othe
 proof fn token_is_read_by_winner(syntax: Syntax, text: [u8], past: Past) {
   require text.size > 0, not text[0].is_space()
   claim lexemes.read(syntax, text, past) == match lexemes.winning_pattern(syntax, text, past) {
-    some(form) => lexemes.read_pattern(form, syntax.words, text, past)
+    some(form) => lexemes.read_pattern(form, syntax, text, past)
     none => lexemes.read_by_best(lexemes.winning_rule(syntax, text, past), text)
   }
 }
@@ -61,7 +61,8 @@ proof fn token_is_read_by_winner(syntax: Syntax, text: [u8], past: Past) {
 // it didn't compete.
 proof fn token_covers_its_rivals(syntax: Syntax, text: [u8], past: Past, kind: Kind, size: Int) {
   require lexemes.read(syntax, text, past) == :token(kind, size)
-  claim (lexemes.longest_opener(syntax.patterns, text, past)?.open.size else 0) <= size
+  claim (lexemes.longest_opener(syntax.patterns, syntax.line_breaks, text, past)?.open.size else 0)
+    <= size
   claim lexemes.best_size(best_rule(rules_of(syntax), text, false), text) <= size
   claim if lexemes.winning_pattern(syntax, text, past) is none {
     lexemes.best_size(lexemes.winning_rule(syntax, text, past), text) <= size
@@ -72,15 +73,18 @@ proof fn token_covers_its_rivals(syntax: Syntax, text: [u8], past: Past, kind: K
 
 proof fn same_openers(scanner: Scanner, a: [u8], b: [u8], past: Past, shared: Int, size: Int) {
   spec patterns = scanner.syntax.patterns
+  spec breaks = scanner.syntax.line_breaks
 
   require agree(a, b, shared, size, scanner.lookahead)
-  require (lexemes.longest_opener(patterns, a, past)?.open.size else 0) <= size
+  require (lexemes.longest_opener(patterns, breaks, a, past)?.open.size else 0) <= size
 
-  claim lexemes.longest_opener(patterns, b, past) == lexemes.longest_opener(patterns, a, past)
-  claim lexemes.pattern_may_open(patterns, b, past) == lexemes.pattern_may_open(patterns, a, past)
+  claim lexemes.longest_opener(patterns, breaks, b, past)
+    == lexemes.longest_opener(patterns, breaks, a, past)
+  claim lexemes.pattern_may_open(patterns, breaks, b, past)
+    == lexemes.pattern_may_open(patterns, breaks, a, past)
 
   prove every form in patterns {
-    lexemes.opener_size(form, b, past) == lexemes.opener_size(form, a, past)
+    lexemes.opener_size(form, breaks, b, past) == lexemes.opener_size(form, breaks, a, past)
   }
 }
 

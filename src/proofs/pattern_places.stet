@@ -17,13 +17,13 @@ pub proof fn tokens_are_in_place(scanner: Scanner, tokens: [Token], source: [u8]
 
   require are_pieces(tokens, pieces, source.size), are_from(tokens, source)
 
-  claim are_in_place(tokens, syntax.patterns, source)
+  claim are_in_place(tokens, syntax, source)
 
   scanned.pieces_follow_each_other(syntax, source, no_past())
   prove every i, token in tokens {
     token.start <= source.size
       and is_in_place(
-        syntax.patterns,
+        syntax,
         token.kind,
         token.text.size,
         source[token.start..],
@@ -64,7 +64,7 @@ proof fn piece_was_read(syntax: Syntax, text: [u8], past: Past, index: Int) {
 
 proof fn lexeme_is_in_place(scanner: Scanner, text: [u8], past: Past, kind: Kind, size: Int) {
   require lexemes.read(scanner.syntax, text, past) == :token(kind, size)
-  claim is_in_place(scanner.syntax.patterns, kind, size, text, past)
+  claim is_in_place(scanner.syntax, kind, size, text, past)
 
   if lexemes.winning_pattern(scanner.syntax, text, past) is some(form)
       and closer_end(form, text, form.open.size, false) is some(end) {

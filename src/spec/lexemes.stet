@@ -1,10 +1,10 @@
 // Defines what a text starts with, by trying every rule that a syntax declares.
 import ../errors { ScanProblem }
+import ../line_breaks { LineBreaks }
 import ../patterns { PatternForm }
 import ../scanner { Rule }
 import ../syntax { Syntax }
 import ../token { Kind }
-import ../words { WordForm }
 import ./contexts { Past, permission }
 import ./forms
 
@@ -22,7 +22,7 @@ pub spec fn read(syntax: Syntax, text: [u8], past: Past) -> Reading {
 
   if space_end(text, 0) > 0 { return :dropped(space_end(text, 0)) }
   if winning_pattern(syntax, text, past) is some(form) {
-    return read_pattern(form, syntax.words, text, past)
+    return read_pattern(form, syntax, text, past)
   }
 
   read_by_best(winning_rule(syntax, text, past), text)
@@ -30,39 +30,58 @@ pub spec fn read(syntax: Syntax, text: [u8], past: Past) -> Reading {
 
 // The pattern form that wins, or that would if it were allowed where it's unclear.
 pub spec fn winning_pattern(syntax: Syntax, text: [u8], past: Past) -> PatternForm? {
-  form = try longest_opener(syntax.patterns, text, past)
+  form = try longest_opener(syntax.patterns, syntax.line_breaks, text, past)
   rival = best_rule(rules_of(syntax), text, false)
   if best_size(rival, text) <= form.open.size { form } else { none }
 }
 
 // The rule that wins if no pattern does.
 pub spec fn winning_rule(syntax: Syntax, text: [u8], past: Past) -> Rule? {
-  best_rule(rules_of(syntax), text, not pattern_may_open(syntax.patterns, text, past))
+  best_rule(
+    rules_of(syntax),
+    text,
+    not pattern_may_open(syntax.patterns, syntax.line_breaks, text, past),
+  )
 }
 
-pub spec fn pattern_may_open(patterns: [PatternForm], text: [u8], past: Past) -> Bool {
+pub spec fn pattern_may_open(
+  patterns: [PatternForm],
+  breaks: LineBreaks,
+  text: [u8],
+  past: Past,
+) -> Bool {
   any form in patterns {
-    opener_size(form, text, past) > 0 and permission(form, past) == :allowed
+    opener_size(form, breaks, text, past) > 0 and permission(form, breaks, past) == :allowed
   }
 }
 
-pub spec fn longest_opener(patterns: [PatternForm], text: [u8], past: Past) -> PatternForm? {
-  claim if result is some(best) { patterns.has(best) and opener_size(best, text, past) > 0 }
-  claim every form in patterns { opener_size(form, text, past) <= (result?.open.size else 0) }
+pub spec fn longest_opener(
+  patterns: [PatternForm],
+  breaks: LineBreaks,
+  text: [u8],
+  past: Past,
+) -> PatternForm? {
+  claim if result is some(best) {
+    patterns.has(best) and opener_size(best, breaks, text, past) > 0
+  }
+
+  claim every form in patterns {
+    opener_size(form, breaks, text, past) <= (result?.open.size else 0)
+  }
 
   last = patterns.last() else return none
-  earlier = longest_opener(patterns[..patterns.size - 1], text, past)
-  if opener_size(last, text, past) > (earlier?.open.size else 0) { last } else { earlier }
+  earlier = longest_opener(patterns[..patterns.size - 1], breaks, text, past)
+  if opener_size(last, breaks, text, past) > (earlier?.open.size else 0) { last } else { earlier }
 }
 
 // Where a pattern may not open, its form plays no part.
-pub spec fn opener_size(form: PatternForm, text: [u8], past: Past) -> Int {
-  if permission(form, past) == :forbidden { 0 } else { literal_size(form.open.bytes, text) }
+pub spec fn opener_size(form: PatternForm, breaks: LineBreaks, text: [u8], past: Past) -> Int {
+  if permission(form, breaks, past) == :forbidden { 0 } else { literal_size(form.open.bytes, text) }
 }
 
-pub spec fn read_pattern(form: PatternForm, words: WordForm, text: [u8], past: Past) -> Reading {
-  if permission(form, past) == :unclear { return :refused(:unclear_pattern) }
-  size = forms.pattern_size(form, words, text) else return :refused(:unclosed_pattern)
+pub spec fn read_pattern(form: PatternForm, syntax: Syntax, text: [u8], past: Past) -> Reading {
+  if permission(form, syntax.line_breaks, past) == :unclear { return :refused(:unclear_pattern) }
+  size = forms.pattern_size(form, syntax.words, text) else return :refused(:unclosed_pattern)
   :token(:pattern, size)
 }
 
