@@ -1,5 +1,5 @@
 // A comment's setting either takes effect or is refused.
-import squeeze { CommentForm, ScanError, Syntax }
+import squeeze { CommentForm, NumberForm, PatternForm, ScanError, StringForm, Syntax }
 import ./helpers { queries, refusal, squeezed, texts }
 
 const line = CommentForm { open: "--" }
@@ -70,4 +70,33 @@ test "a comment can't nest without a closer" {
 
   closed = Syntax { ..queries, comments: queries.comments + [CommentForm { ..form, close: "*)" }] }
   expect squeezed(closed, "a (* note *) + b") == "a+b"
+}
+
+const hashes = CommentForm { open: "#", protected_by: ["!"] }
+
+fn hidden_by_token(marker: Str) -> Text {
+  "the comment marker \"{marker}\" makes its comment start with a longer token or opener"
+}
+
+test "a marker can't be hidden by an operator, a word, a number, a string or a pattern" {
+  expect refusal(Syntax { operators: ["#!", ","], comments: [hashes] }) == hidden_by_token("!")
+  expect refusal(Syntax { comments: [CommentForm { open: "REM", protected_by: ["_KEEP"] }] })
+    == hidden_by_token("_KEEP")
+
+  for (marker, syntax) in [
+    (`"`, Syntax { strings: [StringForm { open: `#"`, close: `"` }] }),
+    ("1", Syntax { numbers: [NumberForm { prefix: "#" }] }),
+    ("/", Syntax { patterns: [PatternForm { open: "#/", close: "/" }] }),
+  ] {
+    comments: List<CommentForm> = [CommentForm { ..hashes, protected_by: [marker] }]
+    expect refusal(Syntax { ..syntax, comments }) == hidden_by_token(marker)
+  }
+}
+
+test "a marker is accepted if only some further text would hide it" {
+  source = "#! keep , this\na"
+  expect squeezed(Syntax { operators: ["#!x", ","], comments: [hashes] }, source) == source
+
+  remarks = Syntax { operators: [","], comments: [CommentForm { ..hashes, open: "REM" }] }
+  expect squeezed(remarks, "REM! a , b\nc") == "REM! a , b\nc"
 }
