@@ -1,6 +1,6 @@
 // A comment's setting either takes effect or is refused.
-import squeeze { CommentForm, NumberForm, PatternForm, ScanError, StringForm, Syntax }
-import ./helpers { queries, refusal, squeezed, texts }
+import squeeze { CommentForm, NumberForm, PatternForm, ScanError, StringForm, Syntax, WordForm }
+import ./helpers { kinds, queries, refusal, squeezed, texts }
 
 const line = CommentForm { open: "--" }
 const block = CommentForm { open: "/*", close: "*/" }
@@ -99,4 +99,44 @@ test "a marker is accepted if only some further text would hide it" {
 
   remarks = Syntax { operators: [","], comments: [CommentForm { ..hashes, open: "REM" }] }
   expect squeezed(remarks, "REM! a , b\nc") == "REM! a , b\nc"
+}
+
+// Each of these syntaxes has one thing that may match at "#", with the given text after that.
+fn rivals(tail: Str) -> List<Syntax> {
+  start = "#{tail}"
+  [
+    Syntax { operators: [start] },
+    Syntax { words: WordForm { first: "#", rest: tail } },
+    Syntax { words: WordForm { first: "#", rest: "", allows_unicode: true } },
+    Syntax { numbers: [NumberForm { prefix: start }] },
+    Syntax { numbers: [NumberForm { prefix: "#", fraction: :leading_point }] },
+    Syntax { numbers: [NumberForm { digits: "#", fraction: :inner_point }] },
+    Syntax { strings: [StringForm { open: start, close: "'" }] },
+    Syntax { patterns: [PatternForm { open: start, close: "'" }] },
+    Syntax { comments: [CommentForm { open: start, close: "'" }] },
+  ]
+}
+
+test "whatever else is declared, a marker is accepted just if it protects its comment" {
+  open = each("#", "##")
+  close: Text? = each(none, ")")
+  marker = List.filled_by(each(0..=2), _ => each("#", ".", "1", "a", "é", " ")).join("")
+  comment = "{open}{marker} b{close else ""}"
+  for rival in rivals(each(".", "a", "é", "a1", "#a", "#a1")) {
+    form = CommentForm { open, close, protected_by: ["!", marker] }
+    marked = Syntax { ..rival, comments: rival.comments + [form] }
+    if refusal(marked) is none {
+      expect kinds(marked, comment) is [:line_comment | :block_comment]
+    } else {
+      // Even where all comments are protected, this isn't read as one.
+      keeps_all = Syntax {
+        ..rival,
+        comments: rival.comments + [CommentForm { ..form, protected_by: [""] }],
+      }
+
+      expect refusal(keeps_all) is none
+      expect (kinds(keeps_all, comment) catch ScanError(_) { [] })
+        is not [:line_comment | :block_comment]
+    }
+  }
 }
