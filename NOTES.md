@@ -32,7 +32,7 @@ There are none.
 - A line width below 1 is refused.
 - A separator maps to the start of the gap that it replaced, and the end of the compact text to the end of the last token.
 - A syntax is refused if an opener is declared twice, if a string's or a comment's opener is also an operator, if a string's closer starts with its escape, if a nesting comment's opener starts with its closer, or if an entry of `after` or `not_after` isn't one token or is in both lists.
-- A marker is refused if its comment's opener, followed by the marker, starts with a longer comment opener. That's so even if the longer form would protect the comment too.
+- A marker is refused if its comment's opener, followed by the marker, starts with an operator, a word, a number or any opener that's longer than the comment's opener. That's so even if a longer comment form would protect the comment too. A marker that's hidden only when some further text follows it is accepted.
 - A pattern form is refused if its opener or closer is empty, if a delimiter, its escape or a class character holds whitespace, if its closer starts with its escape or with the character that begins a class, if its escape is a class character, or if an entry of its lists isn't one token or is in two of them.
 - An entry of any list is checked as if no pattern were declared, and never stands for a pattern. So listing the operator `||` says nothing about the empty pattern `||`.
 - A pattern's opener beats a word or a number of the same length. Of two patterns' openers, the longer wins.

@@ -56,7 +56,7 @@ demo/main.stet declares a part of standard SQL and a small script language. Buil
 | `words` | A `WordForm`: the characters that may come `first` and in the `rest`, and whether it `allows_unicode`. By default, a word is a C identifier. The constants `letters` and `digits` help to write the lists. |
 | `numbers` | Each `NumberForm`: its `prefix`, `digits`, `group_separators`, `fraction` and `exponent_marks`. A number takes the word characters after it, as in `10px`, so `1 from` keeps its space. With `takes_suffix: false`, `2 x` becomes `2x`. |
 | `strings` | Each `StringForm`: its `open`, `close` and `escape`, whether it `doubles_close` as in `'it''s'`, and whether it `is_multiline`. |
-| `comments` | Each `CommentForm`: its `open`, its `close` unless it runs to the end of the line, and whether it `nests`, which needs a `close`. A comment is kept if its body starts with a marker in `protected_by`. A marker can't contain its form's whole closer, and a line comment's can't contain LF or CR. Nor may the opener and a marker together start with a longer comment opener, which would win. |
+| `comments` | Each `CommentForm`: its `open`, its `close` unless it runs to the end of the line, and whether it `nests`, which needs a `close`. A comment is kept if its body starts with a marker in `protected_by`. A marker can't contain its form's whole closer, and a line comment's can't contain LF or CR. Nor may the opener and a marker together start with a longer operator, word, number or opener of any kind, which would win. If only some further text would make a longer match, as the operator `#!x` does after `#!`, the marker is accepted, and that text isn't a comment. |
 | `line_breaks` | After which tokens a line break matters: `after_words`, `after_numbers`, `after_strings` and `after_operators`, with the lists `after` and `not_after` for particular tokens. `after_strings` covers patterns too. |
 | `patterns` | Each `PatternForm`, such as a regular expression: its `open`, `close` and `escape`, the two characters that begin and end a `class`, whether it `takes_flags`, and where it may open. See [Patterns](#patterns). |
 | `line_width` | The length in bytes past which a line is wrapped, if it can be. By default there's none. See [Wrapping long lines](#wrapping-long-lines). |

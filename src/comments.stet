@@ -16,7 +16,7 @@ pub data CommentForm {
   nests: Bool = false,
   // A comment is kept if the text between its delimiters starts with one of these, such as "!" or
   // " @license". The empty text protects them all. None may contain the whole closer, or in a line
-  // comment LF or CR, and none may make the comment start with a longer comment opener.
+  // comment LF or CR, and none may make the comment start with a longer token or opener.
   protected_by: List<Text> = [],
 }
 
@@ -64,7 +64,8 @@ fn CommentForm.check_marker(self, marker: Str) {
   }
 }
 
-// The longer opener would win, and so the marker would protect nothing.
+// The longer opener would win, and so the marker would protect nothing. The scanner checks for
+// everything else that could win.
 internal fn check_hidden_markers(declared: [CommentForm]) {
   for form in declared {
     for marker in form.protected_by {

@@ -15,6 +15,7 @@ pub table SyntaxProblem | description: Str {
   hidden                | "makes its comment start with a longer comment opener"
   starts_pattern_closer | "also starts its pattern's closer"
   below_one             | "is less than 1"
+  hidden_by_token       | "makes its comment start with a longer token or opener"
 }
 
 // `part` says what was being declared, such as "operator", and `value` is what was given for it.

@@ -88,6 +88,7 @@ pub fn Scanner.new(syntax: Syntax) -> Scanner {
     )
   }
 
+  for form in syntax.comments { scanner.check_markers(form) }
   scanner
 }
 
@@ -131,6 +132,20 @@ fn Scanner.is_code_token(self, text: Str) -> Bool {
   if text.is_empty() { return false }
   lexeme = @read_longest(text, with_operators: true) catch _ { return false }
   lexeme.size == text.size and lexeme.kind is some(:word | :number | :string | :operator)
+}
+
+// A longer match would win, and so the comment that a marker protects would be squeezed as code.
+fn Scanner.check_markers(self, form: CommentForm) {
+  proved require form.is_valid()
+
+  for marker in form.protected_by {
+    start = form.open + marker
+    is_hidden = @longest_match(start, with_operators: true).size > form.open.size
+      or @patterns.any(pattern => literal_size(start, pattern.open) > form.open.size)
+    if is_hidden {
+      fail InvalidSyntax { part: "comment marker", value: marker, problem: :hidden_by_token }
+    }
+  }
 }
 
 pub fn Scanner.scan(self, source: Str) -> List<Token> fails ScanError {

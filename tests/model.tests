@@ -140,6 +140,19 @@ fn longest_piece(syntax: Syntax, patterns: [PatternForm], text: Str) -> Contest 
   Contest { piece: none }
 }
 
+// Says whether a comment's opener, followed by the marker, starts with a longer token, or with a
+// longer opener of a string or a pattern.
+pub fn token_hides_marker(syntax: Syntax, open: Str, marker: Str) -> Bool {
+  cuts(open + marker).any(((head, _)) => {
+    head.size > open.size
+      and (syntax.operators.has(head)
+        or is_word(syntax.words, head)
+        or syntax.numbers.any(form => is_number(form, syntax.words, head))
+        or syntax.strings.any(form => form.open == head)
+        or syntax.patterns.any(form => form.open == head))
+  })
+}
+
 fn is_made_of(text: Str, characters: Str) -> Bool {
   text.char_list().all(character => characters.contains("{character}"))
 }

@@ -38,10 +38,13 @@ test "a pattern can share its opener with an operator, but not with any other op
       == "the opener \"{open}\" is also declared as something else"
   }
 
-  for open in ["+", "/=", "#", "/*!", "''"] {
+  for open in ["+", "/=", "#", "/*?", "/*!?", "''"] {
     expect refusal(Syntax { ..scripts, patterns: [slashes, PatternForm { open, close: "#" }] })
       is none
   }
+
+  expect refusal(Syntax { ..scripts, patterns: [slashes, PatternForm { open: "/*!", close: "#" }] })
+    == `the comment marker "!" makes its comment start with a longer token or opener`
 }
 
 test "a pattern's closer can't start with its escape or with what begins a class" {

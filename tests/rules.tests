@@ -215,9 +215,26 @@ fn has_hidden_marker(comments: [CommentForm]) -> Bool {
   )
 }
 
+// Checks that a syntax is refused if a token hides one of its markers. So that its texts can still
+// be tried, it's returned with the empty marker in place of each such one.
+fn mend_markers(syntax: Syntax) -> Syntax {
+  var mended = syntax
+  for edit form in mended.comments {
+    for edit marker in form.protected_by {
+      if model.token_hides_marker(syntax, form.open, marker) { marker = "" }
+    }
+  }
+
+  if mended != syntax {
+    expect Squeezer.new(syntax) fails InvalidSyntax { problem: :hidden_by_token, .. }
+  }
+
+  mended
+}
+
 test "the rules hold under made-up syntaxes" (seed: u64) {
   var rng = random.new(seed)
-  syntax = draw_syntax(edit rng)
+  var syntax = draw_syntax(edit rng)
   if syntax.numbers.any(form => form.digits.has('e') and form.exponent_marks.has('e')) {
     expect Squeezer.new(syntax) fails InvalidSyntax { problem: :ambiguous, .. }
     return
@@ -233,12 +250,13 @@ test "the rules hold under made-up syntaxes" (seed: u64) {
     return
   }
 
+  syntax = mend_markers(syntax)
   squeezer = Squeezer.new(syntax)
   for _ in 0..20 {
     expect_rules(syntax, squeezer, draw_source(edit rng, syntax))
   }
 
-  patterned = add_patterns(edit rng, syntax)
+  patterned = mend_markers(add_patterns(edit rng, syntax))
   pattern_squeezer = Squeezer.new(patterned)
   for _ in 0..20 {
     expect_rules(patterned, pattern_squeezer, draw_source(edit rng, patterned))
