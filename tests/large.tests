@@ -1,6 +1,9 @@
 // Texts on which rescanning or copying what's been squeezed so far would take quadratic time.
 // test/other_builds.sh runs these as JavaScript and as Wasm too.
-import squeeze { CommentForm, LineBreaks, NumberForm, PatternForm, StringForm, Syntax, WordForm }
+import squeeze {
+  CommentForm, LineBreaks, NumberForm, PatternForm, Position, Squeezer, StringForm, Syntax,
+  WordForm,
+}
 import ./helpers { queries, scripts, slashes, squeezed, with_pattern }
 
 const count = 100_000
@@ -96,4 +99,27 @@ test "a long text that's wrapped at every space, at some or at none" {
 test "a long text with a width, whose spaces all have to stay" {
   by_lines = Syntax { line_breaks: LineBreaks { after_words: true }, line_width: 1 }
   expect squeezed(by_lines, "a ".repeat(count)) == "a ".repeat(count).trim_end()
+}
+
+fn positions_of(source: Str, offsets: [Int]) -> List<Position> {
+  offsets.filter_map(offset => Position.of(source, offset))
+}
+
+fn positions_of_tokens(declared: Syntax, source: Str) -> List<Position> {
+  positions_of(source, Squeezer.new(declared).squeeze(source).map.map(mapping => mapping.original))
+}
+
+test "the position of every token in a long text" {
+  source = "select a , b from t where a = c ;\n".repeat(200_000)
+  positions = positions_of_tokens(Syntax { operators: [",", "=", ";"], line_width: 80 }, source)
+  expect positions.size == 2_200_000
+  expect positions.last() == Position { offset: source.size - 2, line: 200_000, column: 33 }
+}
+
+test "the position of every token in one long line" {
+  source = "é , b ; ".repeat(200_000)
+  wide = Syntax { operators: [",", "=", ";"], words: WordForm { allows_unicode: true } }
+  positions = positions_of_tokens(wide, source)
+  expect positions.size == 800_000
+  expect positions.last() == Position { offset: source.size - 2, line: 1, column: 1_599_999 }
 }
