@@ -1,5 +1,6 @@
 // Texts on which rescanning or copying what's been squeezed so far would take quadratic time.
 // test/other_builds.sh runs these as JavaScript and as Wasm too.
+import random
 import squeeze {
   CommentForm, LineBreaks, NumberForm, PatternForm, Position, Squeezer, StringForm, Syntax,
   WordForm,
@@ -101,25 +102,47 @@ test "a long text with a width, whose spaces all have to stay" {
   expect squeezed(by_lines, "a ".repeat(count)) == "a ".repeat(count).trim_end()
 }
 
-fn positions_of(source: Str, offsets: [Int]) -> List<Position> {
-  offsets.filter_map(offset => Position.of(source, offset))
+fn positions_of(source: Str, offsets: [Int]) -> List<Position?> {
+  offsets.map(offset => Position.of(source, offset))
 }
 
-fn positions_of_tokens(declared: Syntax, source: Str) -> List<Position> {
+fn positions_of_tokens(declared: Syntax, source: Str) -> List<Position?> {
   positions_of(source, Squeezer.new(declared).squeeze(source).map.map(mapping => mapping.original))
 }
 
 test "the position of every token in a long text" {
   source = "select a , b from t where a = c ;\n".repeat(200_000)
   positions = positions_of_tokens(Syntax { operators: [",", "=", ";"], line_width: 80 }, source)
-  expect positions.size == 2_200_000
-  expect positions.last() == Position { offset: source.size - 2, line: 200_000, column: 33 }
+  expect positions.size == 2_200_000 and not positions.has(none)
+  expect positions[positions.size - 1]
+    == Position { offset: source.size - 2, line: 200_000, column: 33 }
 }
 
 test "the position of every token in one long line" {
   source = "é , b ; ".repeat(200_000)
   wide = Syntax { operators: [",", "=", ";"], words: WordForm { allows_unicode: true } }
   positions = positions_of_tokens(wide, source)
-  expect positions.size == 800_000
-  expect positions.last() == Position { offset: source.size - 2, line: 1, column: 1_599_999 }
+  expect positions.size == 800_000 and not positions.has(none)
+  expect positions[positions.size - 1]
+    == Position { offset: source.size - 2, line: 1, column: 1_599_999 }
+}
+
+test "positions all over a long text, in any order, however long its lines are" {
+  (piece, lines, columns) = each(("a", 0, 1), ("é𠀀", 0, 2), ("\r", 1, 0), ("é\r\n", 1, 0))
+  var copies = List.filled_by(5 * count, number => number)
+  match each(0..3) {
+    0 => {}
+    1 => copies.reverse()
+    else => {
+      var rng = random.new(1)
+      rng.shuffle(edit copies)
+    }
+  }
+
+  positions = positions_of(piece.repeat(copies.size), copies.map(before => before * piece.size))
+  expect positions == copies.map(before => some(Position {
+    offset: before * piece.size,
+    line: 1 + before * lines,
+    column: 1 + before * columns,
+  }))
 }
