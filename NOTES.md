@@ -16,6 +16,7 @@ There are none.
 10. For a given syntax, time grows linearly with the text, with a width or without, in every kind of build.
 11. A line width only turns some spaces between tokens into line feeds. The size of the compact text, its map and every refusal of a text are the same as without one.
 12. Whether a comment is protected never changes which words, numbers, operators, strings and patterns are read, or which texts are refused.
+13. Finding a position for every token takes close to linear time, with the same answers as asking for each alone.
 
 ## Other rules
 - Whitespace is a space, a tab, a line feed, a carriage return or a form feed.

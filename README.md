@@ -106,6 +106,33 @@ The spaces are taken from first to last. One becomes a line feed if its line wou
 
 If the text's real reader cares about a line break that `line_breaks` doesn't declare, wrapping may put one there.
 
+## Lines and columns
+
+`Position.of` reads from the start of the text each time, which suits one offset. For many, make a `Locator`. It reads the text once, and then gives the same answers for any offsets in any order, each in a time that doesn't grow with the text or its lines:
+
+```stet
+import text/squeeze { Locator, Squeezer, Syntax }
+
+fn main() {
+  source = "a ,\n  b"
+  compact = Squeezer.new(Syntax { operators: [","] }).squeeze(source)
+
+  locator = Locator.new(source)
+  for mapping in compact.map {
+    position = locator.position(mapping.original) else panic("a token starts there")
+    Console.print("byte {mapping.compact} was at {position}")
+  }
+}
+```
+
+That prints:
+
+```text
+byte 0 was at line 1, column 1
+byte 1 was at line 1, column 3
+byte 2 was at line 2, column 3
+```
+
 ## Calls
 
 | Call | What it does |
@@ -115,7 +142,9 @@ If the text's real reader cares about a line break that `line_breaks` doesn't de
 | `squeezer.scan(source)` | Returns the tokens, including protected comments and the line breaks that matter. |
 | `compact.text`, `compact.map` | The compact text, and each token's byte offset in both texts. |
 | `compact.original_offset(offset)` | Converts any byte offset in the compact text to one in the original. The end of the text gives `compact.original_end`, where the last token ended. |
-| `Position.of(text, offset)` | Finds an offset's line and column. |
+| `Position.of(text, offset)` | Finds an offset's line and column, by reading from the start of the text each time. There's none outside the text or inside a character. |
+| `Locator.new(text)` | Reads a text once, to find any number of positions in it. It borrows the text, and takes three quarters as much memory again. |
+| `locator.position(offset)` | Gives the same answer as `Position.of`, without reading the text again. |
 
 For a given syntax, time and memory grow linearly with the text. Squeezing a million copies of the example above, or 66 MB, took about two seconds, and about 55 bytes for each token.
 
@@ -135,6 +164,7 @@ For a given syntax, time and memory grow linearly with the text. Squeezing a mil
 - An offset in any token maps to the same place in that token in the original. A separator, or the end of the text, maps to just after the token before it. A line feed that stands for CR LF maps to the CR, and if it ends the compact text, that end maps to just after the LF.
 - In a text that's accepted, each line comment ends at LF, at CR LF or at the end of the text, and holds no U+0085, U+2028 or U+2029 after its opener.
 - Scanning and squeezing refuse a text only where no declared token starts, at an unclosed string, comment or pattern, at a line comment whose end is unclear, or where a pattern would win and it's unclear whether it may open. Both report the first such problem and its offset.
+- A `Locator` gives the same answer as `Position.of` for every offset, in a number of steps that doesn't grow with the text.
 - Each call in the table above always ends, and never panics, given enough memory.
 
 **Where the proofs stop.** They're about the tokens that your declaration finds, and can't know whether the text's real reader finds the same ones. If it doesn't, the text may be damaged with no error. For example, a division that's taken for a pattern's opener can cost a later string its spaces.
@@ -144,7 +174,7 @@ What a declaration means, such as what makes a number, protects a comment, lets 
 **Only tested:**
 - The definition in src/spec/ matches this page. The package is compared with a separate, plain scanner and wrapper, on all short texts over a few troublesome alphabets and on random texts under random syntaxes. Unicode's kinds of word character are tested by examples.
 - Which syntaxes `Squeezer.new` accepts and refuses, and the defaults of each form.
-- Lines, columns and the wording of errors.
-- Long texts don't take quadratic time.
+- That lines and columns are counted as this page says, and the wording of errors.
+- Squeezing a long text, or making a `Locator` for one, doesn't take quadratic time, as native code, JavaScript or Wasm.
 
-No rule rests on a check at run time. The claims are in squeeze.stet and src/compact.stet, and the lemmas behind them are in src/proofs/. `sh slow/new_user.sh` proves them from a new program, and runs the example at the top of this page.
+No rule rests on a check at run time. The claims are in squeeze.stet, src/compact.stet and src/locator.stet, and the lemmas behind them are in src/proofs/. `sh slow/new_user.sh` proves them from a new program, and runs the example at the top of this page.

@@ -10,6 +10,7 @@ import ./src/compact
 import ./src/errors
 import ./src/gaps
 import ./src/line_breaks
+import ./src/locator
 import ./src/numbers
 import ./src/patterns
 import ./src/position
@@ -56,6 +57,7 @@ pub type Mapping = compact.Mapping
 pub type Token = token.Token
 pub type Kind = token.Kind
 pub type Position = position.Position
+pub type Locator = locator.Locator
 
 // Failures.
 pub type InvalidSyntax = errors.InvalidSyntax

@@ -1,5 +1,5 @@
 #!/bin/sh
-# Adds the package to a new program, and proves and runs the README's example there. `stet add`
+# Adds the package to a new program, and proves and runs the README's first example there. `stet add`
 # leaves out proofs/found/, so a claim that needs a saved search would pass here and fail for users.
 # It takes over a minute with an empty cache, so run it by hand, from the project's top.
 set -eu
@@ -8,7 +8,11 @@ package=$PWD
 program=$(mktemp -d)
 trap 'rm -rf "$program"' EXIT
 
-readme_block() { sed -n "/^\`\`\`$1\$/,/^\`\`\`\$/p" "$package/README.md" | grep -v '^```'; }
+# Prints the README's first block in a language.
+readme_block() {
+  awk -v fence='```'"$1" 'inside && /^```$/ { exit } inside; $0 == fence { inside = 1 }' \
+    "$package/README.md"
+}
 
 cd "$program"
 stet new . tool empty

@@ -2,7 +2,7 @@
 // test/other_builds.sh runs these as JavaScript and as Wasm too.
 import random
 import squeeze {
-  CommentForm, LineBreaks, NumberForm, PatternForm, Position, Squeezer, StringForm, Syntax,
+  CommentForm, LineBreaks, Locator, NumberForm, PatternForm, Position, Squeezer, StringForm, Syntax,
   WordForm,
 }
 import ./helpers { queries, scripts, slashes, squeezed, with_pattern }
@@ -103,7 +103,8 @@ test "a long text with a width, whose spaces all have to stay" {
 }
 
 fn positions_of(source: Str, offsets: [Int]) -> List<Position?> {
-  offsets.map(offset => Position.of(source, offset))
+  locator = Locator.new(source)
+  offsets.map(offset => locator.position(offset))
 }
 
 fn positions_of_tokens(declared: Syntax, source: Str) -> List<Position?> {
