@@ -5,8 +5,8 @@ set -eu
 folder=$(mktemp -d)
 trap 'rm -rf "$folder"' EXIT
 
-stet run test/programs/wrap_queries.stet > "$folder/native"
-stet run test/programs/wrap_queries.stet --js > "$folder/javascript"
+stet run bench/wrap_queries.stet > "$folder/native"
+stet run bench/wrap_queries.stet --js > "$folder/javascript"
 cmp "$folder/native" "$folder/javascript"
 
 # The program ends the text with a line feed.
