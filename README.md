@@ -175,6 +175,7 @@ What a declaration means, such as what makes a number, protects a comment, lets 
 - The definition in src/spec/ matches this page. The package is compared with a separate, plain scanner and wrapper, on all short texts over a few troublesome alphabets and on random texts under random syntaxes. Unicode's kinds of word character are tested by examples.
 - Which syntaxes `Squeezer.new` accepts and refuses, and the defaults of each form.
 - That lines and columns are counted as this page says, and the wording of errors.
+- The two programs on this page print what it shows. `stet test --scripts` runs them.
 - Squeezing a long text, or making a `Locator` for one, doesn't take quadratic time, as native code, JavaScript or Wasm.
 
-No rule rests on a check at run time. The claims are in squeeze.stet, src/compact.stet and src/locator.stet, and the lemmas behind them are in src/proofs/. `sh slow/new_user.sh` proves them from a new program, and runs the example at the top of this page.
+No rule rests on a check at run time. The claims are in squeeze.stet, src/compact.stet and src/locator.stet, and the lemmas behind them are in src/proofs/. `sh slow/new_user.sh` proves them from a new program.

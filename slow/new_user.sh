@@ -1,7 +1,7 @@
 #!/bin/sh
-# Adds the package to a new program, and proves and runs the README's first example there. `stet add`
-# leaves out proofs/found/, so a claim that needs a saved search would pass here and fail for users.
-# It takes over a minute with an empty cache, so run it by hand, from the project's top.
+# Adds the package to a new program, and proves and runs the README's first example there.
+# `stet add` leaves out proofs/found/, so a claim that needs a saved search would pass here and fail
+# for users. It takes over a minute with an empty cache, so run it by hand, from the project's top.
 set -eu
 
 package=$PWD

@@ -1,0 +1,26 @@
+#!/bin/sh
+# Adds the package to a new program, and checks there that the README's examples print what it shows.
+set -eu
+
+package=$PWD
+program=$(mktemp -d)
+trap 'rm -rf "$program"' EXIT
+
+# Prints the README's nth block in a language.
+readme_block() {
+  awk -v fence='```'"$1" -v n="$2" \
+    'inside && /^```$/ { exit } inside; $0 == fence && ++seen == n { inside = 1 }' \
+    "$package/README.md"
+}
+
+cd "$program"
+stet new . tool empty
+rm -f src/main.tests
+stet add "$package" text/squeeze
+
+examples=$(grep -c '^```stet$' "$package/README.md")
+for n in $(seq "$examples"); do
+  readme_block stet "$n" > src/main.stet
+  stet run > printed
+  readme_block text "$n" | diff - printed
+done
