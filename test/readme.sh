@@ -24,3 +24,18 @@ for n in $(seq "$examples"); do
   stet run > printed
   readme_block text "$n" | diff - printed
 done
+
+# People copy the first example's declaration, so it's tested on other texts too.
+{
+  readme_block stet 1 |
+    sed 's/^fn main()/fn example() -> Squeezer/; s/squeezer = //; s/ Position,//; /^  })$/q'
+  cat <<'END'
+}
+
+test "a slash divides after ++" {
+  expect example().squeeze("i++ / 2").text == "i++/2"
+  expect example().squeeze("i++ / 2 + j / 3").text == "i++/2+j/3"
+}
+END
+} > src/example.tests
+stet test src/example.tests
