@@ -36,6 +36,14 @@ test "a slash divides after ++" {
   expect example().squeeze("i++ / 2").text == "i++/2"
   expect example().squeeze("i++ / 2 + j / 3").text == "i++/2+j/3"
 }
+
+test "a slash divides after any operand, and opens a pattern wherever an operand is due" {
+  operand = each("{each("", "++")}i{each("", "++")}", "1.5", "'s'", "/p/", "/p/g", "(i)", "f()")
+  expect example().squeeze("{operand} / 2 + j / 3").text == "{operand}/2+j/3"
+
+  before = each("", "x=", "x+", "x*", "f(", "f(x,", "\{", "return")
+  expect example().squeeze("{before} / 2 + j /").text == "{before}/ 2 + j /"
+}
 END
 } > src/example.tests
 stet test src/example.tests
