@@ -22,7 +22,7 @@ fn main() {
         class: ('[', ']'),
         takes_flags: true,
         after: ["return"],
-        not_after: [")"],
+        not_after: [")", "++"],
         unclear_after: ["}"],
       },
     ],
@@ -82,7 +82,7 @@ A pattern's opener may also be an operator, so the token before decides, passing
 | Field of `PatternForm` | What it declares |
 |-|-|
 | `after` | Tokens that it may open after, such as `return`. |
-| `not_after` | Tokens that it may not open after, such as `)`. |
+| `not_after` | Tokens that it may not open after. List each operator that can end an operand, such as `)` and `++`. |
 | `unclear_after` | Tokens after which it's unclear, such as `}`. If the pattern would win there, the text is refused with `unclear_pattern`, at the opener. |
 | `opens_after_line_break` | Whether it may open after any line break that matters, whatever the lists say. One inside a protected comment counts just as it would if the comment were removed. This is for notations with a statement on each line, and is off by default. |
 
