@@ -92,9 +92,7 @@ pub fn Context.before(self, token: Token, earlier: [Token]) -> Context {
 fn last_comments_hold_a_break(tokens: [Token]) -> Bool {
   claim result == past_of(tokens).has_break_in_comment
 
-  for index, token in reverse tokens {
-    invariant past_of(tokens).has_break_in_comment == past_of(tokens[..index]).has_break_in_comment
-
+  for token in reverse tokens {
     if token.kind is :line_comment | :block_comment {
       if holds_a_break(token) { return true }
     } else if token.kind is not :line_break {

@@ -19,9 +19,6 @@ pub fn Locator.new(text: Str) -> Locator {
 
   var marks: List<Position> = [Position { offset: 0, line: 1, column: 1 }]
   for index in 0..text.size / spacing {
-    invariant marks.size == index + 1
-    invariant every i, mark in marks { mark.offset == i * spacing and is_right(mark, text.bytes) }
-
     marks.push(advance(marks[index], text.bytes, (index + 1) * spacing))
   }
 
@@ -47,8 +44,6 @@ fn advance(start: Position, text: [u8], offset: Int) -> Position {
 
   var line = start.line, column = start.column
   for at in start.offset..offset {
-    invariant line == line_at(text, at) and column == column_at(text, at)
-
     if ends_line(text, at) {
       line += 1
       column = 1

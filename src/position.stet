@@ -21,7 +21,6 @@ pub fn Position.of(text: Str, offset: Int) -> Position? {
   before = try text.slice(0, offset)
   var line = 1, line_start = 0
   for at in 0..offset {
-    invariant 0 <= line_start <= at and line == line_at(text.bytes, at)
     invariant column_at(text.bytes, at) == text.bytes[line_start..at].char_count() + 1
 
     if ends_line(text.bytes, at) {

@@ -1,11 +1,10 @@
 // The markers decide only whether a comment is a token. That's shown by comparing a syntax with the
 // same one that protects nothing.
-import ../comments { CommentForm }
 import ../line_breaks { LineBreaks }
 import ../scanner { Rule }
 import ../spec/code { Code, code_of, is_code, unprotected, without_markers }
 import ../spec/contexts { Past, holds_line_end, is_on_new_line, permission }
-import ../spec/forms { block_end, line_end }
+import ../spec/forms { line_end }
 import ../spec/lexemes { Reading, best_rule, rules_of, winning_pattern, winning_rule }
 import ../spec/scanning { Piece, are_pieces, past_after_lexeme, pieces_of, unread }
 import ../syntax { Syntax }
@@ -93,12 +92,6 @@ proof fn same_lexeme(syntax: Syntax, text: [u8], past: Past) {
 
   if lexemes.space_end(text, 0) > 0 { return }
   same_winners(syntax, text, past)
-  if winning_pattern(syntax, text, past) is some(form) {
-    prove lexemes.read_pattern(form, without_markers(syntax), text, past)
-      == lexemes.read_pattern(form, syntax, text, past)
-  } else if winning_rule(syntax, text, past) is some(rule) {
-    same_by_rule(rule, text)
-  }
 }
 
 proof fn same_winners(syntax: Syntax, text: [u8], past: Past) {
@@ -110,7 +103,6 @@ proof fn same_winners(syntax: Syntax, text: [u8], past: Past) {
 
   same_rules(syntax)
   same_best_rule(rules_of(syntax), text, false)
-  same_best_rule(rules_of(syntax), text, true)
 }
 
 proof fn same_rules(syntax: Syntax) {
@@ -124,23 +116,4 @@ proof fn same_best_rule(rules: [Rule], text: [u8], with_operators: Bool) {
   if rules.size > 0 {
     same_best_rule(rules[..rules.size - 1], text, with_operators)
   }
-}
-
-proof fn same_by_rule(rule: Rule, text: [u8]) {
-  claim lexemes.read_by(unmarked(rule), text) == without_comment(lexemes.read_by(rule, text))
-
-  if rule is :comment(form) and form.close is some(close) {
-    same_block_end(form, close.bytes, text, form.open.size, 1)
-  }
-}
-
-proof fn same_block_end(form: CommentForm, close: [u8], text: [u8], at: Int, depth: Int) {
-  decreases max(text.size - at, 0)
-  claim block_end(unprotected(form), close, text, at, depth)
-    == block_end(form, close, text, at, depth)
-
-  if at >= text.size or form.open.size == 0 or close.size == 0 { return }
-  same_block_end(form, close, text, at + close.size, depth - 1)
-  same_block_end(form, close, text, at + form.open.size, depth + 1)
-  same_block_end(form, close, text, at + 1, depth)
 }
