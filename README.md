@@ -143,7 +143,7 @@ byte 2 was at line 2, column 3
 | `compact.text`, `compact.map` | The compact text, and each token's byte offset in both texts. |
 | `compact.original_offset(offset)` | Converts any byte offset in the compact text to one in the original. The end of the text gives `compact.original_end`, where the last token ended. |
 | `Position.of(text, offset)` | Finds an offset's line and column, by reading from the start of the text each time. There's none outside the text or inside a character. |
-| `Locator.new(text)` | Reads a text once, to find any number of positions in it. It borrows the text, and takes three quarters as much memory again. |
+| `Locator.new(text)` | Reads a text once, to find any number of positions in it. It borrows the text, and takes about three quarters as much memory again. |
 | `locator.position(offset)` | Gives the same answer as `Position.of`, without reading the text again. |
 
 For a given syntax, time and memory grow linearly with the text. Squeezing a million copies of the example above, or 66 MB, took about two seconds, and about 55 bytes for each token.
@@ -178,4 +178,4 @@ What a declaration means, such as what makes a number, protects a comment, lets 
 - The two programs on this page print what it shows. `stet test --scripts` runs them.
 - Squeezing a long text, or making a `Locator` for one, doesn't take quadratic time, as native code, JavaScript or Wasm.
 
-No rule rests on a check at run time. The claims are in squeeze.stet, src/compact.stet and src/locator.stet, and the lemmas behind them are in src/proofs/. `sh slow/new_user.sh` proves them from a new program.
+No rule rests on a check at run time. The claims are in squeeze.stet, src/compact.stet and src/locator.stet, and the lemmas behind them are in src/proofs/. `sh slow/new_user.sh` proves them from a new program. The limit on a `Locator`'s steps trusts Stet's model of what a step is.
