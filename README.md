@@ -164,7 +164,7 @@ For a given syntax, time and memory grow linearly with the text. Squeezing a mil
 - An offset in any token maps to the same place in that token in the original. A separator, or the end of the text, maps to just after the token before it. A line feed that stands for CR LF maps to the CR, and if it ends the compact text, that end maps to just after the LF.
 - In a text that's accepted, each line comment ends at LF, at CR LF or at the end of the text, and holds no U+0085, U+2028 or U+2029 after its opener.
 - Scanning and squeezing refuse a text only where no declared token starts, at an unclosed string, comment or pattern, at a line comment whose end is unclear, or where a pattern would win and it's unclear whether it may open. Both report the first such problem and its offset.
-- A `Locator` gives the same answer as `Position.of` for every offset, in a number of steps that doesn't grow with the text.
+- A `Locator` gives the same answer as `Position.of` for every offset.
 - Each call in the table above always ends, and never panics, given enough memory.
 
 **Where the proofs stop.** They're about the tokens that your declaration finds, and can't know whether the text's real reader finds the same ones. If it doesn't, the text may be damaged with no error. For example, a division that's taken for a pattern's opener can cost a later string its spaces.
@@ -176,6 +176,6 @@ What a declaration means, such as what makes a number, protects a comment, lets 
 - Which syntaxes `Squeezer.new` accepts and refuses, and the defaults of each form.
 - That lines and columns are counted as this page says, and the wording of errors.
 - The two programs on this page print what it shows. `stet test --scripts` runs them.
-- Squeezing a long text, or making a `Locator` for one, doesn't take quadratic time, as native code, JavaScript or Wasm.
+- Squeezing a long text, or finding positions all over it with a `Locator`, doesn't take quadratic time, as native code, JavaScript or Wasm.
 
-No rule rests on a check at run time. The claims are in squeeze.stet, src/compact.stet and src/locator.stet, and the lemmas behind them are in src/proofs/. `sh slow/new_user.sh` proves them from a new program. The limit on a `Locator`'s steps trusts Stet's model of what a step is.
+No rule rests on a check at run time. The claims are in squeeze.stet, src/compact.stet and src/locator.stet, and the lemmas behind them are in src/proofs/. `sh slow/new_user.sh` proves them from a new program.

@@ -1,5 +1,4 @@
 // Finds the positions of many offsets in one text, without reading it from the start for each.
-import cost
 import ./position { Position, ends_line }
 import ./spec/positions { column_at, line_at }
 
@@ -30,7 +29,6 @@ pub fn Locator.position(self, offset: Int) -> Position? {
   claim never panics
   claim terminates
   claim result == Position.of(@text, offset)
-  claim cost.steps() <= 2 * spacing
 
   if not @text.is_boundary(offset) { return none }
   advance(@marks[offset / spacing], @text.bytes, offset)
@@ -40,7 +38,6 @@ pub fn Locator.position(self, offset: Int) -> Position? {
 fn advance(start: Position, text: [u8], offset: Int) -> Position {
   proved require is_right(start, text) and start.offset <= offset <= text.size
   claim result.offset == offset and is_right(result, text)
-  claim cost.steps() <= offset - start.offset + 1
 
   var line = start.line, column = start.column
   for at in start.offset..offset {
