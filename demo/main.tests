@@ -22,3 +22,8 @@ test "any kind of string keeps a line break before its continuation" {
   first = each("", "B", "N", "X", "b", "n", "x") + "'1'"
   expect squeezed("{first}{each("\n", " \r\n ", " -- c\n")}'0'") == "{first}\n'0'"
 }
+
+// README.md lists this among the limits.
+test "a comment doesn't nest, though in standard SQL it does" {
+  expect squeezed("SELECT 1 /* a /* b */ -- c */ + 1") == "SELECT 1"
+}

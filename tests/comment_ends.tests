@@ -49,6 +49,15 @@ test "a line comment's opener may hold one of Unicode's line endings" {
   expect scan_error(syntax, "a {open}{open}")?.problem == :unclear_comment_end
 }
 
+test "a marker may hold one of Unicode's line endings, but a text that uses it is refused" {
+  syntax = Syntax { comments: [CommentForm { open: "#", protected_by: ["\u{2028}"] }] }
+  expect squeezed(syntax, "a # x\nb") == "a b"
+
+  position = Position { offset: 2, line: 1, column: 3 }
+  expect scan_error(syntax, "a #\u{2028}x\nb")
+    == ScanError { problem: :unclear_comment_end, position }
+}
+
 test "a line comment may hold any character at which no reader ends a line" {
   squeezer = Squeezer.new(queries)
 

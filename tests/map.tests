@@ -71,3 +71,19 @@ test "no line or column depends on the original's kind of line ending" {
     }
   }
 }
+
+test "the CR LF after a last, protected line comment is mapped only if it matters" {
+  squeezer = Squeezer.new(Syntax {
+    operators: [";"],
+    comments: [CommentForm { open: "--", protected_by: ["!"] }],
+    line_breaks: LineBreaks { after_words: true },
+  })
+
+  kept = squeezer.squeeze("a --! k\r\n")
+  expect kept.text == "a--! k\n"
+  expect kept.original_offset(6) == 7 and kept.original_offset(kept.text.size) == 9
+
+  dropped = squeezer.squeeze("a ; --! k\r\n")
+  expect dropped.text == "a;--! k"
+  expect dropped.original_offset(dropped.text.size) == 9
+}

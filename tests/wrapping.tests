@@ -132,3 +132,18 @@ test "wrapping opens no pattern" {
   expect squeezed(Syntax { ..syntax, line_breaks: LineBreaks { after: ["/"] } }, "a / / b /")
     == "a/ / b /"
 }
+
+test "a pattern that opens after a line break in a protected comment isn't split" {
+  syntax = Syntax {
+    operators: ["+", "/"],
+    comments: [CommentForm { open: "/*", close: "*/", protected_by: ["!"] }],
+    line_breaks: LineBreaks { after_words: true },
+    patterns: [
+      PatternForm { open: "/", close: "/", takes_flags: true, opens_after_line_break: true },
+    ],
+  }
+
+  source = "a /*!\n*/ / b / c d"
+  expect squeezed(Syntax { ..syntax, line_width: 11 }, source) == "a/*!\n*// b / c d"
+  expect squeezed(Syntax { ..syntax, line_width: 10 }, source) == "a/*!\n*// b /\nc d"
+}
