@@ -9,7 +9,8 @@ part proofs/search
 
 import ./context { Context }
 import ./proofs/scanned { follow_each_other }
-import ./scanner { Lexeme, Scanner, only_patterns_look_back, same_token }
+import ./rule { Lexeme }
+import ./scanner { Scanner, only_patterns_look_back, same_token }
 import ./spec/contexts { Past, no_past, past_of }
 import ./spec/lexemes
 import ./spec/scanning { Piece, are_pieces, pieces_of }

@@ -1,67 +1,42 @@
 // Splits text into tokens, by taking the longest match at each place.
-part proofs/first_byte, proofs/lookahead
+part proofs/lookahead
 
 import ./comments { CommentForm }
 import ./context { Context }
 import ./errors { InvalidSyntax, ScanError, ScanProblem, has_no_space }
 import ./line_breaks { LineBreaks }
-import ./numbers { NumberForm }
 import ./patterns { PatternForm }
 import ./position { Position, line_ends }
 import ./proofs/boundaries
 import ./proofs/filler
 import ./proofs/form_ends { agree }
+import ./rule { Lexeme, Rule, list_rules, literal_size, longest_character }
+import ./rule_index { RuleIndex }
 import ./spec/between { break_matters_after, have_the_line_breaks, leave_only_filler }
 import ./spec/contexts { Past, no_past }
 import ./spec/forms { is_line_end }
 import ./spec/lexemes { best_rule, rules_of, score }
 import ./spec/scanning { Piece, are_pieces, pieces_of, unread }
-import ./strings { StringForm }
 import ./syntax { Syntax }
 import ./token { Kind, Token, are_from }
 import ./words { WordForm }
 
-const longest_character = 4  // In bytes of UTF-8.
-
-// One thing that a syntax declares, and that's matched in the same way wherever it stands. A number
-// needs the form of words to read its suffix.
-pub type Rule =
-  | comment(CommentForm)
-  | string(StringForm)
-  | operator(Text)
-  | number(NumberForm, WordForm)
-  | word(WordForm)
-
 pub type Scanner {
   pub readonly syntax: ProofOnly<Syntax>,
-  // For each value of a byte, the rules whose match may start with it, in the order that settles
-  // ties.
-  rules_by_first_byte: List<List<Rule>>,
+  index: RuleIndex,
   // If the text after a token changes how that token is read, this many bytes of it already do.
   pub readonly lookahead: Size,
   pub readonly line_breaks: LineBreaks,
   patterns: List<PatternForm>,
   // For a pattern's flags.
   words: WordForm,
-} where rules_by_first_byte.size == 256
+}
   claim @line_breaks == @syntax.line_breaks and @line_breaks.is_valid()
   claim @patterns == @syntax.patterns and @words == @syntax.words and @words.is_valid()
   claim every form in @patterns { form.is_valid() and form.open.size <= @lookahead }
   claim @lookahead >= longest_character
   claim every rule in rules_of(@syntax) { rule.is_valid() and rule.lookahead() <= @lookahead }
-  claim every rules in @rules_by_first_byte {
-    every rule in rules { rule.is_valid() }
-  }
-  claim every byte in 0..256 {
-    @rules_by_first_byte[byte] == starting_with(rules_of(@syntax), u8(byte))
-  }
-
-// What a text starts with. Whitespace and unprotected comments aren't tokens, and have no kind.
-pub data Lexeme { kind: Kind?, size: Size }
-
-pub spec fn Lexeme.reading(self) -> lexemes.Reading {
-  if @kind is some(kind) { :token(kind, @size) } else { :dropped(@size) }
-}
+  claim @index.rules == rules_of(@syntax)
 
 pub fn Scanner.new(syntax: Syntax) -> Scanner {
   claim if succeeds { result.syntax == syntax }
@@ -72,7 +47,7 @@ pub fn Scanner.new(syntax: Syntax) -> Scanner {
   reaches = rules.map(rule => rule.lookahead()) + syntax.patterns.map(form => form.open.size)
   scanner = Scanner {
     syntax: proof_only(syntax),
-    rules_by_first_byte: index_by_first_byte(rules),
+    index: RuleIndex.new(rules),
     lookahead: reaches.max() else panic("there's always a word rule"),
     line_breaks: syntax.line_breaks,
     patterns: syntax.patterns,
@@ -92,33 +67,6 @@ pub fn Scanner.new(syntax: Syntax) -> Scanner {
   scanner
 }
 
-fn list_rules(syntax: Syntax) -> List<Rule> {
-  claim result == rules_of(syntax)
-  claim result.last() is some(:word(_))
-  claim if syntax.is_valid() {
-    every rule in result { rule.is_valid() }
-  }
-
-  var rules = List<Rule>()
-  for form in syntax.comments { rules.push(:comment(form)) }
-  for form in syntax.strings { rules.push(:string(form)) }
-  for operator in syntax.operators { rules.push(:operator(operator)) }
-  for form in syntax.numbers { rules.push(:number(form, syntax.words)) }
-  rules.push(:word(syntax.words))
-  rules
-}
-
-fn index_by_first_byte(rules: [Rule]) -> List<List<Rule>> {
-  claim result.size == 256
-  claim every byte in 0..256 { result[byte] == starting_with(rules, u8(byte)) }
-
-  List.filled_by(256, byte => rules.filter(rule => rule.may_start_with(u8(byte))))
-}
-
-spec fn starting_with(rules: [Rule], byte: u8) -> List<Rule> {
-  rules.filter(rule => rule.may_start_with(byte))
-}
-
 // An entry that no token can equal is a slip, which could cost the caller a line break or a
 // pattern.
 fn Scanner.check_entries(self, part: Str, entries: [Text]) {
@@ -130,7 +78,7 @@ fn Scanner.check_entries(self, part: Str, entries: [Text]) {
 // Patterns are left out, so "/" is a token if it's an operator.
 fn Scanner.is_code_token(self, text: Str) -> Bool {
   if text.is_empty() { return false }
-  lexeme = @read_longest(text, with_operators: true) catch _ { return false }
+  lexeme = @index.read_longest(text, with_operators: true) catch _ { return false }
   lexeme.size == text.size and lexeme.kind is some(:word | :number | :string | :operator)
 }
 
@@ -140,7 +88,7 @@ fn Scanner.check_markers(self, form: CommentForm) {
 
   for marker in form.protected_by {
     start = form.open + marker
-    is_hidden = @longest_match(start, with_operators: true).size > form.open.size
+    is_hidden = @index.longest_match(start, with_operators: true).size > form.open.size
       or @patterns.any(pattern => literal_size(start, pattern.open) > form.open.size)
     if is_hidden {
       fail InvalidSyntax { part: "comment marker", value: marker, problem: :hidden_by_token }
@@ -254,7 +202,7 @@ pub fn Scanner.read(self, text: [u8], context: Context) -> Lexeme fails ScanProb
   if @has_patterns() {
     @read_in_context(text, context)
   } else {
-    @read_longest(text, with_operators: true)
+    @index.read_longest(text, with_operators: true)
   }
 }
 
@@ -274,10 +222,10 @@ fn Scanner.read_in_context(self, text: [u8], context: Context) -> Lexeme fails S
 
   proof unfold lexemes.read(@syntax, text, context.past())
 
-  form = @longest_opener(text, context) else return @read_longest(text, with_operators: true)
+  form = @longest_opener(text, context) else return @index.read_longest(text, with_operators: true)
 
   // The opener wins unless something other than an operator is longer.
-  if @longest_match(text, with_operators: false).size <= form.open.size {
+  if @index.longest_match(text, with_operators: false).size <= form.open.size {
     if form.permission(@line_breaks, context) is :unclear { fail :unclear_pattern }
     return Lexeme { kind: :pattern, size: form.full_size(text, @words) else fail :unclosed_pattern }
   }
@@ -285,7 +233,7 @@ fn Scanner.read_in_context(self, text: [u8], context: Context) -> Lexeme fails S
   may_open = @patterns.any(
     each => text.starts_with(each.open) and each.permission(@line_breaks, context) is :allowed
   )
-  @read_longest(text, with_operators: not may_open)
+  @index.read_longest(text, with_operators: not may_open)
 }
 
 // Of the pattern forms that aren't forbidden here, finds the one with the longest opener that the
@@ -310,112 +258,4 @@ fn Scanner.longest_opener(self, text: [u8], context: Context) -> read PatternFor
   }
 
   if best_size == 0 { none } else { @patterns[best] }
-}
-
-// The size of the longest match, or 0 if there's none, and its rule's place among those for the
-// text's first byte.
-data Match { index: Size, size: Size }
-
-inline fn Scanner.longest_match(self, text: [u8], with_operators: Bool) -> Match {
-  spec winner = best_rule(rules_of(@syntax), text, with_operators)
-  require text.size > 0
-  claim result.size == lexemes.best_size(winner, text)
-  claim result.size == 0 or winner == @rules_by_first_byte[text[0]].get(result.index)
-
-  rules = @rules_by_first_byte[text[0]]
-  var best = Match { index: 0, size: 0 }
-  for index, rule in rules {
-    invariant best.size == lexemes.best_size(best_rule(rules[..index], text, with_operators), text)
-    invariant best.size == 0
-      or best_rule(rules[..index], text, with_operators) == rules.get(best.index)
-
-    size = if rule is :operator(_) and not with_operators { 0 } else { rule.match_size(text) }
-    if size > best.size { best = Match { index, size } }
-  }
-
-  proof index_keeps_the_best_rule(rules_of(@syntax), text, with_operators)
-
-  best
-}
-
-// Reads a lexeme that's neither whitespace nor a pattern. It and its helpers are inline, so that a
-// syntax with no patterns doesn't pay for their being shared.
-inline fn Scanner.read_longest(self, text: [u8], with_operators: Bool) -> Lexeme fails ScanProblem {
-  spec reading = lexemes.read_by_best(best_rule(rules_of(@syntax), text, with_operators), text)
-  require text.size > 0
-  claim if succeeds { reading == result.reading() }
-  claim if fails problem { reading == :refused(problem) }
-
-  best = @longest_match(text, with_operators)
-  if best.size == 0 { fail :unknown_character }
-
-  match @rules_by_first_byte[text[0]][best.index] {
-    :comment(form) => read_comment(form, text)
-    :string(form) => Lexeme { kind: :string, size: form.full_size(text) else fail :unclosed_string }
-    :operator(_) => Lexeme { kind: :operator, size: best.size }
-    :number(_, _) => Lexeme { kind: :number, size: best.size }
-    :word(_) => Lexeme { kind: :word, size: best.size }
-  }
-}
-
-inline fn read_comment(form: CommentForm, text: [u8]) -> Lexeme fails ScanProblem {
-  proved require form.is_valid() and text.size >= form.open.size
-  claim if succeeds { lexemes.read_by(:comment(form), text) == result.reading() }
-  claim if fails problem { lexemes.read_by(:comment(form), text) == :refused(problem) }
-
-  size = form.full_size(text) else fail :unclosed_comment
-  if form.has_unclear_end(text, size) { fail :unclear_comment_end }
-  if not form.protects(text[..size]) { return Lexeme { kind: none, size } }
-  Lexeme { kind: if form.close is none { :line_comment } else { :block_comment }, size }
-}
-
-pub spec fn Rule.is_valid(self) -> Bool {
-  match self {
-    :comment(form) => form.is_valid()
-    :string(form) => form.is_valid()
-    :operator(operator) => has_no_space(operator.bytes)
-    :number(form, word_form) => form.is_valid() and word_form.is_valid()
-    :word(form) => form.is_valid()
-  }
-}
-
-fn Rule.may_start_with(self, byte: u8) -> Bool {
-  match self {
-    :comment(form) => form.open.get(0) == byte
-    :string(form) => form.open.get(0) == byte
-    :operator(operator) => operator.get(0) == byte
-    :number(form, _) => form.may_start_with(byte)
-    :word(form) => form.may_start_with(byte)
-  }
-}
-
-// Returns how many bytes at the start of the text the rule matches, or 0 if it doesn't match. For a
-// string or a comment, that's only the opener.
-inline fn Rule.match_size(self, text: [u8]) -> Size {
-  claim result <= text.size
-  claim result == lexemes.match_size(self, text)
-
-  match self {
-    :comment(form) => literal_size(text, form.open)
-    :string(form) => literal_size(text, form.open)
-    :operator(operator) => literal_size(text, operator)
-    :number(form, word_form) => form.match_size(text, word_form)
-    :word(form) => form.match_size(text)
-  }
-}
-
-// Returns how far past the end of a token the rule may have to look to find a longer match.
-fn Rule.lookahead(self) -> Size {
-  match self {
-    :comment(form) => form.open.size
-    :string(form) => max(form.open.size, form.close.size)
-    :operator(operator) => operator.size
-    // Past its prefix, a number grows by a character of its suffix, or by at most "e+1".
-    :number(form, _) => form.prefix.size + longest_character
-    :word(_) => longest_character
-  }
-}
-
-fn literal_size(text: [u8], literal: Str) -> Size {
-  if text.starts_with(literal) { literal.size } else { 0 }
 }

@@ -1,7 +1,7 @@
 // The markers decide only whether a comment is a token. That's shown by comparing a syntax with the
 // same one that protects nothing.
 import ../line_breaks { LineBreaks }
-import ../scanner { Rule }
+import ../rule { Rule }
 import ../spec/code { Code, code_of, is_code, unprotected, without_markers }
 import ../spec/contexts { Past, holds_line_end, is_on_new_line, permission }
 import ../spec/forms { line_end }

@@ -1,6 +1,6 @@
 // The scanner reads bytes, but no lexeme ends inside a character or a CR LF.
 import ../numbers { NumberForm }
-import ../scanner { Rule }
+import ../rule { Rule }
 import ../spec/contexts { Past }
 import ../spec/forms {
   closer_end, exponent_end, mantissa_end, number_size, word_character_size, word_end,

@@ -1,5 +1,5 @@
 // Trying just the rules for a text's first byte gives the same answer as trying them all.
-part of scanner
+part of rule_index
 
 proof fn index_keeps_the_best_rule(rules: [Rule], text: [u8], with_operators: Bool) {
   require text.size > 0

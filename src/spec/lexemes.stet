@@ -2,7 +2,7 @@
 import ../errors { ScanProblem }
 import ../line_breaks { LineBreaks }
 import ../patterns { PatternForm }
-import ../scanner { Rule }
+import ../rule { Rule }
 import ../syntax { Syntax }
 import ../token { Kind }
 import ./contexts { Past, permission }
