@@ -64,19 +64,6 @@ fn CommentForm.check_marker(self, marker: Str) {
   }
 }
 
-// The longer opener would win, and so the marker would protect nothing. The scanner checks for
-// everything else that could win.
-internal fn check_hidden_markers(declared: [CommentForm]) {
-  for form in declared {
-    for marker in form.protected_by {
-      start = form.open + marker
-      if declared.any(other => other.open.size > form.open.size and start.starts_with(other.open)) {
-        fail InvalidSyntax { part: "comment marker", value: marker, problem: :hidden }
-      }
-    }
-  }
-}
-
 // Returns the size of the comment whose opener the text starts with, or none if it isn't closed. A
 // line comment doesn't include the line break after it.
 internal fn CommentForm.full_size(self, text: [u8]) -> Size? {

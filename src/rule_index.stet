@@ -13,23 +13,27 @@ pub type RuleIndex {
   // For each value of a byte, the rules whose match may start with it, in the order that settles
   // ties.
   by_first_byte: List<List<Rule>>,
+  // The furthest that any rule looks past the end of a token.
+  pub readonly lookahead: Size,
 } where by_first_byte.size == 256
   claim every candidates in @by_first_byte {
     every rule in candidates { rule.is_valid() }
   }
   claim every byte in 0..256 { @by_first_byte[byte] == starting_with(@rules, u8(byte)) }
+  claim every rule in @rules { rule.is_valid() and rule.lookahead() <= @lookahead }
 
 spec fn starting_with(rules: [Rule], byte: u8) -> List<Rule> {
   rules.filter(rule => rule.may_start_with(byte))
 }
 
 pub fn RuleIndex.new(rules: [Rule]) -> RuleIndex {
-  proved require every rule in rules { rule.is_valid() }
+  proved require rules.size > 0 and every rule in rules { rule.is_valid() }
   claim result.rules == rules
 
   RuleIndex {
     rules: proof_only(rules),
     by_first_byte: List.filled_by(256, byte => rules.filter(rule => rule.may_start_with(u8(byte)))),
+    lookahead: rules.map(rule => rule.lookahead()).max() else panic("there's always a word rule"),
   }
 }
 

@@ -1,16 +1,16 @@
 // Splits text into tokens, by taking the longest match at each place.
 part proofs/lookahead
 
-import ./comments { CommentForm }
+import ./checks
 import ./context { Context }
-import ./errors { InvalidSyntax, ScanError, ScanProblem, has_no_space }
+import ./errors { ScanError, ScanProblem }
 import ./line_breaks { LineBreaks }
 import ./patterns { PatternForm }
 import ./position { Position, line_ends }
 import ./proofs/boundaries
 import ./proofs/filler
 import ./proofs/form_ends { agree }
-import ./rule { Lexeme, Rule, list_rules, literal_size, longest_character }
+import ./rule { Lexeme, Rule, literal_size, longest_character }
 import ./rule_index { RuleIndex }
 import ./spec/between { break_matters_after, have_the_line_breaks, leave_only_filler }
 import ./spec/contexts { Past, no_past }
@@ -41,58 +41,15 @@ pub type Scanner {
 pub fn Scanner.new(syntax: Syntax) -> Scanner {
   claim if succeeds { result.syntax == syntax }
 
-  syntax.check()
-
-  rules = list_rules(syntax)
-  reaches = rules.map(rule => rule.lookahead()) + syntax.patterns.map(form => form.open.size)
-  scanner = Scanner {
+  index = checks.check_and_index(syntax)
+  longest_opener = syntax.patterns.map(form => form.open.size).max() else 0
+  Scanner {
     syntax: proof_only(syntax),
-    index: RuleIndex.new(rules),
-    lookahead: reaches.max() else panic("there's always a word rule"),
+    lookahead: max(index.lookahead, longest_opener),
+    index,
     line_breaks: syntax.line_breaks,
     patterns: syntax.patterns,
     words: syntax.words,
-  }
-
-  breaks = syntax.line_breaks
-  scanner.check_entries("token before a line break", breaks.after + breaks.not_after)
-  for form in syntax.patterns {
-    scanner.check_entries(
-      "token before a pattern",
-      form.after + form.not_after + form.unclear_after,
-    )
-  }
-
-  for form in syntax.comments { scanner.check_markers(form) }
-  scanner
-}
-
-// An entry that no token can equal is a slip, which could cost the caller a line break or a
-// pattern.
-fn Scanner.check_entries(self, part: Str, entries: [Text]) {
-  if entries.first_where(entry => not @is_code_token(entry)) is some(value) {
-    fail InvalidSyntax { part, value, problem: :not_a_token }
-  }
-}
-
-// Patterns are left out, so "/" is a token if it's an operator.
-fn Scanner.is_code_token(self, text: Str) -> Bool {
-  if text.is_empty() { return false }
-  lexeme = @index.read_longest(text, with_operators: true) catch _ { return false }
-  lexeme.size == text.size and lexeme.kind is some(:word | :number | :string | :operator)
-}
-
-// A longer match would win, and so the comment that a marker protects would be squeezed as code.
-fn Scanner.check_markers(self, form: CommentForm) {
-  proved require form.is_valid()
-
-  for marker in form.protected_by {
-    start = form.open + marker
-    is_hidden = @index.longest_match(start, with_operators: true).size > form.open.size
-      or @patterns.any(pattern => literal_size(start, pattern.open) > form.open.size)
-    if is_hidden {
-      fail InvalidSyntax { part: "comment marker", value: marker, problem: :hidden_by_token }
-    }
   }
 }
 
