@@ -66,8 +66,7 @@ pub type ScanError = errors.ScanError
 pub type ScanProblem = errors.ScanProblem
 
 // A syntax that has been checked and prepared. Make one, and use it for any number of texts.
-pub type Squeezer { scanner: Scanner, line_width: Int? }
-  claim @line_width == @scanner.syntax.line_width
+pub type Squeezer { scanner: Scanner }
 
 pub spec fn Squeezer.declared(self) -> Syntax { @scanner.syntax }
 
@@ -76,7 +75,7 @@ pub fn Squeezer.new(declared: Syntax) -> Squeezer fails InvalidSyntax {
   claim terminates
   claim if succeeds { result.declared() == declared }
 
-  Squeezer { scanner: Scanner.new(declared), line_width: declared.line_width }
+  Squeezer { scanner: Scanner.new(declared) }
 }
 
 // Returns the text with every needless gap closed, and its long lines wrapped if the syntax has a
@@ -112,7 +111,7 @@ pub fn Squeezer.squeeze(self, source: Str) -> Compact fails ScanError {
   proof compact.nothing_moves_later(squeezed, tokens, source.bytes, tokens.size)
   proof layout.text_is_as_defined(@declared(), squeezed, tokens, pieces, source.size, 0)
 
-  if @line_width is some(width) {
+  if @scanner.syntax.line_width is some(width) {
     proof scanned.pieces_are_scanned(@declared(), source.bytes, no_past())
     proof layout.spaces_are_as_defined(
       @declared(),
@@ -122,7 +121,7 @@ pub fn Squeezer.squeeze(self, source: Str) -> Compact fails ScanError {
       source.size,
       tokens.size,
     )
-    compact.wrap(edit squeezed, tokens, @scanner.line_breaks, width)
+    compact.wrap(edit squeezed, tokens, @scanner.syntax.line_breaks, width)
   }
 
   squeezed

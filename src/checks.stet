@@ -93,10 +93,12 @@ fn check_width(syntax: Syntax) {
 // An entry that no token can equal is a slip, which could cost the caller a line break or a
 // pattern.
 fn check_lists(syntax: Syntax, index: RuleIndex) {
-  breaks = syntax.line_breaks
-  check_entries(index, "token before a line break", breaks.after + breaks.not_after)
+  check_entries(index, "token before a line break", syntax.line_breaks.after)
+  check_entries(index, "token before a line break", syntax.line_breaks.not_after)
   for form in syntax.patterns {
-    check_entries(index, "token before a pattern", form.after + form.not_after + form.unclear_after)
+    check_entries(index, "token before a pattern", form.after)
+    check_entries(index, "token before a pattern", form.not_after)
+    check_entries(index, "token before a pattern", form.unclear_after)
   }
 }
 

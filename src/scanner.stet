@@ -2,15 +2,14 @@
 part proofs/lookahead
 
 import ./checks
+import ./contest
 import ./context { Context }
 import ./errors { ScanError, ScanProblem }
-import ./line_breaks { LineBreaks }
-import ./patterns { PatternForm }
 import ./position { Position, line_ends }
 import ./proofs/boundaries
 import ./proofs/filler
 import ./proofs/form_ends { agree }
-import ./rule { Lexeme, Rule, literal_size, longest_character }
+import ./rule { Lexeme, Rule, longest_character }
 import ./rule_index { RuleIndex }
 import ./spec/between { break_matters_after, have_the_line_breaks, leave_only_filler }
 import ./spec/contexts { Past, no_past }
@@ -19,21 +18,15 @@ import ./spec/lexemes { best_rule, rules_of, score }
 import ./spec/scanning { Piece, are_pieces, pieces_of, unread }
 import ./syntax { Syntax }
 import ./token { Kind, Token, are_from }
-import ./words { WordForm }
 
 pub type Scanner {
-  pub readonly syntax: ProofOnly<Syntax>,
+  pub readonly syntax: Syntax,
   index: RuleIndex,
   // If the text after a token changes how that token is read, this many bytes of it already do.
   pub readonly lookahead: Size,
-  pub readonly line_breaks: LineBreaks,
-  patterns: List<PatternForm>,
-  // For a pattern's flags.
-  words: WordForm,
 }
-  claim @line_breaks == @syntax.line_breaks and @line_breaks.is_valid()
-  claim @patterns == @syntax.patterns and @words == @syntax.words and @words.is_valid()
-  claim every form in @patterns { form.is_valid() and form.open.size <= @lookahead }
+  claim @syntax.line_breaks.is_valid() and @syntax.words.is_valid()
+  claim every form in @syntax.patterns { form.is_valid() and form.open.size <= @lookahead }
   claim @lookahead >= longest_character
   claim every rule in rules_of(@syntax) { rule.is_valid() and rule.lookahead() <= @lookahead }
   claim @index.rules == rules_of(@syntax)
@@ -43,14 +36,7 @@ pub fn Scanner.new(syntax: Syntax) -> Scanner {
 
   index = checks.check_and_index(syntax)
   longest_opener = syntax.patterns.map(form => form.open.size).max() else 0
-  Scanner {
-    syntax: proof_only(syntax),
-    lookahead: max(index.lookahead, longest_opener),
-    index,
-    line_breaks: syntax.line_breaks,
-    patterns: syntax.patterns,
-    words: syntax.words,
-  }
+  Scanner { syntax, lookahead: max(index.lookahead, longest_opener), index }
 }
 
 pub fn Scanner.scan(self, source: Str) -> List<Token> fails ScanError {
@@ -108,7 +94,7 @@ pub fn Scanner.scan(self, source: Str) -> List<Token> fails ScanError {
     text = source.slice(at, at + lexeme.size) else panic("a lexeme is made of whole characters")
     if lexeme.kind is some(kind) {
       token = Token { kind, text, start: at }
-      break_matters = @line_breaks.matters_after(kind, text, break_matters)
+      break_matters = @syntax.line_breaks.matters_after(kind, text, break_matters)
       if @has_patterns() { context = context.after(token) }
       tokens.push(token)
       spec found += [
@@ -157,62 +143,11 @@ pub fn Scanner.read(self, text: [u8], context: Context) -> Lexeme fails ScanProb
   }
 
   if @has_patterns() {
-    @read_in_context(text, context)
+    contest.read_winner(@syntax, @index, text, context)
   } else {
     @index.read_longest(text, with_operators: true)
   }
 }
 
 // Without patterns, the context makes no difference.
-pub fn Scanner.has_patterns(self) -> Bool { not @patterns.is_empty() }
-
-fn Scanner.read_in_context(self, text: [u8], context: Context) -> Lexeme fails ScanProblem {
-  require text.size > 0
-  proved require not text[0].is_space()
-  claim if succeeds {
-    lexemes.read(@syntax, text, context.past()) == result.reading()
-  }
-
-  claim if fails problem {
-    lexemes.read(@syntax, text, context.past()) == :refused(problem)
-  }
-
-  proof unfold lexemes.read(@syntax, text, context.past())
-
-  form = @longest_opener(text, context) else return @index.read_longest(text, with_operators: true)
-
-  // The opener wins unless something other than an operator is longer.
-  if @index.longest_match(text, with_operators: false).size <= form.open.size {
-    if form.permission(@line_breaks, context) is :unclear { fail :unclear_pattern }
-    return Lexeme { kind: :pattern, size: form.full_size(text, @words) else fail :unclosed_pattern }
-  }
-
-  may_open = @patterns.any(
-    each => text.starts_with(each.open) and each.permission(@line_breaks, context) is :allowed
-  )
-  @index.read_longest(text, with_operators: not may_open)
-}
-
-// Of the pattern forms that aren't forbidden here, finds the one with the longest opener that the
-// text starts with.
-fn Scanner.longest_opener(self, text: [u8], context: Context) -> read PatternForm? {
-  claim result == lexemes.longest_opener(@patterns, @line_breaks, text, context.past())
-
-  var best = 0, best_size = 0
-  for index, form in @patterns {
-    invariant best_size
-      == (lexemes.longest_opener(@patterns[..index], @line_breaks, text, context.past())?.open.size
-        else 0)
-    invariant best_size == 0
-      or lexemes.longest_opener(@patterns[..index], @line_breaks, text, context.past())
-        == @patterns.get(best)
-
-    size = literal_size(text, form.open)
-    if size > best_size and form.permission(@line_breaks, context) is not :forbidden {
-      best = index
-      best_size = size
-    }
-  }
-
-  if best_size == 0 { none } else { @patterns[best] }
-}
+pub fn Scanner.has_patterns(self) -> Bool { not @syntax.patterns.is_empty() }
