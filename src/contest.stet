@@ -24,6 +24,11 @@ pub fn read_winner(syntax: Syntax, index: RuleIndex, text: [u8], context: Contex
 
   proof unfold lexemes.read(syntax, text, context.past())
 
+  // At most places there's no contest.
+  if not syntax.patterns.any(form => text.starts_with(form.open)) {
+    return index.read_longest(text, with_operators: true)
+  }
+
   breaks = syntax.line_breaks
   form = longest_opener(syntax.patterns, breaks, text, context)
     else return index.read_longest(text, with_operators: true)

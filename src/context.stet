@@ -1,7 +1,7 @@
 // What the text before a place has to do with how that place is read.
 import ./line_breaks { LineBreaks }
 import ./position { line_ends }
-import ./spec/contexts { Past, holds_line_end, past_of }
+import ./spec/contexts { Past, holds_line_end, no_past, past_of }
 import ./token { Kind, Token }
 
 pub data Context {
@@ -24,6 +24,9 @@ pub spec fn Context.past(self) -> Past {
     has_break_in_comment: @has_break_in_comment,
   }
 }
+
+// Where no context is kept, any past would do.
+pub spec fn past_in(context: Context?) -> Past { context?.past() else no_past() }
 
 // Says whether a line break that matters has come since the token, or would have if every comment
 // were removed.

@@ -7,7 +7,7 @@
 // text, so they never make a closed gap unsafe or an open one needless.
 part proofs/search
 
-import ./context { Context }
+import ./context { Context, past_in }
 import ./proofs/scanned { follow_each_other }
 import ./rule { Lexeme }
 import ./scanner { Scanner, only_patterns_look_back, same_token }
@@ -43,20 +43,29 @@ pub fn find_needed(scanner: Scanner, tokens: [Token], source: ProofOnly<List<u8>
   // front. Keeping only as much as the scanner needs makes the whole search linear.
   var following = List<u8>(), trial = List<u8>()
 
-  var end = tokens.size, context = Context.following(tokens)
+  var end = tokens.size, context = scanner.context_following(tokens)
   for start in reverse 0..tokens.size {
     invariant start <= end <= tokens.size and not touches_next(pieces, end - 1)
     invariant every i in start - 1..end - 1 { touches_next(pieces, i) }
     invariant following == visible(scanner, compact_from(scanner.syntax, pieces, end))
-    invariant if scanner.has_patterns() { context.past() == past_of(tokens[..start]) }
+    invariant scanner.suits(context, past_of(tokens[..start]))
     invariant every i, needed in is_needed {
       needed == (i >= end and is_separated(scanner.syntax, pieces, i))
     }
 
-    if scanner.has_patterns() { context = context.before(tokens[start], tokens[..start]) }
+    if context is some(later) { context = later.before(tokens[start], tokens[..start]) }
     if start > 0 and tokens[start - 1].end() == tokens[start].start { continue }
 
-    proof pass_is_right(scanner, tokens, pieces, source.size, start, end, following, context.past())
+    proof pass_is_right(
+      scanner,
+      tokens,
+      pieces,
+      source.size,
+      start,
+      end,
+      following,
+      past_in(context),
+    )
 
     run = tokens[start..end]
     trial.clear()
@@ -83,25 +92,27 @@ pub fn find_needed(scanner: Scanner, tokens: [Token], source: ProofOnly<List<u8>
   is_needed
 }
 
-fn starts_with_tokens(scanner: Scanner, text: [u8], run: [Token], before: Context) -> Bool {
+fn starts_with_tokens(scanner: Scanner, text: [u8], run: [Token], before: Context?) -> Bool {
+  proved require scanner.suits(before, past_in(before))
   proved require every token in run { token.text.size > 0 }
   proved require run.sum(token => token.text.size) <= text.size
   claim never panics
-  claim result == starts_with_run(scanner.syntax, text, run, before.past())
+  claim result == starts_with_run(scanner.syntax, text, run, past_in(before))
 
   var at = 0, context = before
-  spec var past = before.past()
+  spec var past = past_in(before)
   for done, token in run {
-    invariant starts_with_run(scanner.syntax, text, run, before.past())
+    invariant starts_with_run(scanner.syntax, text, run, past_in(before))
       == starts_with_run(scanner.syntax, text[min(at, text.size)..], run[done..], past)
+    invariant scanner.suits(context, past)
 
     if at >= text.size {
       panic("the text has all the tokens of the run, and none is empty")
     }
 
-    proof only_patterns_look_back(scanner.syntax, text[at..], context.past(), past)
+    proof only_patterns_look_back(scanner.syntax, text[at..], past_in(context), past)
     if not starts_with_token(scanner, text[at..], token, context) { return false }
-    if scanner.has_patterns() { context = context.after(token) }
+    if context is some(earlier) { context = earlier.after(token) }
     spec past = past.after(token.kind, token.text.bytes)
     at += token.text.size
   }
@@ -109,8 +120,9 @@ fn starts_with_tokens(scanner: Scanner, text: [u8], run: [Token], before: Contex
   true
 }
 
-fn starts_with_token(scanner: Scanner, text: [u8], token: Token, context: Context) -> Bool {
+fn starts_with_token(scanner: Scanner, text: [u8], token: Token, context: Context?) -> Bool {
   require text.size > 0
+  proved require scanner.suits(context, past_in(context))
 
   // It's what comes before a line break that makes it a token, so nothing after it can change that.
   if token.kind is :line_break { return true }

@@ -3,8 +3,9 @@ part proofs/lookahead
 
 import ./checks
 import ./contest
-import ./context { Context }
+import ./context { Context, past_in }
 import ./errors { ScanError, ScanProblem }
+import ./line_breaks { LineBreaks }
 import ./position { Position, line_ends }
 import ./proofs/boundaries
 import ./proofs/filler
@@ -12,7 +13,7 @@ import ./proofs/form_ends { agree }
 import ./rule { Lexeme, Rule, longest_character }
 import ./rule_index { RuleIndex }
 import ./spec/between { break_matters_after, have_the_line_breaks, leave_only_filler }
-import ./spec/contexts { Past, no_past }
+import ./spec/contexts { Past, no_past, past_of }
 import ./spec/forms { is_line_end }
 import ./spec/lexemes { best_rule, rules_of, score }
 import ./spec/scanning { Piece, are_pieces, pieces_of, unread }
@@ -39,6 +40,37 @@ pub fn Scanner.new(syntax: Syntax) -> Scanner {
   Scanner { syntax, lookahead: max(index.lookahead, longest_opener), index }
 }
 
+// Returns the context at the end of these tokens, or none if the syntax has no patterns. Only
+// patterns look at a context, and keeping one anyway took up to 15% more instructions.
+pub fn Scanner.context_following(self, tokens: [Token]) -> Context? {
+  from tokens
+  claim @suits(result, past_of(tokens))
+
+  if @syntax.patterns.is_empty() { none } else { Context.following(tokens) }
+}
+
+// This is the context to read with, at a place that has this past.
+pub spec fn Scanner.suits(self, context: Context?, past: Past) -> Bool {
+  if @syntax.patterns.size == 0 { context is none } else { context?.past() == past }
+}
+
+// All that a scan knows of the text that it has read. Only `push` changes it.
+type Progress {
+  tokens: List<Token> = [],
+  // Whether a line break here would be a token. Every syntax needs this, even one with no context.
+  break_matters: Bool = false,
+  context: Context?,
+}
+
+inline fn Progress.push(edit self, token: Token, breaks: LineBreaks) {
+  from token
+  proved require breaks.is_valid()
+
+  @break_matters = breaks.matters_after(token.kind, token.text, @break_matters)
+  if @context is some(context) { @context = context.after(token) }
+  @tokens.push(token)
+}
+
 pub fn Scanner.scan(self, source: Str) -> List<Token> fails ScanError {
   from source
   spec pieces = pieces_of(@syntax, source.bytes, no_past())
@@ -62,41 +94,39 @@ pub fn Scanner.scan(self, source: Str) -> List<Token> fails ScanError {
       and lexemes.read(@syntax, refused.text, refused.past) == :refused(error.problem)
   }
 
-  var tokens = List<Token>(), at = 0, break_matters = false, context = Context {}
+  breaks = @syntax.line_breaks
+  var progress = Progress { context: @context_following([]) }, at = 0
   spec var found: List<Piece> = []
   spec var past = no_past()
   while at < source.size {
-    invariant source.is_boundary(at) and tokens.size <= at
-    invariant are_from(tokens, source.bytes)
-    invariant if tokens.last() is some(last) { last.end() <= at }
-    invariant are_pieces(tokens, found, source.size)
+    invariant source.is_boundary(at) and progress.tokens.size <= at
+    invariant are_from(progress.tokens, source.bytes)
+    invariant if progress.tokens.last() is some(last) { last.end() <= at }
+    invariant are_pieces(progress.tokens, found, source.size)
     invariant pieces == found + pieces_of(@syntax, source.bytes[at..], past)
-    invariant leave_only_filler(tokens, @syntax.comments, source.bytes, at)
-    invariant break_matters == break_matters_after(tokens, @syntax.line_breaks)
-    invariant break_matters == scanning.break_matters(@syntax.line_breaks, past)
-    invariant have_the_line_breaks(tokens, @syntax.line_breaks, source.bytes, at)
+    invariant leave_only_filler(progress.tokens, @syntax.comments, source.bytes, at)
+    invariant progress.break_matters == break_matters_after(progress.tokens, breaks)
+    invariant progress.break_matters == scanning.break_matters(breaks, past)
+    invariant @suits(progress.context, past)
+    invariant have_the_line_breaks(progress.tokens, breaks, source.bytes, at)
     invariant refused == unread(@syntax, source.bytes[at..], past)
-    invariant if @has_patterns() { context.past() == past }
 
-    proof only_patterns_look_back(@syntax, source.bytes[at..], context.past(), past)
+    proof only_patterns_look_back(@syntax, source.bytes[at..], past_in(progress.context), past)
 
-    lexeme = @read(source.bytes[at..], context) catch problem {
+    lexeme = @read(source.bytes[at..], progress.context) catch problem {
       position = Position.of(source, at) else panic("a lexeme starts between characters")
       fail ScanError { problem, position }
     }
 
     proof boundaries.lexeme_is_whole(@syntax, source.bytes[at..], past, lexeme.size)
     proof if lexeme.kind is none {
-      filler.only_filler_is_dropped(@syntax, tokens, source.bytes, at, past, lexeme.size)
+      filler.only_filler_is_dropped(@syntax, progress.tokens, source.bytes, at, past, lexeme.size)
       boundaries.line_ending_is_whole(@syntax, source.bytes[at..], past, lexeme.size)
     }
 
     text = source.slice(at, at + lexeme.size) else panic("a lexeme is made of whole characters")
     if lexeme.kind is some(kind) {
-      token = Token { kind, text, start: at }
-      break_matters = @syntax.line_breaks.matters_after(kind, text, break_matters)
-      if @has_patterns() { context = context.after(token) }
-      tokens.push(token)
+      progress.push(Token { kind, text, start: at }, breaks)
       spec found += [
         Piece {
           kind,
@@ -106,48 +136,43 @@ pub fn Scanner.scan(self, source: Str) -> List<Token> fails ScanError {
           past,
         },
       ]
-    } else if break_matters and text.bytes.find_in(line_ends) is some(offset) {
+    } else if progress.break_matters and text.bytes.find_in(line_ends) is some(offset) {
       is_cr_lf = source.bytes[at + offset..].starts_with("\r\n")
-      tokens.push(Token { kind: :line_break, text: "\n", start: at + offset, is_cr_lf })
+      progress.push(Token { kind: :line_break, text: "\n", start: at + offset, is_cr_lf }, breaks)
       spec found += [scanning.first_line_break(source.bytes[at + offset..], past)]
-      break_matters = false
-      context.is_after_break = true
     }
 
     spec past = scanning.past_after_lexeme(@syntax, source.bytes[at..], past)
     at += text.size
 
     // Without these, the proof needs a saved search, which `stet add` wouldn't copy.
-    prove break_matters == scanning.break_matters(@syntax.line_breaks, past)
+    prove progress.break_matters == scanning.break_matters(breaks, past)
     prove pieces == found + pieces_of(@syntax, source.bytes[at..], past)
   }
 
-  tokens
+  progress.tokens
 }
 
 // Reads the lexeme at the start of the text. Of what came before, only the context makes a
 // difference.
-pub fn Scanner.read(self, text: [u8], context: Context) -> Lexeme fails ScanProblem {
+pub fn Scanner.read(self, text: [u8], context: Context?) -> Lexeme fails ScanProblem {
   require text.size > 0
+  proved require @suits(context, past_in(context))
   claim if succeeds { 0 < result.size <= text.size }
   claim if succeeds {
-    lexemes.read(@syntax, text, context.past()) == result.reading()
+    lexemes.read(@syntax, text, past_in(context)) == result.reading()
   }
 
   claim if fails problem {
-    lexemes.read(@syntax, text, context.past()) == :refused(problem)
+    lexemes.read(@syntax, text, past_in(context)) == :refused(problem)
   }
 
   if text[0].is_space() {
     return Lexeme { kind: none, size: text.size - text.trim_start().size }
   }
 
-  if @has_patterns() {
-    contest.read_winner(@syntax, @index, text, context)
-  } else {
-    @index.read_longest(text, with_operators: true)
+  match context {
+    some(known) => contest.read_winner(@syntax, @index, text, known)
+    none => @index.read_longest(text, with_operators: true)
   }
 }
-
-// Without patterns, the context makes no difference.
-pub fn Scanner.has_patterns(self) -> Bool { not @syntax.patterns.is_empty() }
