@@ -108,7 +108,7 @@ pub fn Squeezer.squeeze(self, source: Str) -> Compact fails ScanError {
   var squeezed =
     compact.lay_out(tokens, gaps.find_needed(@scanner, tokens, proof_only(source.bytes)))
 
-  proof compact.nothing_moves_later(squeezed, tokens, source.bytes, tokens.size)
+  proof layout.nothing_moves_later(squeezed, tokens, source.bytes, tokens.size)
   proof layout.text_is_as_defined(@declared(), squeezed, tokens, pieces, source.size, 0)
 
   if @scanner.syntax.line_width is some(width) {

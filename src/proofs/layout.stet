@@ -1,4 +1,5 @@
-// Writing the tokens out with the separators that they need gives the defined compact text.
+// Writing the tokens out with the separators that they need gives the text that's defined, and one
+// that's no longer than the source.
 import ../compact { Compact }
 import ../spec/between { break_matters_after }
 import ../spec/contexts { no_past }
@@ -6,8 +7,17 @@ import ../spec/lines { is_wrappable, offset_of, wrappable_spaces }
 import ../spec/scanning { Piece, are_pieces, break_matters }
 import ../spec/squeezing { compact_from, is_separated }
 import ../syntax { Syntax }
-import ../token { Token }
+import ../token { Token, are_from }
 import ./scanned { follow_each_other, past_before }
+
+// No token moves to a later offset, and nor does the end of the text.
+pub proof fn nothing_moves_later(compact: Compact, tokens: [Token], source: [u8], index: Int) {
+  require are_from(tokens, source), compact.holds(tokens), compact.opens_no_gap(tokens)
+  require 0 <= index <= tokens.size
+  claim compact.start_of(index) <= (tokens.get(index)?.start else source.size)
+
+  if index > 0 { nothing_moves_later(compact, tokens, source, index - 1) }
+}
 
 pub proof fn text_is_as_defined(
   syntax: Syntax,
