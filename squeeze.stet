@@ -23,13 +23,13 @@ import ./src/proofs/pattern_places
 import ./src/proofs/same_tokens
 import ./src/proofs/scanned
 import ./src/proofs/second_squeeze
-import ./src/proofs/wrapped_text
+import ./src/proofs/token_by_token
 import ./src/scanner { Scanner }
 import ./src/spec/between { have_the_line_breaks, leave_only_filler }
 import ./src/spec/code { code_of, without_markers }
 import ./src/spec/contexts { no_past }
 import ./src/spec/lexemes
-import ./src/spec/lines { final_text, offset_of }
+import ./src/spec/lines { compact_text, offset_of }
 import ./src/spec/places { are_in_place }
 import ./src/spec/scanning { are_pieces, pieces_of, unread }
 import ./src/strings
@@ -91,7 +91,7 @@ pub fn Squeezer.squeeze(self, source: Str) -> Compact fails ScanError {
   claim if succeeds { result.holds(@scan(source)) }
   claim if succeeds { result.opens_no_gap(@scan(source)) }
   claim if succeeds { result.text.size <= source.size }
-  claim if succeeds { result.text.bytes == final_text(@declared(), pieces) }
+  claim if succeeds { result.text.bytes == compact_text(@declared(), pieces) }
   claim if succeeds {
     every i, mapping in result.map { mapping.compact == offset_of(@declared(), pieces, i) }
   }
@@ -109,7 +109,7 @@ pub fn Squeezer.squeeze(self, source: Str) -> Compact fails ScanError {
     compact.lay_out(tokens, gaps.find_needed(@scanner, tokens, proof_only(source.bytes)))
 
   proof layout.nothing_moves_later(squeezed, tokens, source.bytes, tokens.size)
-  proof layout.text_is_as_defined(@declared(), squeezed, tokens, pieces, source.size, 0)
+  proof layout.unwrapped_text_is_as_defined(@declared(), squeezed, tokens, pieces, source.size, 0)
 
   if @scanner.syntax.line_width is some(width) {
     proof scanned.pieces_are_scanned(@declared(), source.bytes, no_past())
@@ -176,7 +176,7 @@ pub proof fn squeezing_keeps_the_tokens(squeezer: Squeezer, source: Str) {
 
   pieces = pieces_of(squeezer.declared(), source.bytes, no_past())
   scanned.pieces_are_scanned(squeezer.declared(), source.bytes, no_past())
-  wrapped_text.is_the_final_text(squeezer.declared(), pieces)
+  token_by_token.is_the_compact_text(squeezer.declared(), pieces)
   same_tokens.compact_text_scans_back(squeezer.scanner, pieces, 0)
 }
 
@@ -185,9 +185,9 @@ pub proof fn squeezing_twice_changes_nothing(squeezer: Squeezer, source: Str) {
 
   pieces = pieces_of(squeezer.declared(), source.bytes, no_past())
   scanned.pieces_are_scanned(squeezer.declared(), source.bytes, no_past())
-  wrapped_text.is_the_final_text(squeezer.declared(), pieces)
+  token_by_token.is_the_compact_text(squeezer.declared(), pieces)
   same_tokens.compact_text_scans_back(squeezer.scanner, pieces, 0)
-  second_squeeze.final_text_is_settled(squeezer.declared(), pieces)
+  second_squeeze.compact_text_is_settled(squeezer.declared(), pieces)
 }
 
 // The size, the map and every refusal are the same as with no width. Both texts hold their tokens
@@ -217,9 +217,9 @@ pub proof fn a_width_only_turns_spaces_into_line_feeds(
   pieces = pieces_of(syntax, source.bytes, no_past())
   refused = unread(syntax, source.bytes, no_past())
   any_width.same_reading(syntax, refused.text, refused.past)
-  any_width.same_compact_text(syntax, pieces, 0)
-  wrapped_text.is_the_final_text(syntax, pieces)
-  wrapped_text.only_spaces_change(syntax, pieces, 0)
+  any_width.same_unwrapped_text(syntax, pieces, 0)
+  token_by_token.is_the_compact_text(syntax, pieces)
+  token_by_token.only_spaces_change(syntax, pieces, 0)
 }
 
 // Whichever comments are protected, the same words, numbers, operators, strings and patterns are
@@ -286,8 +286,8 @@ pub proof fn every_remaining_space_is_needed(
 
   pieces = pieces_of(squeezer.declared(), source.bytes, no_past())
   scanned.pieces_are_scanned(squeezer.declared(), source.bytes, no_past())
-  wrapped_text.is_the_final_text(squeezer.declared(), pieces)
-  if final_text(squeezer.declared(), pieces).get(at) is some(byte) and byte.is_space() {
+  token_by_token.is_the_compact_text(squeezer.declared(), pieces)
+  if compact_text(squeezer.declared(), pieces).get(at) is some(byte) and byte.is_space() {
     needed_spaces.no_space_can_go(squeezer.scanner, pieces, at)
   }
 }

@@ -15,7 +15,7 @@ import ./spec/contexts { Past, no_past, past_of }
 import ./spec/lexemes
 import ./spec/scanning { Piece, are_pieces, pieces_of }
 import ./spec/squeezing {
-  compact_after, compact_from, is_separated, reads_back, run_reads_back, touches_next,
+  unwrapped_after, unwrapped_from, is_separated, reads_back, run_reads_back, touches_next,
 }
 import ./syntax { Syntax }
 import ./token { Token, separator_after }
@@ -39,7 +39,7 @@ pub fn find_needed(scanner: Scanner, tokens: [Token], source: ProofOnly<List<u8>
 
   var is_needed = List.filled(tokens.size, false)
 
-  // The start of the compact text that comes after the current run, and the same with the run in
+  // The start of the unwrapped text that comes after the current run, and the same with the run in
   // front. Keeping only as much as the scanner needs makes the whole search linear.
   var following = List<u8>(), trial = List<u8>()
 
@@ -47,7 +47,7 @@ pub fn find_needed(scanner: Scanner, tokens: [Token], source: ProofOnly<List<u8>
   for start in reverse 0..tokens.size {
     invariant start <= end <= tokens.size and not touches_next(pieces, end - 1)
     invariant every i in start - 1..end - 1 { touches_next(pieces, i) }
-    invariant following == visible(scanner, compact_from(scanner.syntax, pieces, end))
+    invariant following == visible(scanner, unwrapped_from(scanner.syntax, pieces, end))
     invariant scanner.suits(context, past_of(tokens[..start]))
     invariant every i, needed in is_needed {
       needed == (i >= end and is_separated(scanner.syntax, pieces, i))

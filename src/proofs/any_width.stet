@@ -2,7 +2,7 @@
 import ../spec/contexts { Past }
 import ../spec/lexemes
 import ../spec/scanning { Piece }
-import ../spec/squeezing { compact_from }
+import ../spec/squeezing { unwrapped_from }
 import ../syntax { Syntax }
 
 spec fn without_width(syntax: Syntax) -> Syntax { Syntax { ..syntax, line_width: none } }
@@ -11,10 +11,11 @@ pub proof fn same_reading(syntax: Syntax, text: [u8], past: Past) {
   claim lexemes.read(without_width(syntax), text, past) == lexemes.read(syntax, text, past)
 }
 
-pub proof fn same_compact_text(syntax: Syntax, pieces: [Piece], index: Int) {
+pub proof fn same_unwrapped_text(syntax: Syntax, pieces: [Piece], index: Int) {
   decreases max(pieces.size - index, 0)
-  claim compact_from(without_width(syntax), pieces, index) == compact_from(syntax, pieces, index)
+  claim unwrapped_from(without_width(syntax), pieces, index)
+    == unwrapped_from(syntax, pieces, index)
 
   if not 0 <= index < pieces.size { return }
-  same_compact_text(syntax, pieces, index + 1)
+  same_unwrapped_text(syntax, pieces, index + 1)
 }

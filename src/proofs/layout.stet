@@ -1,11 +1,11 @@
-// Writing the tokens out with the separators that they need gives the text that's defined, and one
-// that's no longer than the source.
+// Writing the tokens out with the separators that they need gives the unwrapped text as it's
+// defined, and that's no longer than the source.
 import ../compact { Compact }
 import ../spec/between { break_matters_after }
 import ../spec/contexts { no_past }
 import ../spec/lines { is_wrappable, offset_of, wrappable_spaces }
 import ../spec/scanning { Piece, are_pieces, break_matters }
-import ../spec/squeezing { compact_from, is_separated }
+import ../spec/squeezing { unwrapped_from, is_separated }
 import ../syntax { Syntax }
 import ../token { Token, are_from }
 import ./scanned { follow_each_other, past_before }
@@ -19,7 +19,7 @@ pub proof fn nothing_moves_later(compact: Compact, tokens: [Token], source: [u8]
   if index > 0 { nothing_moves_later(compact, tokens, source, index - 1) }
 }
 
-pub proof fn text_is_as_defined(
+pub proof fn unwrapped_text_is_as_defined(
   syntax: Syntax,
   compact: Compact,
   tokens: [Token],
@@ -34,13 +34,13 @@ pub proof fn text_is_as_defined(
   }
 
   decreases tokens.size - index
-  claim compact.text.bytes[compact.start_of(index)..] == compact_from(syntax, pieces, index)
+  claim compact.text.bytes[compact.start_of(index)..] == unwrapped_from(syntax, pieces, index)
   claim every i in index..=tokens.size {
-    compact.text.size - compact.start_of(i) == compact_from(syntax, pieces, i).size
+    compact.text.size - compact.start_of(i) == unwrapped_from(syntax, pieces, i).size
   }
 
   if index == tokens.size { return }
-  text_is_as_defined(syntax, compact, tokens, pieces, source_size, index + 1)
+  unwrapped_text_is_as_defined(syntax, compact, tokens, pieces, source_size, index + 1)
 }
 
 // The spaces that are found in that text are the ones that are defined as wrappable.

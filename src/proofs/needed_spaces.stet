@@ -11,7 +11,7 @@ import ../spec/squeezing { is_separated, run_reads_back, touches_next }
 import ../syntax { Syntax }
 import ./same_tokens { separator_is_no_token, starts_with_space }
 import ./scanned { are_scanned, past_before }
-import ./wrapped_text { separator, wrapped_from, wrapping_changes_no_reading }
+import ./token_by_token { separator, compact_text_from, wrapping_changes_no_reading }
 
 pub spec fn are_alike(left: [Piece], right: [Piece]) -> Bool {
   left.size == right.size
@@ -19,7 +19,7 @@ pub spec fn are_alike(left: [Piece], right: [Piece]) -> Bool {
 }
 
 pub proof fn no_space_can_go(scanner: Scanner, pieces: [Piece], at: Int) {
-  spec text = wrapped_from(scanner.syntax, pieces, 0)
+  spec text = compact_text_from(scanner.syntax, pieces, 0)
 
   require are_scanned(scanner.syntax, pieces, no_past()), 0 <= at < text.size, text[at].is_space()
 
@@ -40,7 +40,7 @@ spec fn could_stand_in(syntax: Syntax, pieces: [Piece], index: Int, text: [u8]) 
 
 proof fn none_can_go_from(scanner: Scanner, pieces: [Piece], index: Int, at: Int) {
   spec syntax = scanner.syntax
-  spec text = wrapped_from(syntax, pieces, index)
+  spec text = compact_text_from(syntax, pieces, index)
 
   require are_scanned(syntax, pieces, no_past()), 0 <= index < pieces.size
   require 0 <= at < text.size, text[at].is_space()
@@ -52,7 +52,7 @@ proof fn none_can_go_from(scanner: Scanner, pieces: [Piece], index: Int, at: Int
   if not could_stand_in(syntax, pieces, index, shorter) { return }
 
   size = pieces[index].text.size
-  rest = wrapped_from(syntax, pieces, index + 1)
+  rest = compact_text_from(syntax, pieces, index + 1)
   separator_is_no_token(scanner, pieces, index, rest)
 
   if pieces[index].kind is :line_break and at > 0 {
@@ -135,7 +135,7 @@ proof fn scanning_adds_no_ink(syntax: Syntax, text: [u8], past: Past) {
 proof fn text_has_just_the_tokens_ink(syntax: Syntax, pieces: [Piece], index: Int) {
   require 0 <= index <= pieces.size
   decreases pieces.size - index
-  claim ink(wrapped_from(syntax, pieces, index)) == total_ink(pieces[index..])
+  claim ink(compact_text_from(syntax, pieces, index)) == total_ink(pieces[index..])
 
   if index < pieces.size { text_has_just_the_tokens_ink(syntax, pieces, index + 1) }
 }

@@ -3,11 +3,13 @@ import ../scanner { Scanner, line_comment_ends_its_line, same_token }
 import ../spec/contexts { Past, no_past }
 import ../spec/forms { is_line_end }
 import ../spec/scanning { Piece, break_matters, first_line_break, pieces_of, unread }
-import ../spec/squeezing { compact_from, is_separated, run_reads_back, touches_next }
+import ../spec/squeezing { unwrapped_from, is_separated, run_reads_back, touches_next }
 import ../syntax { Syntax }
 import ./form_ends { agree }
 import ./scanned { are_scanned, past_before }
-import ./wrapped_text { separator, wrapped_after, wrapped_from, wrapping_changes_no_reading }
+import ./token_by_token {
+  separator, compact_text_after, compact_text_from, wrapping_changes_no_reading,
+}
 
 // The same tokens, as they stand in the compact text.
 pub spec fn moved(syntax: Syntax, pieces: [Piece]) -> List<Piece> {
@@ -15,19 +17,20 @@ pub spec fn moved(syntax: Syntax, pieces: [Piece]) -> List<Piece> {
 
   claim result.size == pieces.size
   claim every i, piece in pieces {
-    result[i] == Piece { ..piece, size: piece.text.size, rest: wrapped_after(syntax, pieces, i) }
+    result[i]
+      == Piece { ..piece, size: piece.text.size, rest: compact_text_after(syntax, pieces, i) }
   }
 
   range_list(0, pieces.size).map(i => Piece {
     ..pieces[i],
     size: pieces[i].text.size,
-    rest: wrapped_after(syntax, pieces, i),
+    rest: compact_text_after(syntax, pieces, i),
   })
 }
 
 pub proof fn compact_text_scans_back(scanner: Scanner, pieces: [Piece], index: Int) {
   spec syntax = scanner.syntax
-  spec text = wrapped_from(syntax, pieces, index)
+  spec text = compact_text_from(syntax, pieces, index)
 
   require are_scanned(syntax, pieces, no_past()), 0 <= index <= pieces.size
   decreases pieces.size - index
@@ -37,8 +40,8 @@ pub proof fn compact_text_scans_back(scanner: Scanner, pieces: [Piece], index: I
 
   if index == pieces.size { return }
   piece = pieces[index]
-  rest = wrapped_from(syntax, pieces, index + 1)
-  following = wrapped_after(syntax, pieces, index)
+  rest = compact_text_from(syntax, pieces, index + 1)
+  following = compact_text_after(syntax, pieces, index)
 
   compact_text_scans_back(scanner, pieces, index + 1)
   token_reads_back(scanner, pieces, index)
@@ -53,7 +56,7 @@ pub proof fn compact_text_scans_back(scanner: Scanner, pieces: [Piece], index: I
 // A token reads as itself where it stands in the compact text. If the gap after its run is closed,
 // that's why it was closed. Otherwise the run is as it was in the source, and then there's a space.
 proof fn token_reads_back(scanner: Scanner, pieces: [Piece], index: Int) {
-  spec following = wrapped_after(scanner.syntax, pieces, index)
+  spec following = compact_text_after(scanner.syntax, pieces, index)
 
   require are_scanned(scanner.syntax, pieces, no_past()), 0 <= index < pieces.size
   decreases pieces.size - index
@@ -137,7 +140,7 @@ pub proof fn separator_is_no_token(scanner: Scanner, pieces: [Piece], index: Int
   }
 
   if not is_separated(syntax, pieces, index) { return }
-  following = compact_from(syntax, pieces, index + 1)
+  following = unwrapped_from(syntax, pieces, index + 1)
   if pieces[index + 1].kind is :line_break {
     whitespace_ends_a_run(scanner, pieces, index, following, 0)
   }

@@ -110,8 +110,8 @@ proof fn only_visible_text_matters(
 proof fn run_is_written_whole(syntax: Syntax, pieces: [Piece], start: Int, end: Int) {
   require all_touch(pieces, start, end)
   decreases end - start
-  claim compact_from(syntax, pieces, start)
-    == joined(pieces, start, end) + compact_after(syntax, pieces, end - 1)
+  claim unwrapped_from(syntax, pieces, start)
+    == joined(pieces, start, end) + unwrapped_after(syntax, pieces, end - 1)
 
   if start + 1 < end { run_is_written_whole(syntax, pieces, start + 1, end) }
 }
@@ -134,19 +134,19 @@ proof fn pass_is_right(
   require not touches_next(pieces, start - 1), not touches_next(pieces, end - 1)
   require follow_each_other(pieces, no_past()),
     syntax.patterns.size == 0 or past == past_of(tokens[..start])
-  require following == visible(scanner, compact_from(syntax, pieces, end))
+  require following == visible(scanner, unwrapped_from(syntax, pieces, end))
 
   claim is_separated(syntax, pieces, end - 1)
     == (end < tokens.size
       and not starts_with_run(syntax, run + following, tokens[start..end], past))
-  claim visible(scanner, compact_from(syntax, pieces, start))
+  claim visible(scanner, unwrapped_from(syntax, pieces, start))
     == if is_separated(syntax, pieces, end - 1) {
       visible(scanner, run + [separator_after(tokens[end - 1].kind)] + following)
     } else {
       visible(scanner, run + following)
     }
 
-  rest = compact_from(syntax, pieces, end)
+  rest = unwrapped_from(syntax, pieces, end)
   scanned.past_is_that_of_the_tokens(tokens, pieces, source_size, start)
   run_is_tried_in_order(syntax, tokens, pieces, source_size, start, end, following, past)
   only_visible_text_matters(scanner, pieces, end - 1, following, rest)

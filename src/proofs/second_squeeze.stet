@@ -1,15 +1,15 @@
 // A second squeeze keeps just the same separators. Its runs are longer, but each ends with the run
 // that needed the separator the first time.
-import ../spec/lines { final_text, is_wrappable, wrappable_spaces }
+import ../spec/lines { compact_text, is_wrappable, wrappable_spaces }
 import ../spec/scanning { Piece }
-import ../spec/squeezing { compact_from, is_separated, run_reads_back, touches_next }
+import ../spec/squeezing { unwrapped_from, is_separated, run_reads_back, touches_next }
 import ../syntax { Syntax }
 import ./same_tokens { moved }
 
-pub proof fn final_text_is_settled(syntax: Syntax, pieces: [Piece]) {
-  claim final_text(syntax, moved(syntax, pieces)) == final_text(syntax, pieces)
+pub proof fn compact_text_is_settled(syntax: Syntax, pieces: [Piece]) {
+  claim compact_text(syntax, moved(syntax, pieces)) == compact_text(syntax, pieces)
 
-  text_is_settled(syntax, pieces, 0)
+  unwrapped_text_is_settled(syntax, pieces, 0)
   spaces_are_settled(syntax, pieces, pieces.size)
 }
 
@@ -21,20 +21,21 @@ proof fn spaces_are_settled(syntax: Syntax, pieces: [Piece], count: Int) {
 
   if count == 0 { return }
   spaces_are_settled(syntax, pieces, count - 1)
-  text_is_settled(syntax, pieces, 0)
+  unwrapped_text_is_settled(syntax, pieces, 0)
 }
 
-pub proof fn text_is_settled(syntax: Syntax, pieces: [Piece], index: Int) {
+pub proof fn unwrapped_text_is_settled(syntax: Syntax, pieces: [Piece], index: Int) {
   require 0 <= index <= pieces.size
   decreases pieces.size - index
-  claim compact_from(syntax, moved(syntax, pieces), index) == compact_from(syntax, pieces, index)
+  claim unwrapped_from(syntax, moved(syntax, pieces), index)
+    == unwrapped_from(syntax, pieces, index)
 
   if index == pieces.size { return }
-  text_is_settled(syntax, pieces, index + 1)
+  unwrapped_text_is_settled(syntax, pieces, index + 1)
 
   // Where a gap was closed, the tokens now touch, so it stays closed.
   only_separators_part_runs(syntax, pieces, index)
-  longer_run_asks_more(syntax, pieces, index, compact_from(syntax, pieces, index + 1))
+  longer_run_asks_more(syntax, pieces, index, unwrapped_from(syntax, pieces, index + 1))
 }
 
 proof fn only_separators_part_runs(syntax: Syntax, pieces: [Piece], index: Int) {

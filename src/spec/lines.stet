@@ -1,12 +1,12 @@
-// Defines what a line width does to the compact text.
+// Defines the compact text, which is what `squeeze` returns, by wrapping the unwrapped text.
 import ../syntax { Syntax }
 import ./forms { is_line_end, line_end }
 import ./scanning { Piece, break_matters }
-import ./squeezing { compact_from, is_separated }
+import ./squeezing { unwrapped_from, is_separated }
 
-// The compact text, wrapped if the syntax has a width.
-pub spec fn final_text(syntax: Syntax, pieces: [Piece]) -> [u8] {
-  text = compact_from(syntax, pieces, 0)
+// With no width, the two texts are the same.
+pub spec fn compact_text(syntax: Syntax, pieces: [Piece]) -> [u8] {
+  text = unwrapped_from(syntax, pieces, 0)
   width = syntax.line_width else return text
   wrapped(text, wrappable_spaces(syntax, pieces, pieces.size), width)
 }
@@ -31,9 +31,10 @@ pub spec fn is_wrappable(syntax: Syntax, pieces: [Piece], index: Int) -> Bool {
     and not break_matters(syntax.line_breaks, pieces[index].past_after())
 }
 
-// Where a token starts in the compact text. One past the last token, that's the end of the text.
+// Where a token starts, which is the same in both texts. One past the last token, that's the end of
+// the text.
 pub spec fn offset_of(syntax: Syntax, pieces: [Piece], index: Int) -> Int {
-  compact_from(syntax, pieces, 0).size - compact_from(syntax, pieces, index).size
+  unwrapped_from(syntax, pieces, 0).size - unwrapped_from(syntax, pieces, index).size
 }
 
 // The spaces are taken from first to last. One becomes a line feed if its line would otherwise be

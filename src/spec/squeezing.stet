@@ -1,16 +1,17 @@
-// Defines the compact text. The real search looks only a few bytes past each gap, and this looks at
-// all the text that follows.
+// Defines the unwrapped text, which has its needless gaps closed but takes no account of a width.
+// The real search looks only a few bytes past each gap, and this looks at all the text that
+// follows.
 import ../syntax { Syntax }
 import ../token { separator_after }
 import ./lexemes
 import ./scanning { Piece }
 
-// The compact text from the token at an index to the end.
-pub spec fn compact_from(syntax: Syntax, pieces: [Piece], index: Int) -> [u8] {
+// The unwrapped text from the token at an index to the end.
+pub spec fn unwrapped_from(syntax: Syntax, pieces: [Piece], index: Int) -> [u8] {
   decreases max(pieces.size - index, 0)
 
   piece = pieces.get(index) else return []
-  rest = compact_from(syntax, pieces, index + 1)
+  rest = unwrapped_from(syntax, pieces, index + 1)
   if needs_separator(syntax, pieces, index, rest) {
     piece.text + ([separator_after(piece.kind)] + rest)
   } else {
@@ -18,12 +19,12 @@ pub spec fn compact_from(syntax: Syntax, pieces: [Piece], index: Int) -> [u8] {
   }
 }
 
-// The compact text after the token at an index, including any separator.
-pub spec fn compact_after(syntax: Syntax, pieces: [Piece], index: Int) -> [u8] {
+// The unwrapped text after the token at an index, including any separator.
+pub spec fn unwrapped_after(syntax: Syntax, pieces: [Piece], index: Int) -> [u8] {
   require 0 <= index < pieces.size
-  claim compact_from(syntax, pieces, index) == pieces[index].text + result
+  claim unwrapped_from(syntax, pieces, index) == pieces[index].text + result
 
-  rest = compact_from(syntax, pieces, index + 1)
+  rest = unwrapped_from(syntax, pieces, index + 1)
   if is_separated(syntax, pieces, index) {
     [separator_after(pieces[index].kind)] + rest
   } else {
@@ -32,7 +33,7 @@ pub spec fn compact_after(syntax: Syntax, pieces: [Piece], index: Int) -> [u8] {
 }
 
 pub spec fn is_separated(syntax: Syntax, pieces: [Piece], index: Int) -> Bool {
-  needs_separator(syntax, pieces, index, compact_from(syntax, pieces, index + 1))
+  needs_separator(syntax, pieces, index, unwrapped_from(syntax, pieces, index + 1))
 }
 
 pub spec fn needs_separator(syntax: Syntax, pieces: [Piece], index: Int, following: [u8]) -> Bool {

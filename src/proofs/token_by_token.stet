@@ -1,16 +1,16 @@
-// The wrapped text, taken token by token. It has the compact text's tokens and gaps, and a token
+// The compact text, taken token by token. It has the unwrapped text's tokens and gaps, and a token
 // reads the same whichever of the two follows it.
 import ../scanner { Scanner, line_comment_ends_its_line, same_token }
 import ../spec/contexts { no_past }
-import ../spec/lines { final_text, is_wrappable, offset_of, wrappable_spaces }
+import ../spec/lines { compact_text, is_wrappable, offset_of, wrappable_spaces }
 import ../spec/scanning { Piece }
-import ../spec/squeezing { compact_from, is_separated, run_reads_back, touches_next }
+import ../spec/squeezing { unwrapped_from, is_separated, run_reads_back, touches_next }
 import ../syntax { Syntax }
 import ../token { separator_after }
 import ./form_ends { agree }
 import ./scanned { are_scanned }
 
-// What stands after a token in the wrapped text, if anything does.
+// What stands after a token in the compact text, if anything does.
 pub spec fn separator(syntax: Syntax, pieces: [Piece], index: Int) -> u8 {
   opaque
 
@@ -19,17 +19,17 @@ pub spec fn separator(syntax: Syntax, pieces: [Piece], index: Int) -> u8 {
     or (result == '\n' and is_wrappable(syntax, pieces, index))
 
   is_wrapped = is_wrappable(syntax, pieces, index)
-    and final_text(syntax, pieces).get(offset_of(syntax, pieces, index + 1) - 1) == '\n'
+    and compact_text(syntax, pieces).get(offset_of(syntax, pieces, index + 1) - 1) == '\n'
   if is_wrapped { '\n' } else { separator_after(pieces[index].kind) }
 }
 
-// The wrapped text from the token at an index to the end.
-pub spec fn wrapped_from(syntax: Syntax, pieces: [Piece], index: Int) -> [u8] {
+// The compact text from the token at an index to the end.
+pub spec fn compact_text_from(syntax: Syntax, pieces: [Piece], index: Int) -> [u8] {
   decreases max(pieces.size - index, 0)
-  claim result.size == compact_from(syntax, pieces, index).size
+  claim result.size == unwrapped_from(syntax, pieces, index).size
 
   piece = pieces.get(index) else return []
-  rest = wrapped_from(syntax, pieces, index + 1)
+  rest = compact_text_from(syntax, pieces, index + 1)
   if is_separated(syntax, pieces, index) {
     piece.text + ([separator(syntax, pieces, index)] + rest)
   } else {
@@ -37,37 +37,37 @@ pub spec fn wrapped_from(syntax: Syntax, pieces: [Piece], index: Int) -> [u8] {
   }
 }
 
-// The wrapped text after the token at an index, including any separator.
-pub spec fn wrapped_after(syntax: Syntax, pieces: [Piece], index: Int) -> [u8] {
+// The compact text after the token at an index, including any separator.
+pub spec fn compact_text_after(syntax: Syntax, pieces: [Piece], index: Int) -> [u8] {
   require 0 <= index < pieces.size
-  claim wrapped_from(syntax, pieces, index) == pieces[index].text + result
+  claim compact_text_from(syntax, pieces, index) == pieces[index].text + result
 
-  rest = wrapped_from(syntax, pieces, index + 1)
+  rest = compact_text_from(syntax, pieces, index + 1)
   if is_separated(syntax, pieces, index) { [separator(syntax, pieces, index)] + rest } else { rest }
 }
 
-pub proof fn is_the_final_text(syntax: Syntax, pieces: [Piece]) {
-  claim wrapped_from(syntax, pieces, 0) == final_text(syntax, pieces)
+pub proof fn is_the_compact_text(syntax: Syntax, pieces: [Piece]) {
+  claim compact_text_from(syntax, pieces, 0) == compact_text(syntax, pieces)
 
-  ends_the_final_text(syntax, pieces, 0)
+  ends_the_compact_text(syntax, pieces, 0)
 }
 
-proof fn ends_the_final_text(syntax: Syntax, pieces: [Piece], index: Int) {
-  spec text = final_text(syntax, pieces)
+proof fn ends_the_compact_text(syntax: Syntax, pieces: [Piece], index: Int) {
+  spec text = compact_text(syntax, pieces)
   spec start = offset_of(syntax, pieces, index)
 
   require 0 <= index <= pieces.size
   decreases pieces.size - index
 
-  claim 0 <= start <= text.size and wrapped_from(syntax, pieces, index) == text[start..]
+  claim 0 <= start <= text.size and compact_text_from(syntax, pieces, index) == text[start..]
 
   if index == pieces.size { return }
-  ends_the_final_text(syntax, pieces, index + 1)
+  ends_the_compact_text(syntax, pieces, index + 1)
   token_is_kept(syntax, pieces, index)
 }
 
 proof fn token_is_kept(syntax: Syntax, pieces: [Piece], index: Int) {
-  spec text = final_text(syntax, pieces)
+  spec text = compact_text(syntax, pieces)
   spec start = offset_of(syntax, pieces, index)
   spec end = start + pieces[index].text.size
 
@@ -76,21 +76,21 @@ proof fn token_is_kept(syntax: Syntax, pieces: [Piece], index: Int) {
   claim 0 <= start and end <= text.size and text[start..end] == pieces[index].text
   claim if is_separated(syntax, pieces, index) { text.get(end) == separator(syntax, pieces, index) }
 
-  ends_the_compact_text(syntax, pieces, index)
+  ends_the_unwrapped_text(syntax, pieces, index)
   only_separators_are_wrappable(syntax, pieces, pieces.size, index)
   unfold separator(syntax, pieces, index)
 }
 
-proof fn ends_the_compact_text(syntax: Syntax, pieces: [Piece], index: Int) {
-  spec text = compact_from(syntax, pieces, 0)
+proof fn ends_the_unwrapped_text(syntax: Syntax, pieces: [Piece], index: Int) {
+  spec text = unwrapped_from(syntax, pieces, 0)
   spec start = offset_of(syntax, pieces, index)
 
   require 0 <= index <= pieces.size
   decreases index
 
-  claim 0 <= start <= text.size and compact_from(syntax, pieces, index) == text[start..]
+  claim 0 <= start <= text.size and unwrapped_from(syntax, pieces, index) == text[start..]
 
-  if index > 0 { ends_the_compact_text(syntax, pieces, index - 1) }
+  if index > 0 { ends_the_unwrapped_text(syntax, pieces, index - 1) }
 }
 
 proof fn only_separators_are_wrappable(syntax: Syntax, pieces: [Piece], count: Int, index: Int) {
@@ -119,13 +119,13 @@ proof fn offsets_grow(syntax: Syntax, pieces: [Piece], index: Int, later: Int) {
 }
 
 pub proof fn only_spaces_change(syntax: Syntax, pieces: [Piece], index: Int) {
-  spec wrapped = wrapped_from(syntax, pieces, index)
+  spec compact = compact_text_from(syntax, pieces, index)
 
   require 0 <= index <= pieces.size
   decreases pieces.size - index
 
-  claim every at, byte in compact_from(syntax, pieces, index) {
-    wrapped[at] == byte or (byte == ' ' and wrapped[at] == '\n')
+  claim every at, byte in unwrapped_from(syntax, pieces, index) {
+    compact[at] == byte or (byte == ' ' and compact[at] == '\n')
   }
 
   if index < pieces.size { only_spaces_change(syntax, pieces, index + 1) }
@@ -134,18 +134,18 @@ pub proof fn only_spaces_change(syntax: Syntax, pieces: [Piece], index: Int) {
 // The two texts are the same up to their next separator, and no token looks past one.
 pub proof fn wrapping_changes_no_reading(scanner: Scanner, pieces: [Piece], index: Int) {
   spec syntax = scanner.syntax
-  spec plain = compact_from(syntax, pieces, index + 1)
-  spec wrapped = wrapped_from(syntax, pieces, index + 1)
+  spec unwrapped = unwrapped_from(syntax, pieces, index + 1)
+  spec compact = compact_text_from(syntax, pieces, index + 1)
 
   require are_scanned(syntax, pieces, no_past()), 0 <= index < pieces.size
 
-  claim run_reads_back(syntax, pieces, index, wrapped)
-    == run_reads_back(syntax, pieces, index, plain)
+  claim run_reads_back(syntax, pieces, index, compact)
+    == run_reads_back(syntax, pieces, index, unwrapped)
 
   shared = size_to_separator(syntax, pieces, index + 1)
   same_to_separator(syntax, pieces, index + 1)
-  same_run(scanner, pieces, index, plain, wrapped, shared)
-  same_run(scanner, pieces, index, wrapped, plain, shared)
+  same_run(scanner, pieces, index, unwrapped, compact, shared)
+  same_run(scanner, pieces, index, compact, unwrapped, shared)
 }
 
 spec fn size_to_separator(syntax: Syntax, pieces: [Piece], index: Int) -> Int {
@@ -157,14 +157,15 @@ spec fn size_to_separator(syntax: Syntax, pieces: [Piece], index: Int) -> Int {
 }
 
 proof fn same_to_separator(syntax: Syntax, pieces: [Piece], index: Int) {
-  spec plain = compact_from(syntax, pieces, index)
-  spec wrapped = wrapped_from(syntax, pieces, index)
+  spec unwrapped = unwrapped_from(syntax, pieces, index)
+  spec compact = compact_text_from(syntax, pieces, index)
   spec shared = size_to_separator(syntax, pieces, index)
 
   require 0 <= index <= pieces.size
   decreases pieces.size - index
 
-  claim agree(plain, wrapped, shared, shared, 1) and agree(wrapped, plain, shared, shared, 1)
+  claim agree(unwrapped, compact, shared, shared, 1)
+    and agree(compact, unwrapped, shared, shared, 1)
 
   if index < pieces.size { same_to_separator(syntax, pieces, index + 1) }
 }
