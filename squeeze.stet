@@ -216,7 +216,7 @@ pub proof fn a_width_only_turns_spaces_into_line_feeds(
   syntax = narrow.declared()
   pieces = pieces_of(syntax, source.bytes, no_past())
   refused = unread(syntax, source.bytes, no_past())
-  any_width.same_reading(syntax, refused.text, refused.past)
+  any_width.width_changes_no_reading(syntax, refused.text, refused.past)
   any_width.same_unwrapped_text(syntax, pieces, 0)
   token_by_token.is_the_compact_text(syntax, pieces)
   token_by_token.only_spaces_change(syntax, pieces, 0)

@@ -21,7 +21,7 @@ spec fn code_in(pieces: [Piece], size: Int) -> List<Code> {
 }
 
 // The pasts differ at most in whether a line break was a token or stood in a comment.
-spec fn are_alike(breaks: LineBreaks, one: Past, other: Past) -> Bool {
+spec fn look_the_same_to_patterns(breaks: LineBreaks, one: Past, other: Past) -> Bool {
   one.kind == other.kind
     and one.text == other.text
     and is_on_new_line(breaks, one) == is_on_new_line(breaks, other)
@@ -48,7 +48,7 @@ pub proof fn same_code(syntax: Syntax, text: [u8], past: Past, plain_past: Past,
   spec refused = unread(syntax, text, past)
   spec plain_refused = unread(plain, text, plain_past)
 
-  require are_alike(syntax.line_breaks, past, plain_past)
+  require look_the_same_to_patterns(syntax.line_breaks, past, plain_past)
   decreases text.size
 
   claim code_in(pieces_of(syntax, text, past), size)
@@ -74,7 +74,7 @@ pub proof fn same_code(syntax: Syntax, text: [u8], past: Past, plain_past: Past,
 proof fn only_the_new_line_counts(syntax: Syntax, text: [u8], one: Past, other: Past) {
   spec breaks = syntax.line_breaks
 
-  require are_alike(breaks, one, other)
+  require look_the_same_to_patterns(breaks, one, other)
 
   claim lexemes.read(syntax, text, one) == lexemes.read(syntax, text, other)
 

@@ -7,7 +7,7 @@ import ../syntax { Syntax }
 
 spec fn without_width(syntax: Syntax) -> Syntax { Syntax { ..syntax, line_width: none } }
 
-pub proof fn same_reading(syntax: Syntax, text: [u8], past: Past) {
+pub proof fn width_changes_no_reading(syntax: Syntax, text: [u8], past: Past) {
   claim lexemes.read(without_width(syntax), text, past) == lexemes.read(syntax, text, past)
 }
 

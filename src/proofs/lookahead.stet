@@ -35,7 +35,7 @@ pub proof fn same_token(
       size,
       not lexemes.pattern_may_open(syntax.patterns, syntax.line_breaks, a, past),
     )
-    same_reading(best, a, b, shared, kind, size)
+    same_token_by_rule(best, a, b, shared, kind, size)
   }
 }
 
@@ -119,7 +119,7 @@ proof fn same_match(rule: Rule, a: [u8], b: [u8], shared: Int) {
   if rule is :word(form) { form_ends.same_word(form, a, b, shared) }
 }
 
-proof fn same_reading(rule: Rule, a: [u8], b: [u8], shared: Int, kind: Kind, size: Int) {
+proof fn same_token_by_rule(rule: Rule, a: [u8], b: [u8], shared: Int, kind: Kind, size: Int) {
   require rule.is_valid(), lexemes.read_by(rule, a) == :token(kind, size)
   require lexemes.match_size(rule, b) == lexemes.match_size(rule, a)
   require agree(a, b, shared, size, max(rule.lookahead(), longest_character))

@@ -13,7 +13,7 @@ import ./same_tokens { separator_is_no_token, starts_with_space }
 import ./scanned { are_scanned, past_before }
 import ./token_by_token { separator, compact_text_from, wrapping_changes_no_reading }
 
-pub spec fn are_alike(left: [Piece], right: [Piece]) -> Bool {
+pub spec fn are_same_tokens(left: [Piece], right: [Piece]) -> Bool {
   left.size == right.size
     and every i, piece in left { piece.kind == right[i].kind and piece.text == right[i].text }
 }
@@ -23,7 +23,7 @@ pub proof fn no_space_can_go(scanner: Scanner, pieces: [Piece], at: Int) {
 
   require are_scanned(scanner.syntax, pieces, no_past()), 0 <= at < text.size, text[at].is_space()
 
-  claim not are_alike(pieces_of(scanner.syntax, text.without(at), no_past()), pieces)
+  claim not are_same_tokens(pieces_of(scanner.syntax, text.without(at), no_past()), pieces)
 
   none_can_go_from(scanner, pieces, 0, at)
   text_has_just_the_tokens_ink(scanner.syntax, pieces, 0)
@@ -33,7 +33,7 @@ pub proof fn no_space_can_go(scanner: Scanner, pieces: [Piece], at: Int) {
 spec fn could_stand_in(syntax: Syntax, pieces: [Piece], index: Int, text: [u8]) -> Bool {
   require 0 <= index <= pieces.size
 
-  are_alike(pieces_of(syntax, text, past_before(pieces, index)), pieces[index..])
+  are_same_tokens(pieces_of(syntax, text, past_before(pieces, index)), pieces[index..])
     and ink(text) == total_ink(pieces[index..])
     and (not touches_next(pieces, index - 1) or run_reads_back(syntax, pieces, index - 1, text))
 }
@@ -97,7 +97,7 @@ proof fn token_is_in_place(syntax: Syntax, pieces: [Piece], index: Int, text: [u
   claim could_stand_in(syntax, pieces, index + 1, text[size..])
 
   found = pieces_of(syntax, text, past_before(pieces, index))
-  alike_have_the_same_ink(found, pieces[index..])
+  same_tokens_have_the_same_ink(found, pieces[index..])
   scanning_adds_no_ink(syntax, text, past_before(pieces, index))
 
   // There's no ink to spare for a comment in front of the token.
@@ -140,7 +140,7 @@ proof fn text_has_just_the_tokens_ink(syntax: Syntax, pieces: [Piece], index: In
   if index < pieces.size { text_has_just_the_tokens_ink(syntax, pieces, index + 1) }
 }
 
-proof fn alike_have_the_same_ink(left: [Piece], right: [Piece]) {
-  require are_alike(left, right)
+proof fn same_tokens_have_the_same_ink(left: [Piece], right: [Piece]) {
+  require are_same_tokens(left, right)
   claim total_ink(left) == total_ink(right)
 }
