@@ -174,19 +174,14 @@ pub proof fn squeezing_keeps_the_tokens(squeezer: Squeezer, source: Str) {
     token.are_same(squeezer.scan(source), squeezer.scan(squeezed.text))
   }
 
-  pieces = pieces_of(squeezer.declared(), source.bytes, no_past())
-  scanned.pieces_are_scanned(squeezer.declared(), source.bytes, no_past())
-  token_by_token.is_the_compact_text(squeezer.declared(), pieces)
-  same_tokens.compact_text_scans_back(squeezer.scanner, pieces, 0)
+  same_tokens.compact_text_scans_back(squeezer.scanner, source.bytes)
 }
 
 pub proof fn squeezing_twice_changes_nothing(squeezer: Squeezer, source: Str) {
   claim if squeezer.squeeze(source) returns once { squeezer.squeeze(once.text).text == once.text }
 
   pieces = pieces_of(squeezer.declared(), source.bytes, no_past())
-  scanned.pieces_are_scanned(squeezer.declared(), source.bytes, no_past())
-  token_by_token.is_the_compact_text(squeezer.declared(), pieces)
-  same_tokens.compact_text_scans_back(squeezer.scanner, pieces, 0)
+  same_tokens.compact_text_scans_back(squeezer.scanner, source.bytes)
   second_squeeze.compact_text_is_settled(squeezer.declared(), pieces)
 }
 
@@ -285,9 +280,7 @@ pub proof fn every_remaining_space_is_needed(
   }
 
   pieces = pieces_of(squeezer.declared(), source.bytes, no_past())
-  scanned.pieces_are_scanned(squeezer.declared(), source.bytes, no_past())
-  token_by_token.is_the_compact_text(squeezer.declared(), pieces)
   if compact_text(squeezer.declared(), pieces).get(at) is some(byte) and byte.is_space() {
-    needed_spaces.no_space_can_go(squeezer.scanner, pieces, at)
+    needed_spaces.no_space_can_go(squeezer.scanner, source.bytes, at)
   }
 }

@@ -6,6 +6,7 @@
 import ../scanner { Scanner }
 import ../spec/contexts { Past, no_past }
 import ../spec/lexemes
+import ../spec/lines { compact_text }
 import ../spec/scanning { Piece, past_after_lexeme, pieces_of }
 import ../spec/squeezing { is_separated, run_reads_back, touches_next }
 import ../syntax { Syntax }
@@ -18,13 +19,15 @@ pub spec fn are_same_tokens(left: [Piece], right: [Piece]) -> Bool {
     and every i, piece in left { piece.kind == right[i].kind and piece.text == right[i].text }
 }
 
-pub proof fn no_space_can_go(scanner: Scanner, pieces: [Piece], at: Int) {
-  spec text = compact_text_from(scanner.syntax, pieces, 0)
+pub proof fn no_space_can_go(scanner: Scanner, source: [u8], at: Int) {
+  spec pieces = pieces_of(scanner.syntax, source, no_past())
+  spec text = compact_text(scanner.syntax, pieces)
 
-  require are_scanned(scanner.syntax, pieces, no_past()), 0 <= at < text.size, text[at].is_space()
+  require 0 <= at < text.size, text[at].is_space()
 
   claim not are_same_tokens(pieces_of(scanner.syntax, text.without(at), no_past()), pieces)
 
+  token_by_token.applies_to_source(scanner, source)
   none_can_go_from(scanner, pieces, 0, at)
   text_has_just_the_tokens_ink(scanner.syntax, pieces, 0)
 }

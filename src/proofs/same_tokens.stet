@@ -2,6 +2,7 @@
 import ../scanner { Scanner, line_comment_ends_its_line, same_token }
 import ../spec/contexts { Past, no_past }
 import ../spec/forms { is_line_end }
+import ../spec/lines { compact_text }
 import ../spec/scanning { Piece, break_matters, first_line_break, pieces_of, unread }
 import ../spec/squeezing { unwrapped_from, is_separated, run_reads_back, touches_next }
 import ../syntax { Syntax }
@@ -28,7 +29,18 @@ pub spec fn moved(syntax: Syntax, pieces: [Piece]) -> List<Piece> {
   })
 }
 
-pub proof fn compact_text_scans_back(scanner: Scanner, pieces: [Piece], index: Int) {
+pub proof fn compact_text_scans_back(scanner: Scanner, source: [u8]) {
+  spec pieces = pieces_of(scanner.syntax, source, no_past())
+  spec text = compact_text(scanner.syntax, pieces)
+
+  claim unread(scanner.syntax, text, no_past()).text.size == 0
+  claim pieces_of(scanner.syntax, text, no_past()) == moved(scanner.syntax, pieces)
+
+  token_by_token.applies_to_source(scanner, source)
+  scans_back_from(scanner, pieces, 0)
+}
+
+proof fn scans_back_from(scanner: Scanner, pieces: [Piece], index: Int) {
   spec syntax = scanner.syntax
   spec text = compact_text_from(syntax, pieces, index)
 
@@ -43,7 +55,7 @@ pub proof fn compact_text_scans_back(scanner: Scanner, pieces: [Piece], index: I
   rest = compact_text_from(syntax, pieces, index + 1)
   following = compact_text_after(syntax, pieces, index)
 
-  compact_text_scans_back(scanner, pieces, index + 1)
+  scans_back_from(scanner, pieces, index + 1)
   token_reads_back(scanner, pieces, index)
   separator_is_no_token(scanner, pieces, index, rest)
   prove text[..piece.text.size] == piece.text and text[piece.text.size..] == following

@@ -3,7 +3,7 @@
 import ../scanner { Scanner, line_comment_ends_its_line, same_token }
 import ../spec/contexts { no_past }
 import ../spec/lines { compact_text, is_wrappable, offset_of, wrappable_spaces }
-import ../spec/scanning { Piece }
+import ../spec/scanning { Piece, pieces_of }
 import ../spec/squeezing { unwrapped_from, is_separated, run_reads_back, touches_next }
 import ../syntax { Syntax }
 import ../token { separator_after }
@@ -44,6 +44,18 @@ pub spec fn compact_text_after(syntax: Syntax, pieces: [Piece], index: Int) -> [
 
   rest = compact_text_from(syntax, pieces, index + 1)
   if is_separated(syntax, pieces, index) { [separator(syntax, pieces, index)] + rest } else { rest }
+}
+
+// The lemmas about a compact text take it token by token, and need its tokens to have come from a
+// scan. This lets them be used on what `squeeze` returns for any source.
+pub proof fn applies_to_source(scanner: Scanner, source: [u8]) {
+  spec pieces = pieces_of(scanner.syntax, source, no_past())
+
+  claim are_scanned(scanner.syntax, pieces, no_past())
+  claim compact_text_from(scanner.syntax, pieces, 0) == compact_text(scanner.syntax, pieces)
+
+  scanned.pieces_are_scanned(scanner.syntax, source, no_past())
+  is_the_compact_text(scanner.syntax, pieces)
 }
 
 pub proof fn is_the_compact_text(syntax: Syntax, pieces: [Piece]) {
