@@ -3,5 +3,5 @@
 # JavaScript copies a whole string to change one byte of it.
 set -eu
 
-stet test tests/large.tests --js
-stet test tests/large.tests --wasm
+stet test test/large.tests --js
+stet test test/large.tests --wasm
