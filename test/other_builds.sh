@@ -5,3 +5,4 @@ set -eu
 
 stet test test/large.tests --js
 stet test test/large.tests --wasm
+stet run test/wrap_queries.stet --js
