@@ -13,7 +13,12 @@ fn main() {
     numbers: [NumberForm { fraction: :inner_point }],
     strings: [StringForm { open: "'", close: "'", escape: '\\' }],
     comments: [CommentForm { open: "/*", close: "*/", protected_by: ["!"] }],
-    line_breaks: LineBreaks { after_words: true, after_numbers: true, after_strings: true, after: [")"] },
+    line_breaks: LineBreaks {
+      after_words: true,
+      after_numbers: true,
+      after_strings: true,
+      after: [")"],
+    },
     patterns: [
       PatternForm {
         open: "/",
