@@ -1,6 +1,11 @@
 // Which syntaxes are accepted. The claims would let `Squeezer.new` refuse any of them.
-import squeeze { CommentForm, Fraction, LineBreaks, NumberForm, StringForm, Syntax }
+import random
+import squeeze {
+  CommentForm, Fraction, InvalidSyntax, LineBreaks, NumberForm, Squeezer, StringForm, Syntax,
+}
 import ./helpers { refusal, squeezed, texts }
+import ./model
+import ./random_syntax { add_patterns, draw_syntax, with_usable_markers }
 
 fn is_accepted(syntax: Syntax) -> Bool { refusal(syntax) is none }
 
@@ -64,4 +69,18 @@ test "by default, a number has no group separator, point or exponent" {
   character = "{Char(u8(each(33..127)))}"
   syntax = Syntax { operators: [character], numbers: [NumberForm { takes_suffix: false }] }
   expect (texts(syntax, "1{character}1").size == 1) == character.bytes[0].is_digit()
+}
+
+test "a made-up syntax is refused just if the model finds a problem, and for that one" (seed: u64) {
+  var rng = random.new(seed)
+  drawn = draw_syntax(edit rng)
+
+  // With no other marker at fault, one that only a pattern hides is reported.
+  for syntax in [drawn, add_patterns(edit rng, with_usable_markers(drawn))] {
+    if model.syntax_problem(syntax) is some(expected) {
+      expect Squeezer.new(syntax) fails InvalidSyntax { problem, .. } and problem == expected
+    } else {
+      expect is_accepted(syntax)
+    }
+  }
 }

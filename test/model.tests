@@ -1,7 +1,8 @@
 // A slow, plain scanner that shares no code with the package. Where the package reads forward, this
 // asks of every prefix of the text whether it's a whole token, and takes the longest that is.
 import squeeze {
-  CommentForm, Kind, LineBreaks, NumberForm, PatternForm, StringForm, Syntax, WordForm,
+  CommentForm, Kind, LineBreaks, NumberForm, PatternForm, StringForm, Syntax, SyntaxProblem,
+  WordForm,
 }
 
 // The letters and marks outside ASCII that the model's callers use. It takes any other for a
@@ -138,19 +139,6 @@ fn longest_piece(syntax: Syntax, patterns: [PatternForm], text: Str) -> Contest 
   }
 
   Contest { piece: none }
-}
-
-// Says whether a comment's opener, followed by the marker, starts with a longer token, or with a
-// longer opener of a string or a pattern.
-pub fn token_hides_marker(syntax: Syntax, open: Str, marker: Str) -> Bool {
-  cuts(open + marker).any(((head, _)) => {
-    head.size > open.size
-      and (syntax.operators.has(head)
-        or is_word(syntax.words, head)
-        or syntax.numbers.any(form => is_number(form, syntax.words, head))
-        or syntax.strings.any(form => form.open == head)
-        or syntax.patterns.any(form => form.open == head))
-  })
 }
 
 fn is_made_of(text: Str, characters: Str) -> Bool {
@@ -323,3 +311,41 @@ pub fn wrap(syntax: Syntax, compact: Str, width: Int) -> Text {
 }
 
 fn with_line_feed(text: Str, at: Int) -> Text { text[..at] + "\n" + text[at + 1..] }
+
+// Says why a made-up syntax is refused, if it is. This knows only the mistakes that
+// random_syntax.tests makes.
+pub fn syntax_problem(syntax: Syntax) -> SyntaxProblem? {
+  if syntax.numbers.any(form => form.digits.has('e') and form.exponent_marks.has('e')) {
+    return :ambiguous
+  }
+
+  var of_markers = List<SyntaxProblem>()
+  for form in syntax.comments {
+    if form.nests and form.close is some(close) and form.open.starts_with(close) {
+      return :starts_opener
+    }
+
+    of_markers += form.protected_by.filter_map(marker => marker_problem(syntax, form, marker))
+    if of_markers.has(:has_closer) { return :has_closer }
+  }
+
+  if of_markers.has(:hidden) { :hidden } else { of_markers.first() }
+}
+
+// Says why a marker couldn't protect a comment of this form, if it couldn't.
+pub fn marker_problem(syntax: Syntax, form: CommentForm, marker: Str) -> SyntaxProblem? {
+  if form.close is some(close) and marker.contains(close) { return :has_closer }
+
+  longer_starts = cuts(marker)[1..].map(((head, _)) => form.open + head)
+  if syntax.comments.any(other => longer_starts.has(other.open)) { return :hidden }
+
+  is_hidden = longer_starts.any(start => {
+    syntax.operators.has(start)
+      or is_word(syntax.words, start)
+      or syntax.numbers.any(number => is_number(number, syntax.words, start))
+      or syntax.strings.any(string => string.open == start)
+      or syntax.patterns.any(pattern => pattern.open == start)
+  })
+
+  if is_hidden { :hidden_by_token } else { none }
+}

@@ -3,11 +3,13 @@ import random { Rng }
 import squeeze {
   CommentForm, Fraction, LineBreaks, NumberForm, PatternForm, StringForm, Syntax, WordForm,
 }
+import ./model
 
 // In UTF-8, é and × start with the same byte. The last of these is a spacing mark.
 const characters: List<Text> = [".", "+", "-", "/", "'", "e", "1", "é", "×", "\u{93f}"]
 const gaps: List<Text> = ["", "", " ", " ", " \t", "\n", "\r\n", "\r"]
 
+// Some of these have mistakes, which `model.syntax_problem` names.
 pub fn draw_syntax(edit rng: Rng) -> Syntax {
   // Taking the openers and operators from one set keeps them distinct.
   var literals = Set<Text>()
@@ -60,6 +62,19 @@ pub fn add_patterns(edit rng: Rng, syntax: Syntax) -> Syntax {
   }
 
   Syntax { ..syntax, patterns }
+}
+
+// Puts the empty marker in place of each that would be refused, so that more syntaxes can be tried
+// on texts.
+pub fn with_usable_markers(syntax: Syntax) -> Syntax {
+  var usable = syntax
+  for index, form in syntax.comments {
+    for edit marker in usable.comments[index].protected_by {
+      if model.marker_problem(syntax, form, marker) is not none { marker = "" }
+    }
+  }
+
+  usable
 }
 
 fn draw_pattern(edit rng: Rng, open: Str, operators: [Text]) -> PatternForm {

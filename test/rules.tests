@@ -1,11 +1,10 @@
 // Checks the rules in NOTES.md, with the model as the judge of what a text's tokens are.
 import random
 import squeeze {
-  CommentForm, InvalidSyntax, LineBreaks, NumberForm, PatternForm, ScanError, Squeezer, StringForm,
-  Syntax, SyntaxProblem, Token,
+  CommentForm, LineBreaks, NumberForm, PatternForm, ScanError, Squeezer, StringForm, Syntax, Token,
 }
 import ./model
-import ./random_syntax { add_patterns, draw_source, draw_syntax }
+import ./random_syntax { add_patterns, draw_source, draw_syntax, with_usable_markers }
 
 fn expect_rules(syntax: Syntax, squeezer: Squeezer, source: Str) {
   tokens = model.scan(syntax, source) else {
@@ -198,73 +197,19 @@ test "the rules hold for every short text of spaces and line endings, at each na
   expect_rules_with_width(syntax, each(1..=7), sources)
 }
 
-// Says what's wrong with a made-up comment form, if anything is.
-fn comment_problem(form: CommentForm) -> SyntaxProblem? {
-  close = try form.close
-  if form.nests and form.open.starts_with(close) { return :starts_opener }
-  if form.protected_by.any(marker => marker.contains(close)) { :has_closer } else { none }
-}
-
-fn has_hidden_marker(comments: [CommentForm]) -> Bool {
-  comments.any(
-    form => comments.any(
-      other => other.open.strip_prefix(form.open) is some(extra)
-        and extra != ""
-        and form.protected_by.any(marker => marker.starts_with(extra))
-    )
-  )
-}
-
-// Checks that a syntax is refused if a token hides one of its markers. So that its texts can still
-// be tried, it's returned with the empty marker in place of each such one.
-fn mend_markers(syntax: Syntax) -> Syntax {
-  var mended = syntax
-  for edit form in mended.comments {
-    for edit marker in form.protected_by {
-      if model.token_hides_marker(syntax, form.open, marker) { marker = "" }
-    }
-  }
-
-  if mended != syntax {
-    expect Squeezer.new(syntax) fails InvalidSyntax { problem: :hidden_by_token, .. }
-  }
-
-  mended
-}
-
 test "the rules hold under made-up syntaxes" (seed: u64) {
   var rng = random.new(seed)
-  var syntax = draw_syntax(edit rng)
-  if syntax.numbers.any(form => form.digits.has('e') and form.exponent_marks.has('e')) {
-    expect Squeezer.new(syntax) fails InvalidSyntax { problem: :ambiguous, .. }
-    return
-  }
+  plain = with_usable_markers(draw_syntax(edit rng))
+  if model.syntax_problem(plain) is not none { return }  // declarations.tests checks the refusal.
 
-  if syntax.comments.filter_map(comment_problem).first() is some(problem) {
-    expect Squeezer.new(syntax) fails InvalidSyntax { problem: found, .. } and found == problem
-    return
-  }
+  for syntax in [plain, with_usable_markers(add_patterns(edit rng, plain))] {
+    squeezer = Squeezer.new(syntax)
+    for _ in 0..20 {
+      expect_rules(syntax, squeezer, draw_source(edit rng, syntax))
+    }
 
-  if has_hidden_marker(syntax.comments) {
-    expect Squeezer.new(syntax) fails InvalidSyntax { problem: :hidden, .. }
-    return
-  }
-
-  syntax = mend_markers(syntax)
-  squeezer = Squeezer.new(syntax)
-  for _ in 0..20 {
-    expect_rules(syntax, squeezer, draw_source(edit rng, syntax))
-  }
-
-  patterned = mend_markers(add_patterns(edit rng, syntax))
-  pattern_squeezer = Squeezer.new(patterned)
-  for _ in 0..20 {
-    expect_rules(patterned, pattern_squeezer, draw_source(edit rng, patterned))
-  }
-
-  for drawn in [syntax, patterned] {
-    sources = List.filled_by(10, _ => draw_source(edit rng, drawn))
-    expect_rules_with_width(drawn, rng.between(1, 12), sources)
-    expect_markers_change_no_code(drawn, sources)
+    sources = List.filled_by(10, _ => draw_source(edit rng, syntax))
+    expect_rules_with_width(syntax, rng.between(1, 12), sources)
+    expect_markers_change_no_code(syntax, sources)
   }
 }
