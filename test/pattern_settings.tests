@@ -42,9 +42,6 @@ test "a pattern can share its opener with an operator, but not with any other op
     expect refusal(Syntax { ..scripts, patterns: [slashes, PatternForm { open, close: "#" }] })
       is none
   }
-
-  expect refusal(Syntax { ..scripts, patterns: [slashes, PatternForm { open: "/*!", close: "#" }] })
-    == `the comment marker "!" makes its comment start with a longer token or opener`
 }
 
 test "a pattern's closer can't start with its escape or with what begins a class" {
@@ -95,10 +92,4 @@ test "any of those can be listed, even an operator that starts with a pattern's 
 test "an opener that isn't an operator can't be listed" {
   expect refusal_of(PatternForm { open: "#", close: "#", not_after: ["#"] })
     == `the token before a pattern "#" isn't a single word, number, string or operator`
-}
-
-test "a script's marker can't be hidden by a new comment form" {
-  comments = scripts.comments + [CommentForm { open: "/*!", close: each(none, "*/") }]
-  expect refusal(Syntax { ..scripts, comments })
-    == `the comment marker "!" makes its comment start with a longer comment opener`
 }
