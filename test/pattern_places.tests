@@ -113,32 +113,25 @@ test "that setting passes over comments, and overrides the lists" {
   expect patterns_in(by_lines(true, [")", "}"]), "{before}{gap}/ b /").last() == "/ b /"
 }
 
-const statements = Syntax {
-  operators: ["+", "/", ")"],
-  comments: [CommentForm { open: "/*", close: "*/", protected_by: ["!"] }],
-  line_breaks: LineBreaks { after_words: true, after_strings: true },
-  patterns: [PatternForm { open: "/", close: "/", not_after: [")"], opens_after_line_break: true }],
-}
-
 test "a line break inside a protected comment lets a pattern open, but isn't a token" {
   source = "a /*!\n*/ / b + c /\nd"
-  expect squeezed(statements, source) == "a/*!\n*// b + c /\nd"
-  expect kinds(statements, source) == [:word, :block_comment, :pattern, :line_break, :word]
-  expect squeezed(statements, "a /*!\r*/ /*! x */ / b + c /") == "a/*!\r*//*! x *// b + c /"
+  expect squeezed(by_lines(true), source) == "a/*!\n*// b + c /\nd"
+  expect kinds(by_lines(true), source) == [:word, :block_comment, :pattern, :line_break, :word]
+  expect squeezed(by_lines(true), "a /*!\r*/ /*! x */ / b + c /") == "a/*!\r*//*! x *// b + c /"
 
   position = Position { offset: 9, line: 2, column: 4 }
-  expect scan_error(statements, "a /*!\n*/ / b")
+  expect scan_error(by_lines(true), "a /*!\n*/ / b")
     == ScanError { problem: :unclosed_pattern, position }
 }
 
 test "a protected comment opens no pattern unless a line break in it would matter and open one" {
-  expect squeezed(statements, "a /*! x */ / b + c / d") == "a/*! x *//b+c/d"
-  expect squeezed(statements, "a ) /*!\n*/ / b + c / d") == "a)/*!\n*//b+c/d"
-  expect squeezed(statements, "a /*!\n*/ b / c / d") == "a/*!\n*/b/c/d"
+  expect squeezed(by_lines(true), "a /*! x */ / b + c / d") == "a/*! x *//b+c/d"
+  expect squeezed(by_lines(true), "a ) /*!\n*/ / b + c / d") == "a)/*!\n*//b+c/d"
+  expect squeezed(by_lines(true), "a /*!\n*/ b / c / d") == "a/*!\n*/b/c/d"
   expect squeezed(by_lines(false), "a /*!\n*/ / b / c") == "a/*!\n*//b/c"
 }
 
 test "after a protected comment that holds a line break, the next one still matters" {
-  expect squeezed(statements, "a /*!\n*/ b") == "a/*!\n*/b"
-  expect squeezed(statements, "a /*!\n*/\nb") == "a/*!\n*/\nb"
+  expect squeezed(by_lines(true), "a /*!\n*/ b") == "a/*!\n*/b"
+  expect squeezed(by_lines(true), "a /*!\n*/\nb") == "a/*!\n*/\nb"
 }

@@ -75,14 +75,9 @@ test "whitespace has no tokens" { expect texts(Syntax {}, each("", " \t\r\n\u{c}
 
 test "an undeclared character is refused, with its position" {
   position = Position { offset: 4, line: 2, column: 3 }
-  expected = ScanError { problem: :unknown_character, position }
-  _ = texts(Syntax {}, "a\nb ?") catch ScanError(error) {
-    expect error == expected
-    expect "{error}" == "no declared token starts with the character at line 2, column 3"
-    return
-  }
-
-  panic("the text was accepted")
+  error = scan_error(Syntax {}, "a\nb ?") else panic("the text was accepted")
+  expect error == ScanError { problem: :unknown_character, position }
+  expect "{error}" == "no declared token starts with the character at line 2, column 3"
 }
 
 test "a byte order mark is refused, unless it's declared as an operator" {
