@@ -27,13 +27,13 @@ spec fn starting_with(rules: [Rule], byte: u8) -> List<Rule> {
 }
 
 pub fn RuleIndex.new(rules: [Rule]) -> RuleIndex {
-  proved require rules.size > 0 and every rule in rules { rule.is_valid() }
+  proved require every rule in rules { rule.is_valid() }
   claim result.rules == rules
 
   RuleIndex {
     rules: proof_only(rules),
     by_first_byte: List.filled_by(256, byte => rules.filter(rule => rule.may_start_with(u8(byte)))),
-    lookahead: rules.map(rule => rule.lookahead()).max() else panic("there's always a word rule"),
+    lookahead: rules.map(rule => rule.lookahead()).max() else 0,
   }
 }
 
