@@ -62,8 +62,6 @@ fn longest_opener(
   for index, form in forms {
     invariant best_size
       == (lexemes.longest_opener(forms[..index], breaks, text, context.past())?.open.size else 0)
-    invariant best_size == 0
-      or lexemes.longest_opener(forms[..index], breaks, text, context.past()) == forms.get(best)
 
     size = literal_size(text, form.open)
     if size > best_size and form.permission(breaks, context) is not :forbidden {

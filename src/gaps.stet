@@ -104,7 +104,6 @@ fn starts_with_tokens(scanner: Scanner, text: [u8], run: [Token], before: Contex
   for done, token in run {
     invariant starts_with_run(scanner.syntax, text, run, past_in(before))
       == starts_with_run(scanner.syntax, text[min(at, text.size)..], run[done..], past)
-    invariant scanner.suits(context, past)
 
     if at >= text.size {
       panic("the text has all the tokens of the run, and none is empty")

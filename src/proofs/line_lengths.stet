@@ -19,6 +19,8 @@ pub proof fn every_space_suits_the_width(text: [u8], spaces: [Int], width: Int) 
   every_space_suits_the_width(decided, spaces[1..], width)
 
   prove every at in 0..next { after[at] == decided[at] }
+
+  // Later decisions don't move the start of this space's line.
   prove line_start(after, space) == line_start(text, space)
   if line_end(after, space + 1) > reach {
     // The line goes on past the next space, which found that it fits.

@@ -194,6 +194,8 @@ proof fn same_run(scanner: Scanner, pieces: [Piece], index: Int, a: [u8], b: [u8
   if not run_reads_back(syntax, pieces, index, a) { return }
   piece = pieces[index]
   size = piece.text.size
+
+  // A line feed or the end of the text follows a line comment, and that's so in both texts.
   if piece.kind is :line_comment {
     line_comment_ends_its_line(syntax, piece.text + a, piece.past, size)
   }
